@@ -1,0 +1,115 @@
+// One dinghy, and how it answers its keys and the wind. The player's and the rivals' are all this
+// type, and it doesn't record who is sailing it.
+import ./curve {
+  Sheet, WindAngle, best_speed, best_upwind_angle, ideal_sheet, max_sheet, settled_speed,
+}
+import ./geometry { Bearing, Point, lake_height, lake_width, turn_between, turned }
+import ./wind { Air }
+
+// The race moves in steps of this length.
+pub const tick = 50ms
+const ticks_per_second = 20
+
+pub const degrees_per_key = 5
+const degrees_per_tick = 6
+
+// A held key repeats faster than a boat turns. Presses beyond this much turning are dropped, so
+// that the boat doesn't spin on after the key is let go.
+const max_queued_turn = 30
+
+// Each tick closes this fraction of the gap between a boat's speed and the one it would settle at.
+const ticks_to_settle = 30
+
+// All that a sailor can do. `tack` gybes if the boat is sailing downwind.
+pub type Command = steer_left | steer_right | trim_in | ease | tack
+
+// The side of a boat that the wind comes over, or that a mark is left on.
+pub type Side = port | starboard
+
+pub type Boat {
+  pub readonly place: Point,
+  pub readonly heading: Bearing,
+  pub readonly speed: Size,
+  pub readonly sheet: Sheet,
+  // The degrees to the right that it has been told to turn, and hasn't yet.
+  pub readonly queued_turn: Int = 0,
+}
+
+pub fn Boat.new(place: Point, heading: Bearing, speed: Size, sheet: Sheet) -> Boat {
+  Boat { place, heading, speed, sheet }
+}
+
+pub fn wind_angle(heading: Bearing, wind_from: Bearing) -> WindAngle {
+  turn_between(heading, wind_from).abs()
+}
+
+pub fn tack_of(heading: Bearing, wind_from: Bearing) -> Side {
+  if turn_between(heading, wind_from) >= 0 { :starboard } else { :port }
+}
+
+pub fn heading_on(tack: Side, angle: WindAngle, wind_from: Bearing) -> Bearing {
+  turned(wind_from, if tack is :starboard { -angle } else { angle })
+}
+
+pub fn Side.other(self) -> Side {
+  if self is :port { :starboard } else { :port }
+}
+
+// Where it will point once it has finished turning.
+pub fn Boat.aim(self) -> Bearing { turned(@heading, @queued_turn) }
+
+// This is negative if the sail is too far in.
+pub fn Boat.notches_too_far_out(self, air: Air) -> Int {
+  @sheet - ideal_sheet(wind_angle(@heading, air.from))
+}
+
+// The best speed that's possible at this boat's angle, with perfect trim and no bad air.
+pub fn Boat.best_possible_speed(self, air: Air) -> Size {
+  best_speed(wind_angle(@heading, air.from), air.clean_speed)
+}
+
+pub fn Boat.obey(edit self, command: Command, wind_from: Bearing) {
+  // No key moves a boat or speeds it up. Only the wind does.
+  claim @place == old @place and @speed == old @speed
+
+  match command {
+    :steer_left => if @queued_turn > -max_queued_turn { @queued_turn -= degrees_per_key }
+    :steer_right => if @queued_turn < max_queued_turn { @queued_turn += degrees_per_key }
+    :trim_in => if @sheet > 0 { @sheet -= 1 }
+    :ease => if @sheet < max_sheet { @sheet += 1 }
+    :tack => @queued_turn += turn_to_other_tack(@aim(), wind_from)
+  }
+}
+
+// The boat comes out at the same angle to the wind, or close-hauled if it was pointing higher.
+fn turn_to_other_tack(heading: Bearing, wind_from: Bearing) -> Int {
+  angle = wind_angle(heading, wind_from)
+  toward_wind = if angle <= 90 { angle + max(angle, best_upwind_angle) } else { 2 * (angle - 180) }
+  if tack_of(heading, wind_from) is :starboard { toward_wind } else { -toward_wind }
+}
+
+// Sails for one tick.
+pub fn Boat.sail(edit self, air: Air) {
+  // A boat only speeds up while it's below the gauge's best, and never past it.
+  claim @speed <= max(old @speed, @best_possible_speed(air))
+  claim @place.distance_to_shore() >= 0
+
+  turn = @queued_turn.clamp(-degrees_per_tick, degrees_per_tick)
+  @heading = turned(@heading, turn)
+  @queued_turn -= turn
+
+  // The rudder is a brake, which takes a thousandth of the speed for each degree of turn.
+  braked = @speed - @speed * turn.abs() / 1000
+  @speed = approach(braked, settled_speed(wind_angle(@heading, air.from), air.speed(), @sheet))
+
+  // A boat that meets the shore slides along it.
+  ahead = @place.moved(@heading, @speed / ticks_per_second)
+  @place = Point { x: ahead.x.clamp(0, lake_width), y: ahead.y.clamp(0, lake_height) }
+}
+
+fn approach(speed: Size, target: Size) -> Size {
+  claim min(speed, target) <= result <= max(speed, target)
+
+  change = (target - speed).abs().ceil_div(ticks_to_settle)
+  if target > speed { speed + change } else { speed - change }
+}
