@@ -1,0 +1,112 @@
+// How much of the course a boat has sailed. It follows sailing's string rule: the boat's track,
+// pulled tight, has to go around each mark in order and on the correct side.
+import ./boat { Side }
+import ./course { Course, Mark }
+import ./geometry { Point }
+
+pub type Progress {
+  pub readonly has_started: Bool = false,
+  pub readonly marks_rounded: Size = 0,
+  // How often it has gone around its next mark the wrong way, and not yet gone back.
+  pub readonly wrong_way_turns: Size = 0,
+  pub readonly has_finished: Bool = false,
+}
+
+pub type Goal = start | round(Mark) | finish | done
+
+pub fn Progress.new() -> Progress { Progress {} }
+
+pub fn Progress.goal(self, course: Course) -> Goal {
+  if @has_finished { return :done }
+  if not @has_started { return :start }
+  if course.marks.get(@marks_rounded) is some(mark) { :round(mark) } else { :finish }
+}
+
+// Whether a boat that goes from `from` to `to` has the buoy on this side of it.
+spec fn has_on_side(side: Side, buoy: Point, from: Point, to: Point) -> Bool {
+  to_starboard = (buoy.x - from.x) * (to.y - from.y) - (buoy.y - from.y) * (to.x - from.x)
+  if side is :starboard { to_starboard > 0 } else { to_starboard < 0 }
+}
+
+pub fn Progress.after_move(
+  self,
+  course: Course,
+  from: Point,
+  to: Point,
+  gun_has_fired: Bool,
+) -> Progress {
+  // A boat starts by crossing the line after the gun.
+  claim result.has_started
+    == (@has_started or (not @has_finished and gun_has_fired and course.start.is_passed(from, to)))
+
+  // Only the next mark can count, and only with its buoy on the correct side.
+  claim if result.marks_rounded > @marks_rounded {
+    @has_started
+      and result.marks_rounded == @marks_rounded + 1
+      and result.wrong_way_turns == @wrong_way_turns == 0
+      and not @has_finished
+      and not result.has_finished
+      and course.marks.get(@marks_rounded) is some(mark)
+      and mark.gate().is_passed(from, to)
+      and has_on_side(mark.leave_to, mark.place, from, to)
+  }
+
+  // A fair rounding always counts.
+  claim if @goal(course) is :round(mark) and mark.gate().is_passed(from, to) {
+    result.marks_rounded == @marks_rounded + 1
+      or @wrong_way_turns > 0
+      or @is_undone(course, from, to)
+  }
+
+  // Going around the wrong way is remembered.
+  claim if @goal(course) is :round(mark) and mark.gate().is_passed(to, from) {
+    result.wrong_way_turns > 0 or @is_undone(course, from, to)
+  }
+
+  // A rounding is lost exactly when the boat goes back around that mark.
+  claim (result.marks_rounded < @marks_rounded)
+    == (@has_started and not @has_finished and @is_undone(course, from, to))
+
+  // Nobody finishes with a mark left out.
+  claim if result.has_finished and not @has_finished {
+    @has_started and @marks_rounded >= course.marks.size and course.finish.is_passed(from, to)
+  }
+
+  var next = self
+  match @goal(course) {
+    :done => {}
+    :start => next.has_started = gun_has_fired and course.start.is_passed(from, to)
+    _ if @is_undone(course, from, to) => next.marks_rounded -= 1
+    :round(mark) => if mark.gate().is_passed(to, from) {
+      next.wrong_way_turns += 1
+    } else if mark.gate().is_passed(from, to) {
+      if @wrong_way_turns > 0 { next.wrong_way_turns -= 1 } else { next.marks_rounded += 1 }
+    }
+    :finish => next.has_finished = course.finish.is_passed(from, to)
+  }
+
+  next
+}
+
+// Whether the move goes back around the last mark, which takes the string off it again.
+fn Progress.is_undone(self, course: Course, from: Point, to: Point) -> Bool {
+  @wrong_way_turns == 0
+    and course.marks.get(@marks_rounded - 1) is some(last)
+    and last.gate().is_passed(to, from)
+}
+
+// Nobody gains a mark by poking past it and coming straight back.
+pub fn there_and_back_gains_nothing(
+  progress: Progress,
+  course: Course,
+  here: Point,
+  there: Point,
+) -> Bool {
+  require progress.has_started
+
+  claim result
+
+  out = progress.after_move(course, here, there, true)
+  back = out.after_move(course, there, here, true)
+  back.marks_rounded <= progress.marks_rounded
+}
