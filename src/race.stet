@@ -1,0 +1,120 @@
+// One race: a fleet, a course, the weather and the clock. It treats every boat alike, and doesn't
+// know which one is the player's.
+import random
+import ./boat { Boat, Command, heading_on, tick }
+import ./course { Course, Gate }
+import ./curve { best_upwind_angle, knot }
+import ./geometry { Point, at_meters }
+import ./progress { Goal, Progress }
+import ./wind { Air, Weather }
+
+pub const fleet_size = 6
+pub type BoatId = Int where 0 <= it < fleet_size
+
+pub const countdown = 15s
+
+pub type Status = racing | finished(Duration) | retired
+
+pub data Entry { boat: Boat, progress: Progress = Progress.new(), status: Status = :racing }
+
+pub type Race {
+  pub readonly course: Course,
+  pub readonly weather: Weather,
+  pub readonly entries: List<Entry>,
+  // The time since the gun, which is negative during the countdown.
+  pub readonly clock: Duration,
+} where entries.size == fleet_size
+
+// The boats draw lots for places in a row behind the line, and edge toward it with sails eased.
+pub fn Race.new(course: Course, seed: Int) -> Race {
+  weather = Weather.new(seed)
+  var slots = List.filled_by(fleet_size, slot => slot), rng = random.stream(seed, 1)
+  rng.shuffle(edit slots)
+
+  heading = heading_on(:starboard, best_upwind_angle, weather.direction)
+  entries = slots.map(slot => Entry {
+    boat: Boat.new(at_meters(212, 56 + 9 * slot), heading, speed: 3 * knot, sheet: 3),
+  })
+
+  Race { course, weather, entries, clock: 0s - countdown }
+}
+
+pub fn Race.gun_has_fired(self) -> Bool { @clock >= 0s }
+
+pub fn Race.is_over(self) -> Bool { @entries.all(entry => entry.status is not :racing) }
+
+pub fn Race.goal(self, id: BoatId) -> Goal { @entries[id].progress.goal(@course) }
+
+// A boat that has finished or retired leaves the water, and casts no shadow.
+pub fn Race.sails(self) -> List<Point> {
+  @entries.filter(entry => entry.status is :racing).map(entry => entry.boat.place)
+}
+
+pub fn Race.air_for(self, id: BoatId) -> Air { @weather.air_at(@entries[id].boat.place, @sails()) }
+
+pub fn Race.command(edit self, id: BoatId, command: Command) {
+  wind_from = @air_for(id).from
+  @entries[id].boat.obey(command, wind_from)
+}
+
+pub fn Race.retire(edit self, id: BoatId) {
+  if @entries[id].status is :racing { @entries[id].status = :retired }
+}
+
+// Runs the race for one tick.
+pub fn Race.advance(edit self) {
+  // Shadows are cast from where the boats were, so it doesn't matter which of them moves first.
+  sails = @sails()
+  for edit entry in @entries {
+    if entry.status is :racing {
+      entry.sail(@course, @weather.air_at(entry.boat.place, sails), @clock)
+    }
+  }
+
+  @weather.advance(tick)
+  @clock += tick
+}
+
+fn Entry.sail(edit self, course: Course, air: Air, clock: Duration) {
+  from = @boat.place
+  @boat.sail(air)
+  @progress = @progress.after_move(course, from, @boat.place, gun_has_fired: clock >= 0s)
+  if @progress.has_finished {
+    @status = :finished(clock + time_to_reach(course.finish, from, @boat.place))
+  }
+}
+
+// How far into a tick a boat crossed the gate, which separates two that finish in the same tick.
+fn time_to_reach(gate: Gate, from: Point, to: Point) -> Duration {
+  short_by = from.offset_to(gate.left, facing: gate.forward()).ahead
+  past_by = gate.left.offset_to(to, facing: gate.forward()).ahead
+  tick * short_by / (short_by + past_by)
+}
+
+// The place that a boat is sailing toward, if it's still on the course.
+pub fn Race.destination(self, id: BoatId) -> Point? {
+  match @goal(id) {
+    :start => @course.start.middle()
+    :round(mark) => mark.place
+    :finish => @course.finish.middle()
+    :done => none
+  }
+}
+
+// The boats from first to last: finishers, then those still racing, and then those that retired.
+pub fn Race.order(self) -> List<BoatId> {
+  List.filled_by(fleet_size, id => BoatId(id)).sorted_by(id => @rank(id))
+}
+
+fn Race.rank(self, id: BoatId) -> (Int, Int, Int) {
+  entry = @entries[id]
+  match entry.status {
+    :finished(time) => (0, 0, time.micros())
+    :racing => {
+      legs = if entry.progress.has_started { 1 + entry.progress.marks_rounded } else { 0 }
+      destination = @destination(id) else panic("a boat that's racing has somewhere to go")
+      (1, -legs, entry.boat.place.distance_to(destination))
+    }
+    :retired => (2, 0, 0)
+  }
+}

@@ -1,0 +1,88 @@
+import ./course { courses }
+import ./geometry { meter }
+
+fn Race.run_for(edit self, time: Duration) {
+  for _ in 0..time.ms() / tick.ms() { @advance() }
+}
+
+// A race at the gun, in which only these boats are still on the water.
+fn race_between(boats: [Boat], seed: Int = 1) -> Race {
+  var race = Race.new(courses[0], seed)
+  race.clock = 0s
+  for id, edit entry in race.entries {
+    if boats.get(id) is some(given) { entry.boat = given } else { entry.status = :retired }
+  }
+
+  race
+}
+
+fn close_hauled_at(place: Point) -> Boat { Boat.new(place, 225, speed: 7 * knot, sheet: 0) }
+
+test "the fleet starts behind the line, in clean air" (seed: Int) {
+  race = Race.new(courses[0], seed)
+  for id, entry in race.entries {
+    expect not race.course.start.is_behind(entry.boat.place) and race.air_for(id).shadow == 0
+  }
+}
+
+test "a boat starts only if it crosses after the gun" {
+  (clock, starts) = each((0s - 10s, false), (0s, true))
+  var race = race_between([close_hauled_at(at_meters(188, 60))])
+  race.clock = clock
+  race.run_for(12s)
+  expect race.entries[0].progress.has_started == starts
+}
+
+test "a boat in another's shadow falls behind" {
+  var alone = race_between([close_hauled_at(at_meters(150, 80))])
+  var covered =
+    race_between([close_hauled_at(at_meters(150, 80)), close_hauled_at(at_meters(140, 80))])
+  alone.run_for(5s)
+  covered.run_for(5s)
+  expect covered.entries[0].boat.place.x > alone.entries[0].boat.place.x + meter
+}
+
+test "two boats that swap places and keys swap their tracks" (
+  seed: Int,
+  keys: List<(Bool, Command)>,
+) {
+  (first, second) = (close_hauled_at(at_meters(150, 60)), close_hauled_at(at_meters(140, 62)))
+  var race = race_between([first, second], seed), swapped = race_between([second, first], seed)
+  for (is_first, key) in keys {
+    race.command(if is_first { 0 } else { 1 }, key)
+    swapped.command(if is_first { 1 } else { 0 }, key)
+    race.run_for(300ms)
+    swapped.run_for(300ms)
+    expect race.entries[0] == swapped.entries[1] and race.entries[1] == swapped.entries[0]
+  }
+}
+
+// Puts a boat on the last leg of Up and Back.
+fn Race.skip_to_last_leg(edit self, id: BoatId) {
+  track = [(190, 50), (180, 50), (20, 60), (20, 50), (225, 50), (225, 60)].map(
+    ((x, y)) => at_meters(x, y)
+  )
+  edit entry = @entries[id]
+  for index in 1..track.size {
+    entry.progress = entry.progress.after_move(@course, track[index - 1], track[index], true)
+  }
+}
+
+test "of two boats that finish in one tick, the one that crossed first wins" {
+  line = courses[0].finish.left.x
+  var race = race_between([
+    close_hauled_at(Point { x: line + 60, y: 40 * meter }),
+    close_hauled_at(Point { x: line + 20, y: 70 * meter }),
+  ])
+  race.skip_to_last_leg(0)
+  race.skip_to_last_leg(1)
+  race.advance()
+  expect race.is_over() and race.order()[..2] == [1, 0]
+}
+
+test "a boat on a later leg is ahead, and one that retires is last" {
+  var race = race_between([160, 200, 195, 230].map(x => close_hauled_at(at_meters(x, 50))))
+  race.skip_to_last_leg(3)
+  race.retire(0)
+  expect race.order() == [3, 2, 1, 0, 4, 5]
+}
