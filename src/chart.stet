@@ -1,0 +1,153 @@
+// The picture of the race: the water with its gusts and shadows, the course and the boats.
+import extra/tui { Color, Frame, Style }
+import ./boat { Boat }
+import ./course { Mark }
+import ./crew { player, sailors }
+import ./geometry { Bearing, meter, turned }
+import ./plot { Cell, Plot }
+import ./race { BoatId, Race }
+import ./wind { Air }
+
+const shore = Style { background: :rgb(58, 84, 48) }
+const buoy_color: Color = :rgb(255, 135, 0)
+const ink: Color = :rgb(0, 0, 0)
+
+// From the usual wind to the strongest gust.
+const water_colors: [Color; 6] = [
+  :rgb(24, 104, 168),
+  :rgb(20, 92, 156),
+  :rgb(16, 78, 142),
+  :rgb(12, 62, 126),
+  :rgb(8, 46, 110),
+  :rgb(4, 30, 94),
+]
+
+// Less than these, in percent, is neither drawn nor named.
+pub const noticeable_gust = 12
+pub const noticeable_shadow = 8
+
+pub fn arrow(bearing: Bearing) -> Char {
+  ['↑', '↗', '→', '↘', '↓', '↙', '←', '↖'][turned(bearing, 22) / 45]
+}
+
+pub fn draw(edit frame: Frame, race: Race) {
+  if frame.columns == 0 or frame.rows == 0 { return }
+
+  sails = race.sails()
+  var plot = Plot.new(frame.columns, frame.rows, place => water(race.weather.air_at(place, sails)))
+  draw_course(edit plot, race)
+  draw_fleet(edit plot, race)
+  plot.paint(edit frame, shore)
+}
+
+// Gusts and bad air have textures too, for a terminal with few colors or none.
+fn water(air: Air) -> Cell {
+  background = water_colors[min(air.gust() / 6, water_colors.size - 1)]
+  (glyph, color) = if air.shadow >= noticeable_shadow {
+    ('░', Color.rgb(150, 180, 200))
+  } else if air.gust() >= noticeable_gust {
+    ('~', Color.rgb(24, 84, 150))
+  } else {
+    (' ', Color.usual)
+  }
+
+  Cell { glyph, style: Style { color, background } }
+}
+
+// What the player has to sail to next is bright, and the rest is plain.
+fn draw_course(edit plot: Plot, race: Race) {
+  goal = race.goal(player)
+  line = race.course.start
+  line_color: Color = if goal is :start | :finish {
+    :rgb(255, 255, 255)
+  } else {
+    :rgb(90, 150, 200)
+  }
+
+  plot.dotted_line(
+    line.left,
+    line.left.bearing_to(line.right),
+    line.left.distance_to(line.right),
+    2 * meter,
+    line_color,
+  )
+  for end in [line.left, line.right] { plot.glyph(end, '▲', Style { color: buoy_color }) }
+
+  for mark in race.course.marks {
+    plot.glyph(mark.place, numeral(mark), Style { color: buoy_color, bold: true })
+  }
+
+  if goal is :round(mark) {
+    draw_way_around(edit plot, mark)
+    plot.glyph(mark.place, numeral(mark), Style { color: ink, background: buoy_color, bold: true })
+  }
+}
+
+fn numeral(mark: Mark) -> Char { Char('0' + u8(mark.number)) }
+
+// A dotted arc around the outside of the mark, which ends in an arrowhead.
+fn draw_way_around(edit plot: Plot, mark: Mark) {
+  radius = 10 * meter
+  spin = if mark.leave_to is :port { -1 } else { 1 }
+  for degrees in -100..90 by 10 {
+    plot.dot(mark.place.moved(turned(mark.outward, degrees * spin), radius), buoy_color)
+  }
+
+  tip = turned(mark.outward, 90 * spin)
+  head = ['▴', '▸', '▾', '◂'][turned(tip, 90 * spin + 45) / 90]
+  plot.glyph(mark.place.moved(tip, radius), head, Style { color: buoy_color, bold: true })
+}
+
+// The player is drawn last, so that nothing hides them.
+fn draw_fleet(edit plot: Plot, race: Race) {
+  if race.entries[player].status is :racing { draw_aim(edit plot, race.entries[player].boat) }
+  afloat =
+    race.order().filter(id => race.entries[id].status is :racing).sorted_by(id => id == player)
+  for id in afloat { draw_badge(edit plot, id, race.entries[id].boat) }
+  for id in afloat { draw_bow(edit plot, id, race.entries[id].boat) }
+}
+
+// An arrow has only eight directions, so this shows the exact one.
+fn draw_aim(edit plot: Plot, boat: Boat) {
+  plot.dotted_line(boat.place, boat.aim(), 30 * meter, 3 * meter, sailors[player].color)
+}
+
+fn draw_bow(edit plot: Plot, id: BoatId, boat: Boat) {
+  plot.glyph(boat.place, arrow(boat.heading), hull_style(id))
+}
+
+// The sailor's badge is in the column beside the arrow that's nearer to the stern.
+fn draw_badge(edit plot: Plot, id: BoatId, boat: Boat) {
+  plot.glyph(
+    boat.place,
+    sailors[id].badge,
+    hull_style(id),
+    columns_right: if boat.heading < 180 { -1 } else { 1 },
+  )
+}
+
+// Only the player's boat is a solid block, so that it's the first thing that they see.
+fn hull_style(id: BoatId) -> Style {
+  color = sailors[id].color
+  if id == player {
+    Style { color: ink, background: color, bold: true }
+  } else {
+    Style { color, bold: true }
+  }
+}
+
+test arrow {
+  0   => '↑'
+  22  => '↑'
+  23  => '↗'
+  225 => '↙'
+  359 => '↑'
+}
+
+test "the chart shows the marks, every boat, the gusts and the shadows" {
+  var frame = Frame.new((120, 34))
+  draw(edit frame, Race.new(course.courses[1], 1))
+  for shown in ["1", "2", "3", "▲", "↙@", "A", "B", "C", "D", "E", "~", "░"] {
+    expect frame.text().contains(shown)
+  }
+}
