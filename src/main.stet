@@ -1,6 +1,6 @@
 // dinghy
 //
-// Shows a screen on the terminal until the user quits.
+// Races a dinghy against computer rivals, on the whole terminal.
 import cli
 import io
 import screen_io { ScreenIo }
@@ -9,8 +9,12 @@ import extra/term_ui as ui
 import ./app { App }
 import ./view
 
-// Counts key presses.
-data Options is cli.Cli {}
+// Race a dinghy around the buoys against computer rivals.
+data Options {
+  seed: Int?,  // repeat the weather of an earlier run with this number
+}
+
+Options is cli.Cli { seed as "--seed N" }
 
 // How long the program has to finish after a signal such as SIGTERM.
 const time_to_stop = 5s
@@ -18,9 +22,11 @@ const time_to_stop = 5s
 // Takes over the terminal, runs the view until it ends, and then puts the terminal back.
 fn run_on_screen(edit app: App) -> ui.Ending {
   (ending, received) = terminal.full_screen(time_to_stop, screen => with ScreenIo = screen.io() {
-    ui.run(edit app, (edit draft, edit provider) => with ui.View = edit provider {
-      view.show(edit draft)
-    })
+    ui.run(
+      edit app,
+      ui.Options { uses_mouse: false },
+      (edit draft, edit provider) => with ui.View = edit provider { view.show(edit draft) },
+    )
   })
 
   // If a signal stopped the program, it exits by that signal once main has returned.
@@ -29,13 +35,12 @@ fn run_on_screen(edit app: App) -> ui.Ending {
 }
 
 fn main() -> u8 {
-  _ = cli.read<Options>("dinghy") catch e { return cli.report(e) }
-  var app = App.new()
+  options = cli.read<Options>("dinghy") catch e { return cli.report(e) }
+  var app = App.new(options.seed else Random.below(1_000_000))
   ending = run_on_screen(edit app) catch e {
     return io.report(1, "dinghy: can't use the terminal: {e}")
   }
 
-  // Save the user's work however it ended, but act on what they chose only after a quit.
   match ending {
     :quit => 0
     :interrupted => 130  // as a shell reports Ctrl-C
