@@ -4,10 +4,15 @@ import ./boat { Command }
 import ./course { courses }
 import ./crew { player }
 import ./race { Race }
+import ./rival { Rival }
 
 pub type Phase = sailing | paused
 
-pub type App { pub readonly race: Race, pub readonly phase: Phase = :sailing }
+pub type App {
+  pub readonly race: Race,
+  pub readonly phase: Phase = :sailing,
+  rivals: List<Rival> = crew.rivals,
+}
 
 pub fn App.new(seed: Int) -> App { App { race: Race.new(courses[0], seed) } }
 
@@ -27,5 +32,7 @@ pub fn App.toggle_pause(edit self) {
 pub fn App.advance(edit self) {
   claim if old @phase is not :sailing { identical(self, old self) }
 
-  if @phase is :sailing { @race.advance() }
+  if @phase is not :sailing { return }
+  for edit rival in @rivals { rival.sail(edit @race) }
+  @race.advance()
 }

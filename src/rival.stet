@@ -1,0 +1,174 @@
+// A computer sailor. It sees what the player could see, and presses the player's keys.
+import ./boat { Boat, Command, Side, degrees_per_key, heading_on, tack_of, tick, wind_angle }
+import ./curve { Sheet, WindAngle, best_speed, ideal_sheet, max_sheet }
+import ./geometry { Bearing, meter, nearest, turn_between }
+import ./pilot { Waypoint }
+import ./race { BoatId, Race }
+import ./wind { Air }
+
+// Rivals differ only in their habits.
+pub data Habits {
+  upwind_angle: WindAngle,
+  downwind_angle: WindAngle,
+  // How many degrees closer to its goal the other tack has to point before it switches.
+  patience: Int,
+  // How many of those degrees it would trade for a gust that adds 100% to the wind.
+  gust_hunger: Int,
+  // The pause after each small change to its helm or sheet.
+  reaction: Duration,
+  // How long after the gun it plans to reach the line.
+  caution: Duration,
+}
+
+// A tack costs speed, so a rival doesn't choose another until this long after one.
+const settling_time = 6s
+
+// This close to its goal, a rival holds its tack until the other one will get it there.
+const final_approach = 35 * meter
+
+const gust_lookahead = 25 * meter
+const shore_lookahead = 10 * meter
+
+// All that a rival knows. The only wind direction here is the one at its own boat, now.
+data Sight {
+  boat: Boat,
+  air: Air,
+  waypoint: Waypoint,
+  marks_rounded: Size,
+  // The time until the gun and the distance to the line, during the countdown.
+  approach: (Duration, Int)?,
+  // How dark the water looks ahead on each tack, as `Air.gust` measures it.
+  gust_on_port: Int,
+  gust_on_starboard: Int,
+}
+
+pub type Rival {
+  pub readonly id: BoatId,
+  habits: Habits,
+  marks_rounded: Size = 0,
+  time_on_tack: Duration = 0s,
+  time_since_key: Duration = 0s,
+}
+
+pub fn Rival.new(id: BoatId, habits: Habits) -> Rival { Rival { id, habits } }
+
+// Presses at most one key. Call it once in each tick.
+pub fn Rival.sail(edit self, edit race: Race) {
+  sight = @look(race) else return
+  if @react(sight) is some(key) { race.command(@id, key) }
+}
+
+fn Rival.look(self, race: Race) -> Sight? {
+  entry = race.entries[@id]
+  if entry.status is not :racing { return none }
+
+  (place, air, line) = (entry.boat.place, race.air_for(@id), race.course.start)
+  waypoint = try pilot.waypoint(place, race.goal(@id), line, race.course.finish)
+  angle = @sailable_angle(waypoint, air)
+  gusts = [Side.port, :starboard].map(tack => {
+    race.weather.air_at(place.moved(heading_on(tack, angle, air.from), gust_lookahead), []).gust()
+  })
+
+  distance_to_line = place.offset_to(line.left, facing: line.forward()).ahead
+  Sight {
+    boat: entry.boat,
+    air,
+    waypoint,
+    marks_rounded: entry.progress.marks_rounded,
+    approach: if race.gun_has_fired() or distance_to_line < 0 {
+      none
+    } else {
+      (0s - race.clock, distance_to_line)
+    },
+    gust_on_port: gusts[0],
+    gust_on_starboard: gusts[1],
+  }
+}
+
+fn Rival.react(edit self, sight: Sight) -> Command? {
+  @time_on_tack += tick
+  @time_since_key += tick
+
+  // Switching tacks straight after a mark could take the boat back around it.
+  if sight.marks_rounded != @marks_rounded or sight.approach is not none { @time_on_tack = 0s }
+  @marks_rounded = sight.marks_rounded
+
+  heading = @choose_heading(sight)
+  if tack_of(heading, sight.air.from) != tack_of(sight.boat.aim(), sight.air.from) {
+    @time_on_tack = 0s
+  }
+
+  key = try @key_for(sight, heading)
+  @time_since_key = 0s
+  key
+}
+
+// The angle to the wind, of those that it's willing to sail, that's nearest to its waypoint's.
+fn Rival.sailable_angle(self, waypoint: Waypoint, air: Air) -> WindAngle {
+  wind_angle(waypoint.bearing, air.from).clamp(@habits.upwind_angle, @habits.downwind_angle)
+}
+
+fn Rival.choose_heading(self, sight: Sight) -> Bearing {
+  angle = @sailable_angle(sight.waypoint, sight.air)
+  if angle == wind_angle(sight.waypoint.bearing, sight.air.from) { return sight.waypoint.bearing }
+
+  tack = tack_of(sight.boat.aim(), sight.air.from)
+  heading_on(
+    if @prefers_other_tack(sight, tack, angle) { tack.other() } else { tack },
+    angle,
+    sight.air.from,
+  )
+}
+
+fn Rival.prefers_other_tack(self, sight: Sight, tack: Side, angle: WindAngle) -> Bool {
+  this = heading_on(tack, angle, sight.air.from)
+  other = heading_on(tack.other(), angle, sight.air.from)
+  if sight.runs_aground(this) != sight.runs_aground(other) { return sight.runs_aground(this) }
+  if @time_on_tack < settling_time or sight.waypoint.distance < final_approach { return false }
+
+  // A wind shift that pushes this tack away from the goal lifts the other one toward it.
+  closer = turn_between(this, sight.waypoint.bearing).abs()
+    - turn_between(other, sight.waypoint.bearing).abs()
+  windier = (sight.gust_on(tack.other()) - sight.gust_on(tack)) * @habits.gust_hunger / 100
+  closer + windier + sight.air.shadow > @habits.patience
+}
+
+fn Sight.gust_on(self, tack: Side) -> Int {
+  if tack is :port { @gust_on_port } else { @gust_on_starboard }
+}
+
+fn Sight.runs_aground(self, heading: Bearing) -> Bool {
+  @boat.place.moved(heading, shore_lookahead).distance_to_shore() < 0
+}
+
+// Before the gun, it lets the sail out by a notch for each second that it's early.
+fn Rival.choose_sheet(self, sight: Sight) -> Sheet {
+  ideal = ideal_sheet(wind_angle(sight.boat.aim(), sight.air.from))
+  (time_to_gun, distance) = sight.approach else return ideal
+
+  angle = @habits.upwind_angle
+  closing_speed =
+    nearest(F64(best_speed(angle, sight.air.clean_speed)) * F64(angle).to_radians().cos())
+  early_by = time_to_gun + @habits.caution - 1s * distance / closing_speed
+  min(ideal + early_by.ms().ceil_div(1000).clamp(0, 5), max_sheet)
+}
+
+fn Rival.key_for(self, sight: Sight, heading: Bearing) -> Command? {
+  (aim, wind_from) = (sight.boat.aim(), sight.air.from)
+  turn = turn_between(aim, heading)
+  steer: Command = if turn < 0 { :steer_left } else { :steer_right }
+  is_mirrored = tack_of(aim, wind_from) != tack_of(heading, wind_from)
+    and (wind_angle(aim, wind_from) <= 90) == (wind_angle(heading, wind_from) <= 90)
+  if is_mirrored and turn.abs() > 45 { return :tack }
+
+  sheet = @choose_sheet(sight)
+  trim: Command = if sheet < sight.boat.sheet { :trim_in } else { :ease }
+
+  // For a large change, it holds the key down.
+  if turn.abs() > 2 * degrees_per_key { return steer }
+  if (sheet - sight.boat.sheet).abs() > 2 { return trim }
+
+  if @time_since_key < @habits.reaction { return none }
+  if sheet != sight.boat.sheet { return trim }
+  if turn.abs() * 2 > degrees_per_key + 1 { steer } else { none }
+}

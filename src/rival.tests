@@ -1,0 +1,129 @@
+import ./course { courses }
+import ./crew
+import ./curve { knot }
+import ./geometry { Point, at_meters }
+
+const by_the_book = crew.rivals[0]
+
+// Close-hauled on starboard in mid-lake, with the mark far away and due west.
+fn beating_in(air: Air) -> Sight {
+  Sight {
+    boat: Boat.new(at_meters(150, 55), heading_on(:starboard, 45, air.from), 7 * knot, 0),
+    air,
+    waypoint: Waypoint { bearing: 270, distance: 120 * meter },
+    marks_rounded: 0,
+    approach: none,
+    gust_on_port: 0,
+    gust_on_starboard: 0,
+  }
+}
+
+fn wind_from(from: Bearing) -> Air { Air { from, clean_speed: 14 * knot } }
+
+fn key_when_settled(sight: Sight) -> Command? {
+  var rival = Rival { ..by_the_book, time_on_tack: settling_time, time_since_key: 1s }
+  rival.react(sight)
+}
+
+test "a rival tacks when it's headed, and stays when it's lifted" {
+  expect key_when_settled(beating_in(wind_from(255))) == :tack
+  expect key_when_settled(beating_in(wind_from(270))) is none
+  expect key_when_settled(beating_in(wind_from(285))) is none
+}
+
+test "a rival tacks out of bad air" {
+  expect key_when_settled(beating_in(Air { ..wind_from(270), shadow: 30 })) == :tack
+}
+
+test "a rival tacks toward a gust, and not out of one" {
+  steady = beating_in(wind_from(267))
+  expect key_when_settled(steady) is none
+  expect key_when_settled(Sight { ..steady, gust_on_port: 40 }) == :tack
+  expect key_when_settled(Sight { ..beating_in(wind_from(255)), gust_on_starboard: 40 }) is none
+}
+
+test "a rival tacks before it reaches the shore" {
+  sight = Sight {
+    ..beating_in(wind_from(270)),
+    boat: Boat.new(at_meters(150, 5), 225, 7 * knot, 0),
+  }
+
+  expect key_when_settled(sight) == :tack
+}
+
+// Watches one boat for signs that it's stalled or circling.
+type Watch { time_stalled: Duration = 0s, degrees_around_buoy: Int = 0 }
+
+fn Watch.check(edit self, race: Race, from: Point, boat: Boat) {
+  @time_stalled = if race.gun_has_fired() and boat.speed < knot { @time_stalled + tick } else { 0s }
+  expect @time_stalled < 8s
+
+  near = race.course.marks.first_where(mark => mark.place.is_within(20 * meter, boat.place))
+  @degrees_around_buoy = if near is some(mark) {
+    @degrees_around_buoy
+      + turn_between(mark.place.bearing_to(from), mark.place.bearing_to(boat.place))
+  } else {
+    0
+  }
+}
+
+// Sails until these rivals have all finished. Returns the most that one swept around a buoy.
+fn sail_to_the_end(edit race: Race, take rivals: List<Rival>) -> Int {
+  var watches = List.filled(rivals.size, Watch {}), most_degrees = 0
+  deadline = race.clock + 5m
+  while rivals.any(rival => race.entries[rival.id].status is :racing) {
+    expect race.clock < deadline
+    places = race.entries.map(entry => entry.boat.place)
+    for edit rival in rivals { rival.sail(edit race) }
+    race.advance()
+    for index, rival in rivals {
+      entry = race.entries[rival.id]
+      if entry.status is :racing { watches[index].check(race, places[rival.id], entry.boat) }
+      most_degrees = max(most_degrees, watches[index].degrees_around_buoy.abs())
+    }
+  }
+
+  most_degrees
+}
+
+// One hairpin turn sweeps more than a full circle if the boat comes and goes on crossing diagonals,
+// each up to 60 degrees off the wind. An extra lap would sweep at least 540.
+const widest_rounding = 480
+
+type CourseIndex = Int where 0 <= it < 3
+
+test "every rival finishes, without stalling or circling a buoy" (seed: Int, index: CourseIndex) {
+  set_time_limit(120s)
+  var race = Race.new(courses[index], seed)
+  expect sail_to_the_end(edit race, crew.rivals) < widest_rounding
+}
+
+type RivalIndex = Int where 0 <= it < 5
+type Burst = Int where 0 <= it <= 400
+type Blunders = List<(Command, Burst)> where it.size <= 12
+
+// Each blunder is a key, and the ticks to sail on for with nobody at the helm.
+test "a rival gets home from wherever its boat was left" (
+  seed: Int,
+  index: CourseIndex,
+  who: RivalIndex,
+  blunders: Blunders,
+) {
+  set_time_limit(120s)
+  var race = Race.new(courses[index], seed), rival = crew.rivals[who]
+  for id in 0..race.entries.size {
+    if id != rival.id { race.retire(id) }
+  }
+
+  for (key, ticks) in blunders {
+    for _ in 0..ticks {
+      rival.sail(edit race)
+      race.advance()
+    }
+
+    for _ in 0..5 { race.command(rival.id, key) }
+    for _ in 0..ticks { race.advance() }
+  }
+
+  _ = sail_to_the_end(edit race, [rival])
+}
