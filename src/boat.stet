@@ -88,8 +88,8 @@ fn turn_to_other_tack(heading: Bearing, wind_from: Bearing) -> Int {
   if tack_of(heading, wind_from) is :starboard { toward_wind } else { -toward_wind }
 }
 
-// Sails for one tick.
-pub fn Boat.sail(edit self, air: Air) {
+// Sails for one tick. A boat that's serving a penalty lets its sail flap.
+pub fn Boat.sail(edit self, air: Air, is_penalized: Bool = false) {
   // A boat only speeds up while it's below the gauge's best, and never past it.
   claim @speed <= max(old @speed, @best_possible_speed(air))
   claim @place.distance_to_shore() >= 0
@@ -100,7 +100,8 @@ pub fn Boat.sail(edit self, air: Air) {
 
   // The rudder is a brake, which takes a thousandth of the speed for each degree of turn.
   braked = @speed - @speed * turn.abs() / 1000
-  @speed = approach(braked, settled_speed(wind_angle(@heading, air.from), air.speed(), @sheet))
+  driven = settled_speed(wind_angle(@heading, air.from), air.speed(), @sheet)
+  @speed = approach(braked, if is_penalized { 0 } else { driven })
 
   // A boat that meets the shore slides along it.
   ahead = @place.moved(@heading, @speed / ticks_per_second)

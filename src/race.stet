@@ -6,6 +6,7 @@ import ./course { Course, Gate }
 import ./curve { best_upwind_angle, knot }
 import ./geometry { Point, at_meters }
 import ./progress { Goal, Progress }
+import ./right_of_way { Rule, contact_distance, duty }
 import ./wind { Air, Weather }
 
 pub const fleet_size = 6
@@ -15,7 +16,28 @@ pub const countdown = 15s
 
 pub type Status = racing | finished(Duration) | retired
 
-pub data Entry { boat: Boat, progress: Progress = Progress.new(), status: Status = :racing }
+const penalty_time = 3s
+
+// A boat can't foul or be fouled again for this long, which lets it get clear.
+const grace_time = 7s
+
+// Touching a boat that had right of way.
+pub data Foul { against: BoatId, rule: Rule, at: Duration }
+
+pub data Entry {
+  boat: Boat,
+  progress: Progress = Progress.new(),
+  status: Status = :racing,
+  last_foul: Foul? = none,
+}
+
+pub fn Entry.is_penalized(self, clock: Duration) -> Bool {
+  @last_foul is some(foul) and clock < foul.at + penalty_time
+}
+
+pub fn Entry.is_under_rules(self, clock: Duration) -> Bool {
+  @status is :racing and not (@last_foul is some(foul) and clock < foul.at + grace_time)
+}
 
 pub type Race {
   pub readonly course: Course,
@@ -73,11 +95,45 @@ pub fn Race.advance(edit self) {
 
   @weather.advance(tick)
   @clock += tick
+
+  // Every foul is found before any is recorded, for the same reason.
+  fouls = List.filled_by(fleet_size, id => @foul_by(id))
+  for id, found in fouls {
+    if found is not none { @entries[id].last_foul = found }
+  }
+}
+
+// The rule that makes one boat keep clear of another right now, if there is one.
+pub fn Race.duty(self, id: BoatId, other: BoatId) -> Rule? {
+  if id == other
+      or not @entries[id].is_under_rules(@clock)
+      or not @entries[other].is_under_rules(@clock) {
+    return none
+  }
+
+  duty(@entries[id].boat, @entries[other].boat, @weather.direction)
+}
+
+fn Race.foul_by(self, id: BoatId) -> Foul? {
+  // Only a boat that touched another, and had to give way to it, has fouled.
+  claim if result is some(foul) {
+    @entries[id].boat.place.is_within(contact_distance, @entries[foul.against].boat.place)
+      and duty(@entries[id].boat, @entries[foul.against].boat, @weather.direction) == foul.rule
+  }
+
+  for other in 0..fleet_size {
+    is_touching = @entries[id].boat.place.is_within(contact_distance, @entries[other].boat.place)
+    if is_touching and @duty(id, other) is some(rule) {
+      return Foul { against: other, rule, at: @clock }
+    }
+  }
+
+  none
 }
 
 fn Entry.sail(edit self, course: Course, air: Air, clock: Duration) {
   from = @boat.place
-  @boat.sail(air)
+  @boat.sail(air, @is_penalized(clock))
   @progress = @progress.after_move(course, from, @boat.place, gun_has_fired: clock >= 0s)
   if @progress.has_finished {
     @status = :finished(clock + time_to_reach(course.finish, from, @boat.place))

@@ -42,6 +42,14 @@ test "a boat in another's shadow falls behind" {
   expect covered.entries[0].boat.place.x > alone.entries[0].boat.place.x + meter
 }
 
+// A foul names the other boat by its number, which is swapped too.
+fn renumbered(entry: Entry) -> Entry {
+  Entry {
+    ..entry,
+    last_foul: entry.last_foul.map(foul => Foul { ..foul, against: 1 - foul.against }),
+  }
+}
+
 test "two boats that swap places and keys swap their tracks" (
   seed: Int,
   keys: List<(Bool, Command)>,
@@ -53,7 +61,8 @@ test "two boats that swap places and keys swap their tracks" (
     swapped.command(if is_first { 1 } else { 0 }, key)
     race.run_for(300ms)
     swapped.run_for(300ms)
-    expect race.entries[0] == swapped.entries[1] and race.entries[1] == swapped.entries[0]
+    expect race.entries[0] == renumbered(swapped.entries[1])
+    expect race.entries[1] == renumbered(swapped.entries[0])
   }
 }
 
@@ -85,4 +94,30 @@ test "a boat on a later leg is ahead, and one that retires is last" {
   race.skip_to_last_leg(3)
   race.retire(0)
   expect race.order() == [3, 2, 1, 0, 4, 5]
+}
+
+test "when port meets starboard, only port is penalized, and only once" {
+  (port_id, starboard_id) = each((0, 1), (1, 0))
+  var boats = List.filled(2, close_hauled_at(at_meters(100, 54)))
+  boats[port_id] = Boat.new(at_meters(100, 46), 315, speed: 7 * knot, sheet: 0)
+  var race = race_between(boats)
+  race.run_for(1500ms)
+  foul = race.entries[port_id].last_foul else panic("they should have touched")
+  expect foul.against == starboard_id and foul.rule == :port_tack
+
+  race.run_for(2s)
+  expect race.entries[port_id].boat.speed < 2 * knot
+  expect race.entries[starboard_id].boat.speed > 5 * knot
+
+  race.run_for(8s)
+  expect race.entries[port_id].boat.speed > 5 * knot
+  expect race.entries[port_id].last_foul == foul and race.entries[starboard_id].last_foul is none
+}
+
+test "a boat that has left the water can't be fouled" {
+  var race =
+    race_between([Boat.new(at_meters(100, 50), 315, 0, 0), close_hauled_at(at_meters(100, 51))])
+  race.retire(1)
+  race.advance()
+  expect race.entries[0].last_foul is none
 }

@@ -1,0 +1,99 @@
+// Which of two boats has to keep clear of the other.
+import ./boat { Boat, tack_of }
+import ./geometry { Bearing, Point, meter }
+
+// Boats that come this close have touched.
+pub const contact_distance = 3 * meter
+
+// `reason` is said to the boat that has to give way.
+pub table Rule | reason: Str {
+  port_tack    | "you're on port tack"
+  astern       | "you're coming from behind"
+  windward     | "you're to windward"
+}
+
+// The rule that makes `boat` keep clear of `other`, if it has to.
+pub fn duty(boat: Boat, other: Boat, wind_from: Bearing) -> Rule? {
+  // Starboard tack always has right of way over port.
+  claim if tack_of(boat.heading, wind_from) != tack_of(other.heading, wind_from) {
+    result == if tack_of(boat.heading, wind_from) is :port { some(Rule.port_tack) } else { none }
+  }
+
+  tack = tack_of(boat.heading, wind_from)
+  if tack != tack_of(other.heading, wind_from) {
+    return if tack is :port { :port_tack } else { none }
+  }
+
+  if is_astern(boat, other) != is_astern(other, boat) {
+    return if is_astern(boat, other) { :astern } else { none }
+  }
+
+  if windwardness(boat.place, wind_from) > windwardness(other.place, wind_from) {
+    :windward
+  } else {
+    none
+  }
+}
+
+// Astern is anywhere within 45 degrees of the other boat's wake.
+fn is_astern(boat: Boat, other: Boat) -> Bool {
+  offset = other.place.offset_to(boat.place, facing: other.heading)
+  -offset.ahead > offset.right.abs()
+}
+
+// The coordinates settle a tie, so that two boats are never level.
+fn windwardness(place: Point, wind_from: Bearing) -> (Int, Int, Int) {
+  (Point { x: 0, y: 0 }.offset_to(place, facing: wind_from).ahead, place.x, place.y)
+}
+
+// Two boats never both have to give way, and one of them does unless they're in the very same spot.
+pub fn exactly_one_gives_way(first: Boat, second: Boat, wind_from: Bearing) -> Bool {
+  claim result
+
+  first_must = duty(first, second, wind_from) is not none
+  second_must = duty(second, first, wind_from) is not none
+  first_must != second_must or (first.place == second.place and not first_must)
+}
+
+// Whether `boat`, if it sailed on `heading`, would come within `margin` of `other` in this time.
+pub fn is_converging(
+  boat: Boat,
+  heading: Bearing,
+  other: Boat,
+  margin: Int,
+  time: Duration,
+) -> Bool {
+  if not boat.place.is_within(margin + (boat.speed + other.speed) * time.ms() / 1000, other.place) {
+    return false
+  }
+
+  for ms in 250..=time.ms() by 250 {
+    place = boat.place.moved(heading, boat.speed * ms / 1000)
+    if place.is_within(margin, other.place.moved(other.heading, other.speed * ms / 1000)) {
+      return true
+    }
+  }
+
+  false
+}
+
+fn sailing(x: Int, y: Int, heading: Bearing) -> Boat {
+  Boat.new(geometry.at_meters(x, y), heading, speed: 4 * meter, sheet: 0)
+}
+
+test "port gives way to starboard, a boat astern to one ahead, and windward to leeward" {
+  (giver, holder, rule) = each(
+    (sailing(50, 48, 315), sailing(50, 50, 225), Rule.port_tack),
+    (sailing(48, 50, 90), sailing(50, 50, 90), Rule.astern),
+    (sailing(52, 52, 225), sailing(50, 50, 225), Rule.astern),
+    (sailing(48, 52, 225), sailing(50, 50, 225), Rule.windward),
+  )
+  expect duty(giver, holder, 270) == rule and duty(holder, giver, 270) is none
+}
+
+test "boats converge only if they'd reach the same water at the same time" {
+  (port, starboard) = (sailing(50, 44, 315), sailing(50, 56, 225))
+  expect is_converging(port, 315, starboard, contact_distance, 3s)
+  expect not is_converging(port, 315, starboard, contact_distance, 1s)
+  expect not is_converging(port, 0, sailing(42, 48, 225), contact_distance, 3s)
+}
