@@ -20,6 +20,9 @@ const max_queued_turn = 30
 // Each tick closes this fraction of the gap between a boat's speed and the one it would settle at.
 const ticks_to_settle = 30
 
+// A boat counts as tacking for this long after it turns through the wind.
+const tacking_time = 1500ms
+
 // All that a sailor can do. `tack` gybes if the boat is sailing downwind.
 pub type Command = steer_left | steer_right | trim_in | ease | tack
 
@@ -33,6 +36,8 @@ pub type Boat {
   pub readonly sheet: Sheet,
   // The degrees to the right that it has been told to turn, and hasn't yet.
   pub readonly queued_turn: Int = 0,
+  // How much longer it counts as tacking or gybing.
+  pub readonly tacking_for: Duration = 0s,
 }
 
 pub fn Boat.new(place: Point, heading: Bearing, speed: Size, sheet: Sheet) -> Boat {
@@ -57,6 +62,8 @@ pub fn Side.other(self) -> Side {
 
 // Where it will point once it has finished turning.
 pub fn Boat.aim(self) -> Bearing { turned(@heading, @queued_turn) }
+
+pub fn Boat.is_tacking(self) -> Bool { @tacking_for > 0s }
 
 // This is negative if the sail is too far in.
 pub fn Boat.notches_too_far_out(self, air: Air) -> Int {
@@ -95,6 +102,8 @@ pub fn Boat.sail(edit self, air: Air, is_penalized: Bool = false) {
   claim @place.distance_to_shore() >= 0
 
   turn = @queued_turn.clamp(-degrees_per_tick, degrees_per_tick)
+  changes_tack = tack_of(turned(@heading, turn), air.from) != tack_of(@heading, air.from)
+  @tacking_for = if changes_tack { tacking_time } else { max(@tacking_for - tick, 0s) }
   @heading = turned(@heading, turn)
   @queued_turn -= turn
 

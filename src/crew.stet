@@ -43,7 +43,7 @@ pub const rivals: List<Rival> = [
     patience: 30,
     gust_hunger: 40,
     reaction: 500ms,
-    caution: 400ms,
+    caution: 800ms,
   }),
   // Dee hates to tack, and sails out to the corners.
   Rival.new(4, Habits {

@@ -35,6 +35,13 @@ fn around(mark: Mark, place: Point) -> Waypoint {
   Waypoint { bearing, distance }
 }
 
+// Whether this heading would soon take a boat past the buoy on the wrong side.
+pub fn spoils_rounding(mark: Mark, place: Point, heading: Bearing) -> Bool {
+  buoy = place.offset_to(mark.place, facing: heading)
+  room = if mark.leave_to is :port { -buoy.right } else { buoy.right }
+  place.is_within(2 * rounding_radius, mark.place) and buoy.ahead > -meter and room < meter
+}
+
 // Heads for the nearest safe part of the line, or back behind it if the boat is on the wrong side.
 fn across(line: Gate, place: Point) -> Waypoint {
   along_line = line.left.bearing_to(line.right)

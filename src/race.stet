@@ -4,7 +4,7 @@ import random
 import ./boat { Boat, Command, heading_on, tick }
 import ./course { Course, Gate }
 import ./curve { best_upwind_angle, knot }
-import ./geometry { Point, at_meters }
+import ./geometry { Point, at_meters, meter }
 import ./progress { Goal, Progress }
 import ./right_of_way { Rule, contact_distance, duty }
 import ./wind { Air, Weather }
@@ -112,6 +112,16 @@ pub fn Race.duty(self, id: BoatId, other: BoatId) -> Rule? {
   }
 
   duty(@entries[id].boat, @entries[other].boat, @weather.direction)
+}
+
+// The other boats that are near enough to meet this one soon, and that it could foul.
+pub fn Race.neighbors(self, id: BoatId) -> List<BoatId> {
+  place = @entries[id].boat.place
+  List.filled_by(fleet_size, other => BoatId(other)).filter(other => {
+    other != id
+      and @entries[other].is_under_rules(@clock)
+      and place.is_within(35 * meter, @entries[other].boat.place)
+  })
 }
 
 fn Race.foul_by(self, id: BoatId) -> Foul? {

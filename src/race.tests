@@ -1,5 +1,4 @@
 import ./course { courses }
-import ./geometry { meter }
 
 fn Race.run_for(edit self, time: Duration) {
   for _ in 0..time.ms() / tick.ms() { @advance() }

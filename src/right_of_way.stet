@@ -1,12 +1,14 @@
 // Which of two boats has to keep clear of the other.
 import ./boat { Boat, tack_of }
 import ./geometry { Bearing, Point, meter }
+import ./wind
 
 // Boats that come this close have touched.
 pub const contact_distance = 3 * meter
 
 // `reason` is said to the boat that has to give way.
 pub table Rule | reason: Str {
+  tacking      | "you've only just tacked"
   port_tack    | "you're on port tack"
   astern       | "you're coming from behind"
   windward     | "you're to windward"
@@ -14,9 +16,18 @@ pub table Rule | reason: Str {
 
 // The rule that makes `boat` keep clear of `other`, if it has to.
 pub fn duty(boat: Boat, other: Boat, wind_from: Bearing) -> Rule? {
-  // Starboard tack always has right of way over port.
-  claim if tack_of(boat.heading, wind_from) != tack_of(other.heading, wind_from) {
+  // Nobody wins right of way by tacking under another boat's bow.
+  claim if boat.is_tacking() and not other.is_tacking() { result == Rule.tacking }
+
+  // Between boats that have settled on their tacks, starboard has right of way over port.
+  claim if not boat.is_tacking()
+      and not other.is_tacking()
+      and tack_of(boat.heading, wind_from) != tack_of(other.heading, wind_from) {
     result == if tack_of(boat.heading, wind_from) is :port { some(Rule.port_tack) } else { none }
+  }
+
+  if boat.is_tacking() != other.is_tacking() {
+    return if boat.is_tacking() { :tacking } else { none }
   }
 
   tack = tack_of(boat.heading, wind_from)
@@ -55,26 +66,16 @@ pub fn exactly_one_gives_way(first: Boat, second: Boat, wind_from: Bearing) -> B
   first_must != second_must or (first.place == second.place and not first_must)
 }
 
-// Whether `boat`, if it sailed on `heading`, would come within `margin` of `other` in this time.
-pub fn is_converging(
-  boat: Boat,
-  heading: Bearing,
-  other: Boat,
-  margin: Int,
-  time: Duration,
-) -> Bool {
-  if not boat.place.is_within(margin + (boat.speed + other.speed) * time.ms() / 1000, other.place) {
-    return false
-  }
-
+// How near `boat` would come to `other` in this time, if it sailed on `heading`.
+pub fn closest_approach(boat: Boat, heading: Bearing, other: Boat, time: Duration) -> Int {
+  var closest = Int.max_value()
   for ms in 250..=time.ms() by 250 {
     place = boat.place.moved(heading, boat.speed * ms / 1000)
-    if place.is_within(margin, other.place.moved(other.heading, other.speed * ms / 1000)) {
-      return true
-    }
+    closest =
+      min(closest, place.distance_to(other.place.moved(other.heading, other.speed * ms / 1000)))
   }
 
-  false
+  closest
 }
 
 fn sailing(x: Int, y: Int, heading: Bearing) -> Boat {
@@ -91,9 +92,20 @@ test "port gives way to starboard, a boat astern to one ahead, and windward to l
   expect duty(giver, holder, 270) == rule and duty(holder, giver, 270) is none
 }
 
-test "boats converge only if they'd reach the same water at the same time" {
+test "a boat that has just tacked onto starboard has to wait for its rights" {
+  air = wind.Air { from: 270, clean_speed: 7 * meter }
+  var tacker = sailing(50, 50, 315)
+  tacker.obey(:tack, air.from)
+  for _ in 0..20 { tacker.sail(air) }
+  expect tacker.heading == 225 and duty(tacker, sailing(50, 40, 315), air.from) == :tacking
+
+  for _ in 0..20 { tacker.sail(air) }
+  expect duty(tacker, sailing(50, 40, 315), air.from) is none
+}
+
+test "boats come close only if they'd reach the same water at the same time" {
   (port, starboard) = (sailing(50, 44, 315), sailing(50, 56, 225))
-  expect is_converging(port, 315, starboard, contact_distance, 3s)
-  expect not is_converging(port, 315, starboard, contact_distance, 1s)
-  expect not is_converging(port, 0, sailing(42, 48, 225), contact_distance, 3s)
+  expect closest_approach(port, 315, starboard, 3s) < contact_distance
+  expect closest_approach(port, 315, starboard, 1s) > contact_distance
+  expect closest_approach(port, 315, sailing(42, 48, 225), 3s) > contact_distance
 }

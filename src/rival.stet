@@ -1,9 +1,11 @@
 // A computer sailor. It sees what the player could see, and presses the player's keys.
 import ./boat { Boat, Command, Side, degrees_per_key, heading_on, tack_of, tick, wind_angle }
-import ./curve { Sheet, WindAngle, best_speed, ideal_sheet, max_sheet }
-import ./geometry { Bearing, meter, nearest, turn_between }
+import ./course { Mark }
+import ./curve { Sheet, WindAngle, best_speed, ideal_sheet, max_sheet, no_go_angle }
+import ./geometry { Bearing, meter, nearest, turn_between, turned }
 import ./pilot { Waypoint }
 import ./race { BoatId, Race }
+import ./right_of_way { closest_approach }
 import ./wind { Air }
 
 // Rivals differ only in their habits.
@@ -29,17 +31,28 @@ const final_approach = 35 * meter
 const gust_lookahead = 25 * meter
 const shore_lookahead = 10 * meter
 
+const safe_distance = 5 * meter
+const traffic_lookahead = 2s
+
+// The swerves that a rival tries, in degrees, when it has to give way.
+const swerves = [0, 10, -10, 20, -20, 35, -35, 50, -50, 70, -70]
+
+data Neighbor { boat: Boat, has_right_of_way: Bool }
+
 // All that a rival knows. The only wind direction here is the one at its own boat, now.
 data Sight {
   boat: Boat,
   air: Air,
   waypoint: Waypoint,
   marks_rounded: Size,
+  // The mark that it last rounded and the next one, where it has those.
+  marks: List<Mark>,
   // The time until the gun and the distance to the line, during the countdown.
   approach: (Duration, Int)?,
   // How dark the water looks ahead on each tack, as `Air.gust` measures it.
   gust_on_port: Int,
   gust_on_starboard: Int,
+  traffic: List<Neighbor>,
 }
 
 pub type Rival {
@@ -69,12 +82,14 @@ fn Rival.look(self, race: Race) -> Sight? {
     race.weather.air_at(place.moved(heading_on(tack, angle, air.from), gust_lookahead), []).gust()
   })
 
+  rounded = entry.progress.marks_rounded
   distance_to_line = place.offset_to(line.left, facing: line.forward()).ahead
   Sight {
     boat: entry.boat,
     air,
     waypoint,
-    marks_rounded: entry.progress.marks_rounded,
+    marks_rounded: rounded,
+    marks: [rounded - 1, rounded].filter_map(index => race.course.marks.get(index)),
     approach: if race.gun_has_fired() or distance_to_line < 0 {
       none
     } else {
@@ -82,6 +97,10 @@ fn Rival.look(self, race: Race) -> Sight? {
     },
     gust_on_port: gusts[0],
     gust_on_starboard: gusts[1],
+    traffic: race.neighbors(@id).map(other => Neighbor {
+      boat: race.entries[other].boat,
+      has_right_of_way: race.duty(@id, other) is not none,
+    }),
   }
 }
 
@@ -93,10 +112,8 @@ fn Rival.react(edit self, sight: Sight) -> Command? {
   if sight.marks_rounded != @marks_rounded or sight.approach is not none { @time_on_tack = 0s }
   @marks_rounded = sight.marks_rounded
 
-  heading = @choose_heading(sight)
-  if tack_of(heading, sight.air.from) != tack_of(sight.boat.aim(), sight.air.from) {
-    @time_on_tack = 0s
-  }
+  heading = sight.keep_clear(@choose_heading(sight))
+  if sight.is_other_tack(heading) { @time_on_tack = 0s }
 
   key = try @key_for(sight, heading)
   @time_since_key = 0s
@@ -141,6 +158,40 @@ fn Sight.runs_aground(self, heading: Bearing) -> Bool {
   @boat.place.moved(heading, shore_lookahead).distance_to_shore() < 0
 }
 
+// The heading that it wants if that's clear of the traffic, or else the first that is, or else the
+// one that leaves the most room. It never stops to wait, since that could last forever.
+fn Sight.keep_clear(self, wanted: Bearing) -> Bearing {
+  if @room_on(wanted) >= safe_distance { return wanted }
+
+  // It puts off a tack that would cause a foul.
+  base = if @is_other_tack(wanted) { @boat.aim() } else { wanted }
+  choices = swerves.map(swerve => turned(base, swerve)).filter(heading => {
+    wind_angle(heading, @air.from) > no_go_angle + 10
+      and not @runs_aground(heading)
+      and not @marks.any(mark => pilot.spoils_rounding(mark, @boat.place, heading))
+  })
+
+  choices.max_by(heading => @room_on(heading)) else wanted
+}
+
+fn Sight.is_other_tack(self, heading: Bearing) -> Bool {
+  tack_of(heading, @air.from) != tack_of(@boat.aim(), @air.from)
+}
+
+// How near it would come to a boat that it has to keep clear of, up to `safe_distance`. If it
+// tacks, that's every boat.
+fn Sight.room_on(self, heading: Bearing) -> Int {
+  is_tacking = tack_of(heading, @air.from) != tack_of(@boat.heading, @air.from)
+  var room = safe_distance
+  for other in @traffic {
+    if is_tacking or other.has_right_of_way {
+      room = min(room, closest_approach(@boat, heading, other.boat, traffic_lookahead))
+    }
+  }
+
+  room
+}
+
 // Before the gun, it lets the sail out by a notch for each second that it's early.
 fn Rival.choose_sheet(self, sight: Sight) -> Sheet {
   ideal = ideal_sheet(wind_angle(sight.boat.aim(), sight.air.from))
@@ -157,7 +208,7 @@ fn Rival.key_for(self, sight: Sight, heading: Bearing) -> Command? {
   (aim, wind_from) = (sight.boat.aim(), sight.air.from)
   turn = turn_between(aim, heading)
   steer: Command = if turn < 0 { :steer_left } else { :steer_right }
-  is_mirrored = tack_of(aim, wind_from) != tack_of(heading, wind_from)
+  is_mirrored = sight.is_other_tack(heading)
     and (wind_angle(aim, wind_from) <= 90) == (wind_angle(heading, wind_from) <= 90)
   if is_mirrored and turn.abs() > 45 { return :tack }
 

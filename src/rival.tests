@@ -12,9 +12,11 @@ fn beating_in(air: Air) -> Sight {
     air,
     waypoint: Waypoint { bearing: 270, distance: 120 * meter },
     marks_rounded: 0,
+    marks: [],
     approach: none,
     gust_on_port: 0,
     gust_on_starboard: 0,
+    traffic: [],
   }
 }
 
@@ -49,6 +51,28 @@ test "a rival tacks before it reaches the shore" {
   }
 
   expect key_when_settled(sight) == :tack
+}
+
+test "a rival on port bears away to pass behind a boat on starboard" {
+  crossing = Sight {
+    ..beating_in(wind_from(270)),
+    boat: Boat.new(at_meters(150, 50), 315, 7 * knot, 0),
+    traffic: [
+      Neighbor { boat: Boat.new(at_meters(150, 60), 225, 7 * knot, 0), has_right_of_way: true },
+    ],
+  }
+
+  expect key_when_settled(crossing) == :steer_right
+  expect key_when_settled(Sight { ..crossing, traffic: [] }) is none
+}
+
+test "a rival that's headed doesn't tack into the boat beside it" {
+  beside = Neighbor {
+    boat: Boat.new(at_meters(148, 63), 210, 7 * knot, 0),
+    has_right_of_way: false,
+  }
+
+  expect key_when_settled(Sight { ..beating_in(wind_from(255)), traffic: [beside] }) is none
 }
 
 // Watches one boat for signs that it's stalled or circling.
