@@ -1,20 +1,41 @@
 // The state of the game, and what the player and the clock can do to it. It knows nothing about the
 // screen.
+import random
 import ./boat { Command }
 import ./course { courses }
 import ./crew { player }
 import ./race { Race }
 import ./rival { Rival }
+import ./series { Series, race_count }
 
-pub type Phase = sailing | paused
+// Once the player is off the water, the rivals sail the rest of the race this many times as fast.
+const speed_after_finishing = 5
+const speed_after_retiring = 60
+
+pub type Phase = briefing | sailing | paused | results
 
 pub type App {
+  pub readonly phase: Phase = :briefing,
   pub readonly race: Race,
-  pub readonly phase: Phase = :sailing,
+  pub readonly race_index: Size = 0,
+  pub readonly series: Series = Series.new(),
   rivals: List<Rival> = crew.rivals,
+  // Gives each race its seed.
+  rng: random.Rng,
+}
+  // Each race is scored once, when it ends.
+  claim @series.outcomes.size == @race_index + if @phase is :results { 1 } else { 0 }
+  claim @race_index < race_count
+
+pub fn App.new(seed: Int) -> App {
+  var rng = random.new(seed)
+  race = lay_race(0, edit rng)
+  App { race, rng }
 }
 
-pub fn App.new(seed: Int) -> App { App { race: Race.new(courses[0], seed) } }
+fn lay_race(index: Size, edit rng: random.Rng) -> Race {
+  Race.new(courses[index], rng.below(Int.max_value()))
+}
 
 pub fn App.command(edit self, command: Command) {
   claim if old @phase is not :sailing { identical(self, old self) }
@@ -25,14 +46,47 @@ pub fn App.command(edit self, command: Command) {
 pub fn App.toggle_pause(edit self) {
   claim identical(@race, old @race)
 
-  @phase = if @phase is :paused { :sailing } else { :paused }
+  if @phase is :sailing { @phase = :paused } else if @phase is :paused { @phase = :sailing }
 }
 
-// Lets one tick pass.
+// This works only during a pause, so that a stray key can't end a race.
+pub fn App.retire(edit self) {
+  if @phase is not :paused { return }
+  @race.retire(player)
+  @phase = :sailing
+}
+
+// Goes on from a briefing, a pause or the results. A new series follows the last race.
+pub fn App.proceed(edit self) {
+  if @phase is not :results {
+    @phase = :sailing
+    return
+  }
+
+  index = if @series.is_over() { 0 } else { @race_index + 1 }
+  @race = lay_race(index, edit @rng)
+  if index == 0 { @series = Series.new() }
+  (@race_index, @rivals, @phase) = (index, crew.rivals, :briefing)
+}
+
+// Lets one tick of real time pass.
 pub fn App.advance(edit self) {
   claim if old @phase is not :sailing { identical(self, old self) }
 
   if @phase is not :sailing { return }
-  for edit rival in @rivals { rival.sail(edit @race) }
-  @race.advance()
+  ticks = match @race.entries[player].status {
+    :racing => 1
+    :finished(_) => speed_after_finishing
+    :retired => speed_after_retiring
+  }
+
+  for _ in 0..ticks {
+    for edit rival in @rivals { rival.sail(edit @race) }
+    @race.advance()
+  }
+
+  if @race.is_over() {
+    @series.record(@race.entries.map(entry => entry.status))
+    @phase = :results
+  }
 }

@@ -12,6 +12,8 @@ import ./wind { Air, Weather }
 pub const fleet_size = 6
 pub type BoatId = Int where 0 <= it < fleet_size
 
+pub fn boat_ids() -> List<BoatId> { List.filled_by(fleet_size, id => BoatId(id)) }
+
 pub const countdown = 15s
 
 pub type Status = racing | finished(Duration) | retired
@@ -117,7 +119,7 @@ pub fn Race.duty(self, id: BoatId, other: BoatId) -> Rule? {
 // The other boats that are near enough to meet this one soon, and that it could foul.
 pub fn Race.neighbors(self, id: BoatId) -> List<BoatId> {
   place = @entries[id].boat.place
-  List.filled_by(fleet_size, other => BoatId(other)).filter(other => {
+  boat_ids().filter(other => {
     other != id
       and @entries[other].is_under_rules(@clock)
       and place.is_within(35 * meter, @entries[other].boat.place)
@@ -168,9 +170,7 @@ pub fn Race.destination(self, id: BoatId) -> Point? {
 }
 
 // The boats from first to last: finishers, then those still racing, and then those that retired.
-pub fn Race.order(self) -> List<BoatId> {
-  List.filled_by(fleet_size, id => BoatId(id)).sorted_by(id => @rank(id))
-}
+pub fn Race.order(self) -> List<BoatId> { boat_ids().sorted_by(id => @rank(id)) }
 
 fn Race.rank(self, id: BoatId) -> (Int, Int, Int) {
   entry = @entries[id]

@@ -3,6 +3,7 @@ import extra/term_ui as ui
 import extra/tui { Key, Style }
 import ./app { App }
 import ./boat { Command, tick }
+import ./cards
 import ./chart
 
 const key_help = "←→ steer   ↑ trim in   ↓ ease   space tack/gybe   p pause   q quit"
@@ -14,6 +15,7 @@ pub fn show(edit app: App) {
 
   ui.canvas((edit frame) => chart.draw(edit frame, app.race))
   ui.label(key_help, style: Style { dim: true })
+  cards.show(app)
 }
 
 table command_for(key: Key) -> Command? {
@@ -32,6 +34,8 @@ fn press(edit app: App, typed: Key) -> Bool {
   match key {
     :char('q') => ui.quit()
     :char('p') => app.toggle_pause()
+    :char('r') => app.retire()
+    :enter => app.proceed()
     else => app.command(command_for(key) else return false)
   }
 

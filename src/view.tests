@@ -5,14 +5,22 @@ import ./race
 
 const left = "\x1b[D"
 const right = "\x1b[C"
+const enter = "\r"
 const up = "\x1b[A"
 const down = "\x1b[B"
 
 type Game { app: App, session: ui.Session }
 
-fn Game.new(size: (Int, Int) = (80, 24)) -> Game {
+fn Game.at_briefing(size: (Int, Int) = (80, 24)) -> Game {
   var game = Game { app: App.new(1), session: ui.Session.new(size) }
   _ = game.screen()
+  game
+}
+
+// A game whose first countdown has just begun.
+fn Game.new(size: (Int, Int) = (80, 24)) -> Game {
+  var game = Game.at_briefing(size)
+  game.type_keys(enter)
   game
 }
 
@@ -75,4 +83,37 @@ test "nothing moves during a pause, and the race goes on after it" {
   game.type_keys("p")
   game.wait(100ms)
   expect game.app.race.clock == 100ms - race.countdown
+}
+
+test "the clock waits for the briefing to be read" {
+  var game = Game.at_briefing()
+  game.wait(200ms)
+  expect game.screen().contains("Race 1 of 3: Up and Back")
+    and game.screen().contains("1, 2 to port")
+  expect game.app.race.clock == 0s - race.countdown
+}
+
+test "r retires only during a pause" {
+  var game = Game.new()
+  game.type_keys("r")
+  expect game.app.race.entries[player].status is :racing
+  game.type_keys("pr")
+  expect game.app.race.entries[player].status is :retired
+}
+
+test "three races make a series, and then a new one begins" {
+  set_time_limit(120s)
+  var game = Game.at_briefing()
+  for number in 1..=3 {
+    expect game.screen().contains("Race {number} of 3")
+    game.type_keys(enter + "pr")
+    game.wait(5s)
+    row = game.screen().lines().first_where(line => line.contains("6  You"))
+      else panic("You aren't last")
+    expect row.contains("retired") and row.contains(" {7 * number} ")
+    expect game.screen().contains("wins the series") == (number == 3)
+    game.type_keys(enter)
+  }
+
+  expect game.screen().contains("Race 1 of 3") and game.app.series.outcomes.is_empty()
 }
