@@ -1,6 +1,7 @@
 // The picture of the race: the water with its gusts and shadows, the course and the boats.
 import extra/tui { Color, Frame, Style }
 import ./boat { Boat }
+import ./condition { noticeable_gust, noticeable_shadow }
 import ./course { Mark }
 import ./crew { player, sailors }
 import ./geometry { Bearing, meter, turned }
@@ -21,10 +22,6 @@ const water_colors: [Color; 6] = [
   :rgb(8, 46, 110),
   :rgb(4, 30, 94),
 ]
-
-// Less than these, in percent, is neither drawn nor named.
-pub const noticeable_gust = 12
-pub const noticeable_shadow = 8
 
 pub fn arrow(bearing: Bearing) -> Char {
   ['↑', '↗', '→', '↘', '↓', '↙', '←', '↖'][turned(bearing, 22) / 45]

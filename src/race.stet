@@ -65,6 +65,8 @@ pub fn Race.new(course: Course, seed: Int) -> Race {
 
 pub fn Race.gun_has_fired(self) -> Bool { @clock >= 0s }
 
+pub fn Race.seconds_to_gun(self) -> Int { (0s - @clock).ms().ceil_div(1000) }
+
 pub fn Race.is_over(self) -> Bool { @entries.all(entry => entry.status is not :racing) }
 
 pub fn Race.goal(self, id: BoatId) -> Goal { @entries[id].progress.goal(@course) }

@@ -5,6 +5,7 @@ import ./app { App }
 import ./boat { Command, tick }
 import ./cards
 import ./chart
+import ./instruments { panel_rows }
 
 const key_help = "←→ steer   ↑ trim in   ↓ ease   space tack/gybe   p pause   q quit"
 
@@ -13,7 +14,12 @@ pub fn show(edit app: App) {
   ui.intercept_keys(event => event is :key(key, :plain | :shift) and press(edit app, key))
   if app.phase is :sailing and ui.every("tick", tick) { app.advance() }
 
+  ui.styled_text(instruments.header(app.race, app.race_index + 1), wraps: false)
   ui.canvas((edit frame) => chart.draw(edit frame, app.race))
+  ui.canvas(
+    height: :fixed(panel_rows),
+    (edit frame) => instruments.draw_panel(edit frame, app.race),
+  )
   ui.label(key_help, style: Style { dim: true })
   cards.show(app)
 }

@@ -117,3 +117,19 @@ test "three races make a series, and then a new one begins" {
 
   expect game.screen().contains("Race 1 of 3") and game.app.series.outcomes.is_empty()
 }
+
+test "the instruments show the countdown, the trim and every boat" {
+  var game = Game.new()
+  for shown in [
+    "Gun in 15",
+    "Stay behind the line",
+    "in ○──●───── out  ↑ trim in",
+    "You  3.0 flapping",
+    "Eli  3.0",
+  ] {
+    expect game.screen().contains(shown)
+  }
+
+  game.type_keys(up + up + up)
+  expect game.screen().contains("in ●──────── out  good")
+}
