@@ -7,6 +7,7 @@ import ./crew { player }
 import ./race { Race }
 import ./rival { Rival }
 import ./series { Series, race_count }
+import ./wakes { Wakes }
 
 // Once the player is off the water, the rivals sail the rest of the race this many times as fast.
 const speed_after_finishing = 5
@@ -19,6 +20,7 @@ pub type App {
   pub readonly race: Race,
   pub readonly race_index: Size = 0,
   pub readonly series: Series = Series.new(),
+  pub readonly wakes: Wakes = Wakes.new(),
   rivals: List<Rival> = crew.rivals,
   // Gives each race its seed.
   rng: random.Rng,
@@ -66,7 +68,7 @@ pub fn App.proceed(edit self) {
   index = if @series.is_over() { 0 } else { @race_index + 1 }
   @race = lay_race(index, edit @rng)
   if index == 0 { @series = Series.new() }
-  (@race_index, @rivals, @phase) = (index, crew.rivals, :briefing)
+  (@race_index, @rivals, @wakes, @phase) = (index, crew.rivals, Wakes.new(), :briefing)
 }
 
 // Lets one tick of real time pass.
@@ -83,6 +85,7 @@ pub fn App.advance(edit self) {
   for _ in 0..ticks {
     for edit rival in @rivals { rival.sail(edit @race) }
     @race.advance()
+    @wakes.follow(@race)
   }
 
   if @race.is_over() {

@@ -1,12 +1,14 @@
 // The picture of the race: the water with its gusts and shadows, the course and the boats.
+import random
 import extra/tui { Color, Frame, Style }
 import ./boat { Boat }
 import ./condition { noticeable_gust, noticeable_shadow }
 import ./course { Mark }
 import ./crew { player, sailors }
-import ./geometry { Bearing, meter, turned }
+import ./geometry { Bearing, Point, lake_height, lake_width, meter, turned }
 import ./plot { Cell, Plot }
-import ./race { BoatId, Race }
+import ./race { BoatId, Race, countdown }
+import ./wakes { Wakes }
 import ./wind { Air }
 
 const shore = Style { background: :rgb(58, 84, 48) }
@@ -27,12 +29,20 @@ pub fn arrow(bearing: Bearing) -> Char {
   ['↑', '↗', '→', '↘', '↓', '↙', '←', '↖'][turned(bearing, 22) / 45]
 }
 
-pub fn draw(edit frame: Frame, race: Race) {
+pub fn draw(edit frame: Frame, race: Race, wakes: Wakes) {
   if frame.columns == 0 or frame.rows == 0 { return }
 
   sails = race.sails()
   var plot = Plot.new(frame.columns, frame.rows, place => water(race.weather.air_at(place, sails)))
+  draw_streaks(edit plot, race)
+  for ripple in wakes.ripples {
+    if race.entries[ripple.id].status is :racing {
+      plot.dot(ripple.place, sailors[ripple.id].color)
+    }
+  }
+
   draw_course(edit plot, race)
+  draw_countdown(edit plot, race)
   draw_fleet(edit plot, race)
   plot.paint(edit frame, shore)
 }
@@ -41,7 +51,7 @@ pub fn draw(edit frame: Frame, race: Race) {
 fn water(air: Air) -> Cell {
   background = water_colors[min(air.gust() / 6, water_colors.size - 1)]
   (glyph, color) = if air.shadow >= noticeable_shadow {
-    ('░', Color.rgb(150, 180, 200))
+    ('░', Color.rgb(104, 150, 190))
   } else if air.gust() >= noticeable_gust {
     ('~', Color.rgb(24, 84, 150))
   } else {
@@ -49,6 +59,37 @@ fn water(air: Air) -> Cell {
   }
 
   Cell { glyph, style: Style { color, background } }
+}
+
+const streak_count = 14
+const streak_life_ms = 3500
+
+// Streaks blow across the water to show the wind's direction. Each life of each one is a stream of
+// random numbers, so they need no state.
+fn draw_streaks(edit plot: Plot, race: Race) {
+  downwind = turned(race.weather.direction, 180)
+  for streak in 0..streak_count {
+    age_ms = (race.clock + countdown).ms() + streak * streak_life_ms / streak_count
+    var rng = random.stream(streak, age_ms / streak_life_ms)
+    born_at = Point { x: rng.below(lake_width), y: rng.below(lake_height) }
+    tail = born_at.moved(downwind, wind.base_speed * (age_ms % streak_life_ms) / 1000)
+    plot.dotted_line(tail, downwind, 10 * meter, meter, :rgb(84, 150, 206))
+  }
+}
+
+// It's beside the line, where the player is looking.
+fn draw_countdown(edit plot: Plot, race: Race) {
+  if race.clock >= 2s { return }
+  text: Text = if race.gun_has_fired() { " GO " } else { " {race.seconds_to_gun().zero_pad(2)} " }
+  style = Style {
+    color: ink,
+    background: if race.gun_has_fired() { :rgb(130, 255, 130) } else { :rgb(255, 255, 255) },
+    bold: true,
+  }
+
+  for index, glyph in text.char_list() {
+    plot.glyph(race.course.start.right, glyph, style, columns_right: index - 5)
+  }
 }
 
 // What the player has to sail to next is bright, and the rest is plain.
@@ -143,8 +184,8 @@ test arrow {
 
 test "the chart shows the marks, every boat, the gusts and the shadows" {
   var frame = Frame.new((120, 34))
-  draw(edit frame, Race.new(course.courses[1], 1))
-  for shown in ["1", "2", "3", "▲", "↙@", "A", "B", "C", "D", "E", "~", "░"] {
+  draw(edit frame, Race.new(course.courses[1], 1), Wakes.new())
+  for shown in ["1", "2", "3", "▲", "↙@", "A", "B", "C", "D", "E", "~", "░", " 15 "] {
     expect frame.text().contains(shown)
   }
 }

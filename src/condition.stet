@@ -43,7 +43,10 @@ pub fn condition_of(race: Race, id: BoatId) -> Condition? {
 fn sailing_condition(boat: Boat, air: Air) -> Condition? {
   angle = wind_angle(boat.heading, air.from)
   if boat.place.distance_to_shore() == 0 { return :ashore }
-  if boat.is_tacking() { return :tacking }
+  if boat.is_tacking() or tack_of(boat.aim(), air.from) != tack_of(boat.heading, air.from) {
+    return :tacking
+  }
+
   if angle <= no_go_angle { return :in_irons }
 
   // One notch costs less than a shadow does.

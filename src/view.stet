@@ -5,9 +5,12 @@ import ./app { App }
 import ./boat { Command, tick }
 import ./cards
 import ./chart
+import ./coach
 import ./instruments { panel_rows }
 
 const key_help = "←→ steer   ↑ trim in   ↓ ease   space tack/gybe   p pause   q quit"
+
+const alarm = Style { color: :white, background: :red, bold: true }
 
 // This runs again after every key or timer, so change the state only inside a handler.
 pub fn show(edit app: App) {
@@ -15,7 +18,9 @@ pub fn show(edit app: App) {
   if app.phase is :sailing and ui.every("tick", tick) { app.advance() }
 
   ui.styled_text(instruments.header(app.race, app.race_index + 1), wraps: false)
-  ui.canvas((edit frame) => chart.draw(edit frame, app.race))
+  ui.canvas((edit frame) => chart.draw(edit frame, app.race, app.wakes))
+  advice = coach.advice(app.race)
+  ui.label(advice.text, style: if advice.is_urgent { alarm } else { Style {} })
   ui.canvas(
     height: :fixed(panel_rows),
     (edit frame) => instruments.draw_panel(edit frame, app.race),

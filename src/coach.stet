@@ -1,0 +1,142 @@
+// One line of advice for the player, about whatever matters most.
+import ./boat { tack_of, wind_angle }
+import ./condition { Condition, condition_of }
+import ./crew { player, sailors }
+import ./curve { best_upwind_angle }
+import ./geometry { Bearing, turn_between }
+import ./pilot
+import ./race { Race }
+import ./right_of_way { closest_approach, contact_distance }
+import ./course
+
+const warning_time = 3s
+
+// A boat that points this many degrees from where it should is told which way to steer.
+const off_course = 35
+
+pub data Advice { text: Text, is_urgent: Bool = false }
+
+pub fn advice(race: Race) -> Advice {
+  entry = race.entries[player]
+  if entry.status is not :racing {
+    return Advice { text: "The others are finishing, speeded up." }
+  }
+
+  if rules_warning(race) is some(text) { return Advice { text, is_urgent: true } }
+
+  condition = condition_of(race, player)
+  if condition is some(trouble) and trouble is :too_early | :wrong_way | :ashore | :in_irons {
+    return Advice { text: remedy(trouble), is_urgent: true }
+  }
+
+  if not race.gun_has_fired() { return Advice { text: timing(race) } }
+
+  waypoint = pilot.waypoint(
+    entry.boat.place,
+    race.goal(player),
+    race.course.start,
+    race.course.finish,
+  ) else panic("a boat that's racing has somewhere to go")
+  if directions(entry.boat.aim(), waypoint.bearing, race.air_for(player).from) is some(text) {
+    return Advice { text }
+  }
+
+  Advice { text: if condition is some(known) { remedy(known) } else { "" } }
+}
+
+fn rules_warning(race: Race) -> Text? {
+  entry = race.entries[player]
+  if entry.is_penalized(race.clock) and entry.last_foul is some(foul) {
+    return "Penalty for touching {sailors[foul.against].name}: {foul.rule.reason}."
+  }
+
+  for other in race.neighbors(player) {
+    gap = closest_approach(entry.boat, entry.boat.aim(), race.entries[other].boat, warning_time)
+    if gap < contact_distance * 3 / 2 and race.duty(player, other) is some(rule) {
+      return "Keep clear of {sailors[other].name}: {rule.reason}."
+    }
+  }
+
+  none
+}
+
+fn timing(race: Race) -> Text {
+  (boat, line) = (race.entries[player].boat, race.course.start)
+  distance = boat.place.offset_to(line.left, facing: line.forward()).ahead
+  closing_speed =
+    boat.place.offset_to(boat.place.moved(boat.heading, boat.speed), facing: line.forward()).ahead
+  if closing_speed <= 0 {
+    return "You aren't nearing the line. ↑ speeds up, and ↓ slows down."
+  }
+
+  "At this speed you reach the line in {distance / closing_speed} s. ↑ speeds up, and ↓ slows down."
+}
+
+// There are none while the boat is making fair progress toward `wanted`.
+fn directions(heading: Bearing, wanted: Bearing, wind_from: Bearing) -> Text? {
+  angle = wind_angle(heading, wind_from)
+  if wind_angle(wanted, wind_from) < best_upwind_angle {
+    return if angle > best_upwind_angle + 20 {
+      "Your way lies upwind. Steer up to 45° from the wind."
+    } else {
+      none
+    }
+  }
+
+  turn = turn_between(heading, wanted)
+  is_other_tack = tack_of(wanted, wind_from) != tack_of(heading, wind_from)
+  if is_other_tack and angle < 90 and wind_angle(wanted, wind_from) < 70 {
+    return "You can get there on the other tack. Press space."
+  }
+
+  if turn.abs() < off_course { return none }
+  if turn < 0 { "Steer left ← to get there." } else { "Steer right → to get there." }
+}
+
+table remedy(condition: Condition) -> Str {
+  :penalty   => "Penalty! Your sail flaps for a moment."
+  :too_early => "You're over the line without a start. Go back behind it, and cross again."
+  :wrong_way => "Wrong side of the mark! Go back around it, and then follow the arc."
+  :ashore    => "You're scraping along the shore. Tack or steer away."
+  :tacking   => ""
+  :in_irons  => "You're pointing into the wind. Steer away from it, or press space."
+  :flapping  => "Your sail is flapping. Press ↑ to trim it in."
+  :stalled   => "Your sail is too tight. Press ↓ to ease it."
+  :bad_air   => "You're in another boat's wind shadow. Tack or steer clear."
+  :pinching  => "You're too close to the wind. Steer away from it, to 45°."
+  :gust      => "A gust! Stay in the dark water."
+  :lifted    => "The wind has swung your way. Steer up to 45°, and stay on this tack."
+  :headed    => "The wind has swung against you. The other tack gains more now."
+}
+
+test directions {
+  225, 280, 270 => none
+  180, 280, 270 => "Your way lies upwind. Steer up to 45° from the wind."
+  225, 316, 270 => "You can get there on the other tack. Press space."
+  225, 100, 270 => "Steer left ← to get there."
+  20, 90, 270   => "Steer right → to get there."
+  120, 90, 270  => none
+}
+
+test "a player who trims in too soon is told that they're over the line" {
+  var race = Race.new(course.courses[0], 1)
+  for id in 1..race.entries.size { race.retire(id) }
+  expect advice(race).text.starts_with("At this speed you reach the line in ")
+
+  for _ in 0..3 { race.command(player, :trim_in) }
+  while not race.gun_has_fired() { race.advance() }
+  expect advice(race) == Advice { text: remedy(:too_early), is_urgent: true }
+}
+
+test "a player who tacks into the fleet is warned, and then told why they're penalized" {
+  // With this seed the player is at the south end of the row, so port tack leads into the others.
+  var race = Race.new(course.courses[0], 3), told = List<Text>()
+  race.command(player, :tack)
+  for _ in 0..160 {
+    race.advance()
+    if advice(race).is_urgent { told.push(advice(race).text) }
+  }
+
+  expect told[0].starts_with("Keep clear of ")
+  expect told.any(text => text.starts_with("Penalty for touching "))
+}
