@@ -1,4 +1,4 @@
-// The cards that cover the water while the race isn't running.
+// The cards that cover the water before and after a race.
 import extra/term_ui as ui
 import extra/tui { Style }
 import ./app { App }
@@ -7,26 +7,27 @@ import ./race { BoatId }
 import ./series { points, race_count }
 import ./words
 
+// The lines are short, so that the card leaves the fleet in view on an 80-column screen.
 const primer = [
-  "You are the yellow boat, @. The dots show where you point.",
-  "The wind blows from the left, and you can't sail into it.",
-  "Zigzag at 45° to it, and press space to change sides.",
-  "Pull the sail in to go upwind, and ease it as you turn away.",
-  "Dark water is a gust. The haze behind a boat is bad air.",
-  "Cross the dotted line after the gun, and not before.",
+  "You are the yellow boat, @. Dots show your aim.",
+  "The wind is from the left. To sail against it,",
+  "zigzag at 45°, and press space to change tack.",
+  "Keep the sail's ● on the ○ of its gauge.",
+  "Dark water is a gust. Pale haze is bad air.",
+  "Give way if you're on port tack, tacking, behind",
+  "or to windward. Touching then costs a penalty.",
 ]
 
 pub fn show(app: App) {
   match app.phase {
-    :sailing => {}
+    :sailing | :paused => {}
     :briefing => briefing(app)
-    :paused => card("Paused", "p sail on   r retire from this race   q quit", :top_left, () => {})
     :results => results(app)
   }
 }
 
-fn card(title: Str, prompt: Str, placement: ui.Placement, body: fn()) {
-  ui.overlay(placement, () => ui.panel(title, padding: (1, 0), () => {
+fn card(title: Str, prompt: Str, body: fn()) {
+  ui.overlay(:center, () => ui.panel(title, padding: (1, 0), () => {
     body()
     ui.label(prompt, style: Style { bold: true })
   }))
@@ -36,14 +37,15 @@ fn briefing(app: App) {
   course = app.race.course
   numbers = course.marks.map(mark => "{mark.number}").join(", ")
   title = "Race {app.race_index + 1} of {race_count}: {course.name}"
-  card(title, "Press Enter to begin the countdown.", :center, () => {
+  card(title, "Press Enter to begin the countdown.", () => {
     if app.race_index == 0 {
       for line in primer { ui.label(line) }
       ui.label("")
     }
 
+    ui.label("Cross the dotted line after the gun.")
     ui.label("Leave marks {numbers} to {words.side_name(course.marks[0].leave_to)}.")
-    ui.label("Then finish across the line where you started.")
+    ui.label("Finish across the same line.")
     ui.label("")
   })
 }
@@ -51,22 +53,17 @@ fn briefing(app: App) {
 fn results(app: App) {
   series = app.series
   next = if series.is_over() { "a new series" } else { "the next race" }
-  card(
-    "After race {series.outcomes.size} of {race_count}",
-    "Press Enter for {next}.",
-    :center,
-    () => {
-      ui.label(verdict(app), style: Style { bold: true })
-      ui.label("")
-      races = List.filled_by(race_count, index => "  R{index + 1}").join("")
-      ui.label("   Boat  Last race{races}  Total", style: Style { dim: true })
-      for index, id in series.standings() {
-        ui.label(score_row(app, index + 1, id), style: Style { reverse: id == player })
-      }
+  card("After race {series.outcomes.size} of {race_count}", "Press Enter for {next}.", () => {
+    ui.label(verdict(app), style: Style { bold: true })
+    ui.label("")
+    races = List.filled_by(race_count, index => "  R{index + 1}").join("")
+    ui.label("   Boat  Last race{races}  Total", style: Style { dim: true })
+    for index, id in series.standings() {
+      ui.label(score_row(app, index + 1, id), style: Style { reverse: id == player })
+    }
 
-      ui.label("")
-    },
-  )
+    ui.label("")
+  })
 }
 
 fn verdict(app: App) -> Text {

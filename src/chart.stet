@@ -17,12 +17,12 @@ const ink: Color = :rgb(0, 0, 0)
 
 // From the usual wind to the strongest gust.
 const water_colors: [Color; 6] = [
-  :rgb(24, 104, 168),
-  :rgb(20, 92, 156),
-  :rgb(16, 78, 142),
-  :rgb(12, 62, 126),
-  :rgb(8, 46, 110),
-  :rgb(4, 30, 94),
+  :rgb(24, 106, 180),
+  :rgb(20, 92, 174),
+  :rgb(16, 76, 166),
+  :rgb(12, 56, 150),
+  :rgb(8, 40, 130),
+  :rgb(4, 26, 104),
 ]
 
 pub fn arrow(bearing: Bearing) -> Char {
@@ -41,6 +41,7 @@ pub fn draw(edit frame: Frame, race: Race, wakes: Wakes) {
     }
   }
 
+  if race.entries[player].status is :racing { draw_aim(edit plot, race.entries[player].boat) }
   draw_course(edit plot, race)
   draw_countdown(edit plot, race)
   draw_fleet(edit plot, race)
@@ -138,7 +139,6 @@ fn draw_way_around(edit plot: Plot, mark: Mark) {
 
 // The player is drawn last, so that nothing hides them.
 fn draw_fleet(edit plot: Plot, race: Race) {
-  if race.entries[player].status is :racing { draw_aim(edit plot, race.entries[player].boat) }
   afloat =
     race.order().filter(id => race.entries[id].status is :racing).sorted_by(id => id == player)
   for id in afloat { draw_badge(edit plot, id, race.entries[id].boat) }

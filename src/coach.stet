@@ -3,11 +3,11 @@ import ./boat { tack_of, wind_angle }
 import ./condition { Condition, condition_of }
 import ./crew { player, sailors }
 import ./curve { best_upwind_angle }
-import ./geometry { Bearing, turn_between }
+import ./geometry { Bearing, lake_width, turn_between }
 import ./pilot
 import ./race { Race }
 import ./right_of_way { closest_approach, contact_distance }
-import ./course
+import ./course { courses }
 
 const warning_time = 3s
 
@@ -31,16 +31,7 @@ pub fn advice(race: Race) -> Advice {
 
   if not race.gun_has_fired() { return Advice { text: timing(race) } }
 
-  waypoint = pilot.waypoint(
-    entry.boat.place,
-    race.goal(player),
-    race.course.start,
-    race.course.finish,
-  ) else panic("a boat that's racing has somewhere to go")
-  if directions(entry.boat.aim(), waypoint.bearing, race.air_for(player).from) is some(text) {
-    return Advice { text }
-  }
-
+  if navigation(race) is some(text) { return Advice { text } }
   Advice { text: if condition is some(known) { remedy(known) } else { "" } }
 }
 
@@ -65,11 +56,30 @@ fn timing(race: Race) -> Text {
   distance = boat.place.offset_to(line.left, facing: line.forward()).ahead
   closing_speed =
     boat.place.offset_to(boat.place.moved(boat.heading, boat.speed), facing: line.forward()).ahead
-  if closing_speed <= 0 {
-    return "You aren't nearing the line. ↑ speeds up, and ↓ slows down."
+  if closing_speed <= 0 { return "You aren't nearing the line." }
+
+  late_by = (1s * distance / closing_speed + race.clock).ms().floor_div(1000)
+  if late_by < 0 {
+    return "At this speed you'll be {-late_by} s early. Press ↓ to slow down."
   }
 
-  "At this speed you reach the line in {distance / closing_speed} s. ↑ speeds up, and ↓ slows down."
+  if late_by > 1 {
+    return "At this speed you'll be {late_by} s late. Press ↑ to speed up."
+  }
+
+  "At this speed you'll reach the line just after the gun."
+}
+
+fn navigation(race: Race) -> Text? {
+  (boat, goal, course) = (race.entries[player].boat, race.goal(player), race.course)
+
+  // Any part of a line will do.
+  ahead = boat.place.moved(boat.aim(), lake_width)
+  if goal is :start and course.start.is_passed(boat.place, ahead) { return none }
+  if goal is :finish and course.finish.is_passed(boat.place, ahead) { return none }
+
+  waypoint = try pilot.waypoint(boat.place, goal, course.start, course.finish)
+  directions(boat.aim(), waypoint.bearing, race.air_for(player).from)
 }
 
 // There are none while the boat is making fair progress toward `wanted`.
@@ -97,6 +107,7 @@ table remedy(condition: Condition) -> Str {
   :penalty   => "Penalty! Your sail flaps for a moment."
   :too_early => "You're over the line without a start. Go back behind it, and cross again."
   :wrong_way => "Wrong side of the mark! Go back around it, and then follow the arc."
+  :waiting   => ""
   :ashore    => "You're scraping along the shore. Tack or steer away."
   :tacking   => ""
   :in_irons  => "You're pointing into the wind. Steer away from it, or press space."
@@ -119,9 +130,9 @@ test directions {
 }
 
 test "a player who trims in too soon is told that they're over the line" {
-  var race = Race.new(course.courses[0], 1)
+  var race = Race.new(courses[0], 1)
   for id in 1..race.entries.size { race.retire(id) }
-  expect advice(race).text.starts_with("At this speed you reach the line in ")
+  expect advice(race).text.ends_with("late. Press ↑ to speed up.")
 
   for _ in 0..3 { race.command(player, :trim_in) }
   while not race.gun_has_fired() { race.advance() }
@@ -130,7 +141,7 @@ test "a player who trims in too soon is told that they're over the line" {
 
 test "a player who tacks into the fleet is warned, and then told why they're penalized" {
   // With this seed the player is at the south end of the row, so port tack leads into the others.
-  var race = Race.new(course.courses[0], 3), told = List<Text>()
+  var race = Race.new(courses[0], 3), told = List<Text>()
   race.command(player, :tack)
   for _ in 0..160 {
     race.advance()

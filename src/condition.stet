@@ -16,6 +16,7 @@ pub table Condition | label: Str  | is_good: Bool {
   penalty           | "penalty"   | false
   too_early         | "too early" | false
   wrong_way         | "wrong way" | false
+  waiting           | "waiting"   | true
   ashore            | "ashore"    | false
   tacking           | "turning"   | false
   in_irons          | "in irons"  | false
@@ -37,7 +38,10 @@ pub fn condition_of(race: Race, id: BoatId) -> Condition? {
   }
 
   if entry.progress.wrong_way_turns > 0 { return :wrong_way }
-  sailing_condition(entry.boat, race.air_for(id))
+
+  // Before the gun, a flapping sail is how a boat keeps from being early.
+  condition = sailing_condition(entry.boat, race.air_for(id))
+  if condition == :flapping and not race.gun_has_fired() { :waiting } else { condition }
 }
 
 fn sailing_condition(boat: Boat, air: Air) -> Condition? {

@@ -56,9 +56,9 @@ pub fn draw_panel(edit frame: Frame, race: Race) {
   }
 
   width = min((frame.columns - gauge_columns) / 2, 26)
-  if width <= 0 { return }
+  if width <= 1 { return }
   for index, id in race.order() {
-    var entry = Frame.new((width, 1))
+    var entry = Frame.new((width - 1, 1))
     entry.put_row(0, 0, fleet_entry(race, index + 1, id))
     frame.put_frame(gauge_columns + index / panel_rows * width, index % panel_rows, entry)
   }

@@ -11,7 +11,7 @@ import ./view
 
 // Race a dinghy around the buoys against computer rivals.
 data Options {
-  seed: Int?,  // repeat the weather of an earlier run with this number
+  seed: Int?,  // the same number always gives the same weather
 }
 
 Options is cli.Cli { seed as "--seed N" }

@@ -8,25 +8,51 @@ import ./chart
 import ./coach
 import ./instruments { panel_rows }
 
-const key_help = "←→ steer   ↑ trim in   ↓ ease   space tack/gybe   p pause   q quit"
+const key_help = "←→ steer  ↑ trim in  ↓ ease  space tack  p pause  q quit"
+const pause_help = " Paused.  p sail on  r retire from this race  q quit "
+
+// The gauges and the cards need this much room.
+const min_columns = 60
+const min_rows = 16
 
 const alarm = Style { color: :white, background: :red, bold: true }
 
 // This runs again after every key or timer, so change the state only inside a handler.
 pub fn show(edit app: App) {
   ui.intercept_keys(event => event is :key(key, :plain | :shift) and press(edit app, key))
-  if app.phase is :sailing and ui.every("tick", tick) { app.advance() }
+  ui.with_size((columns, rows) => {
+    if columns < min_columns or rows < min_rows {
+      ui.text(
+        "The race waits for a terminal of {min_columns} by {min_rows} or more. Press q to quit."
+      )
+      return
+    }
 
-  ui.styled_text(instruments.header(app.race, app.race_index + 1), wraps: false)
-  ui.canvas((edit frame) => chart.draw(edit frame, app.race, app.wakes))
-  advice = coach.advice(app.race)
-  ui.label(advice.text, style: if advice.is_urgent { alarm } else { Style {} })
-  ui.canvas(
-    height: :fixed(panel_rows),
-    (edit frame) => instruments.draw_panel(edit frame, app.race),
-  )
+    if app.phase is :sailing and ui.every("tick", tick) { app.advance() }
+    show_race(app)
+    cards.show(app)
+  })
+}
+
+fn show_race(app: App) {
+  race = app.race
+  ui.styled_text(instruments.header(race, app.race_index + 1), wraps: false)
+  ui.canvas((edit frame) => chart.draw(edit frame, race, app.wakes))
+  message_line(app)
+  ui.canvas(height: :fixed(panel_rows), (edit frame) => instruments.draw_panel(edit frame, race))
   ui.label(key_help, style: Style { dim: true })
-  cards.show(app)
+}
+
+// A pause covers none of the water, so that the player can study it.
+fn message_line(app: App) {
+  match app.phase {
+    :briefing | :results => ui.label("")
+    :paused => ui.label(pause_help, style: Style { bold: true, reverse: true })
+    :sailing => {
+      advice = coach.advice(app.race)
+      ui.label(advice.text, style: if advice.is_urgent { alarm } else { Style {} })
+    }
+  }
 }
 
 table command_for(key: Key) -> Command? {

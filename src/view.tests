@@ -124,7 +124,7 @@ test "the instruments show the countdown, the trim and every boat" {
     "Gun in 15",
     "Stay behind the line",
     "in ○──●───── out  ↑ trim in",
-    "You  3.0 flapping",
+    "You  3.0 waiting",
     "Eli  3.0",
   ] {
     expect game.screen().contains(shown)
@@ -132,4 +132,43 @@ test "the instruments show the countdown, the trim and every boat" {
 
   game.type_keys(up + up + up)
   expect game.screen().contains("in ●──────── out  good")
+}
+
+test "the race waits while the terminal is too small" {
+  var game = Game.new()
+  game.session.resize(each((59, 24), (80, 15), (1, 1)))
+  _ = game.screen()
+  game.wait(500ms)
+  expect game.app.race.clock == 0s - race.countdown
+
+  game.session.resize((60, 16))
+  expect game.screen().contains("q quit") and game.screen().contains("6 ")
+  game.wait(100ms)
+  expect game.app.race.clock == 100ms - race.countdown
+}
+
+type Input = left | right | up | down | tack | pause | retire | proceed | resize(u8, u8)
+type Inputs = List<Input> where it.size <= 12
+
+test "any keys at any size leave a screen that can be drawn" (inputs: Inputs) {
+  set_time_limit(120s)
+  var game = Game.new()
+  for input in inputs {
+    match input {
+      :left => game.type_keys(left)
+      :right => game.type_keys(right)
+      :up => game.type_keys(up)
+      :down => game.type_keys(down)
+      :tack => game.type_keys(" ")
+      :pause => game.type_keys("p")
+      :retire => game.type_keys("r")
+      :proceed => game.type_keys(enter)
+      :resize(columns, rows) => game.session.resize((Int(columns) / 2, Int(rows) / 6))
+    }
+
+    game.wait(tick)
+  }
+
+  game.session.resize((80, 24))
+  expect game.screen().contains("q quit")
 }
