@@ -135,6 +135,14 @@ fn Race.foul_by(self, id: BoatId) -> Foul? {
       and duty(@entries[id].boat, @entries[foul.against].boat, @weather.direction) == foul.rule
   }
 
+  // No such touch is overlooked.
+  claim if result is none {
+    every other in 0..fleet_size {
+      @duty(id, other) is none
+        or not @entries[id].boat.place.is_within(contact_distance, @entries[other].boat.place)
+    }
+  }
+
   for other in 0..fleet_size {
     is_touching = @entries[id].boat.place.is_within(contact_distance, @entries[other].boat.place)
     if is_touching and @duty(id, other) is some(rule) {
@@ -146,6 +154,10 @@ fn Race.foul_by(self, id: BoatId) -> Foul? {
 }
 
 fn Entry.sail(edit self, course: Course, air: Air, clock: Duration) {
+  // A boat is judged on the move that it really made, and gets a time only by finishing the course.
+  claim @progress == (old @progress).after_move(course, old @boat.place, @boat.place, clock >= 0s)
+  claim if old @status is :racing { (@status is :finished(_)) == @progress.has_finished }
+
   from = @boat.place
   @boat.sail(air, @is_penalized(clock))
   @progress = @progress.after_move(course, from, @boat.place, gun_has_fired: clock >= 0s)
