@@ -1,6 +1,6 @@
 // Types into the built program, PROGRAM, on a terminal of its own, and checks what it draws.
 //
-// Keep this to starting, a key or two and quitting. Test whole screens with a ui.Session.
+// It starts a race, tacks, retires and quits. src/view.tests has the tests of whole screens.
 import exec
 import net
 import settings
@@ -31,6 +31,11 @@ fn main() {
   wait_for(terminal, edit screen, "Race 1 of 3")
   terminal.add("\r ".bytes)
   wait_for(terminal, edit screen, "↖@")
+  wait_for(terminal, edit screen, "Gun in 13")
+
+  // The rivals finish the race without the player.
+  terminal.add("pr".bytes)
+  wait_for(terminal, edit screen, "After race 1 of 3")
   terminal.add("q".bytes)
 
   // Read to the end, since it can't end while the terminal's buffer is full.
