@@ -11,3 +11,18 @@ None. SPEC.md leaves the curve, the courses and the right-of-way rules to the bu
 5. When two boats meet, exactly one has to give way, and only that one is penalized.
 6. Nothing moves while the game is paused.
 7. The series adds up. Each race is scored once, and a better finish never costs me points.
+
+## Other rules that a player would notice
+- The countdown is 15 seconds, and the boats draw lots for their places behind the line.
+- A boat that's over the line at the gun, or misses its ends, has to go back behind it and cross again.
+- A rounding may be as wide as you like. Going around the wrong way has to be unwound before the mark can count.
+- Touching a buoy costs nothing. Boats pass through each other, and slide along the shore.
+- A boat that has fouled can't foul or be fouled again for 7 seconds. The rules apply before the gun too.
+- A sail doesn't drive within 25° of the wind, but a boat that has stopped can still steer.
+- Only the deepest shadow on a boat counts. It takes away up to 40% of the wind.
+- The gauge reads over 100% while a boat coasts out of a gust or from a faster angle.
+- A boat scores its place, a dead heat shares the better place, and retiring scores 7. The fewest points win. The latest race that parts two boats breaks their tie, and if none does, the player comes first and then the rivals by name.
+- A race has no time limit. Once the player has finished or retired, the rivals sail on at a faster clock.
+- A boat leaves the water when it finishes.
+- The race waits while the terminal is smaller than 60 by 16.
+- Nothing is saved between runs.
