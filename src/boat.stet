@@ -39,8 +39,11 @@ pub type Boat {
   // How much longer it counts as tacking or gybing.
   pub readonly tacking_for: Duration = 0s,
 }
+  claim @place.distance_to_shore() >= 0
 
 pub fn Boat.new(place: Point, heading: Bearing, speed: Size, sheet: Sheet) -> Boat {
+  require place.distance_to_shore() >= 0
+
   Boat { place, heading, speed, sheet }
 }
 
@@ -99,7 +102,23 @@ fn turn_to_other_tack(heading: Bearing, wind_from: Bearing) -> Int {
 pub fn Boat.sail(edit self, air: Air, is_penalized: Bool = false) {
   // A boat only speeds up while it's below the gauge's best, and never past it.
   claim @speed <= max(old @speed, @best_possible_speed(air))
-  claim @place.distance_to_shore() >= 0
+
+  // Holding a course with the right trim in clean air brings it nearer to that best in every tick,
+  // until it's exactly there.
+  claim if old @queued_turn == 0
+      and @notches_too_far_out(air) == 0
+      and air.shadow == 0
+      and not is_penalized {
+    (@speed - @best_possible_speed(air)).abs()
+      <= max((old @speed - @best_possible_speed(air)).abs() - 1, 0)
+  }
+
+  // A penalty slows it in every tick, until it stops.
+  claim if is_penalized { @speed <= max(old @speed - 1, 0) }
+
+  // It goes where it points at the speed that the gauge shows, unless the shore is in the way.
+  claim @place == (old @place).moved(@heading, @speed * tick.ms() / 1000)
+    or @place.distance_to_shore() == 0
 
   turn = @queued_turn.clamp(-degrees_per_tick, degrees_per_tick)
   changes_tack = tack_of(turned(@heading, turn), air.from) != tack_of(@heading, air.from)
@@ -119,6 +138,7 @@ pub fn Boat.sail(edit self, air: Air, is_penalized: Bool = false) {
 
 fn approach(speed: Size, target: Size) -> Size {
   claim min(speed, target) <= result <= max(speed, target)
+  claim result != speed or speed == target
 
   change = (target - speed).abs().ceil_div(ticks_to_settle)
   if target > speed { speed + change } else { speed - change }

@@ -79,3 +79,9 @@ test "the sheet stops at each end" {
   for _ in 0..20 { boat.obey(:trim_in, westerly.from) }
   expect boat.sheet == 0 and boat.notches_too_far_out(westerly) == -3
 }
+
+test "a boat that meets the shore slides along it" {
+  var boat = Boat.new(at_meters(100, 1), 135, speed: 7 * knot, sheet: 6)
+  boat.sail_for(5s)
+  expect boat.place.y == 0 and boat.place.x > 110 * geometry.meter
+}
