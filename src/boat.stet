@@ -91,6 +91,12 @@ pub fn Boat.obey(edit self, command: Command, wind_from: Bearing) {
   }
 }
 
+// What `obey` does, in a form that a claim can use.
+pub fn Boat.after_key(take self, command: Command, wind_from: Bearing) -> Boat {
+  @obey(command, wind_from)
+  self
+}
+
 // The boat comes out at the same angle to the wind, or close-hauled if it was pointing higher.
 fn turn_to_other_tack(heading: Bearing, wind_from: Bearing) -> Int {
   angle = wind_angle(heading, wind_from)
@@ -134,6 +140,12 @@ pub fn Boat.sail(edit self, air: Air, is_penalized: Bool = false) {
   // A boat that meets the shore slides along it.
   ahead = @place.moved(@heading, @speed / ticks_per_second)
   @place = Point { x: ahead.x.clamp(0, lake_width), y: ahead.y.clamp(0, lake_height) }
+}
+
+// What `sail` does, in a form that a claim can use.
+pub fn Boat.after_sailing(take self, air: Air, is_penalized: Bool) -> Boat {
+  @sail(air, is_penalized)
+  self
 }
 
 fn approach(speed: Size, target: Size) -> Size {

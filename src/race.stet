@@ -7,7 +7,7 @@ import ./curve { best_upwind_angle, knot }
 import ./geometry { Point, at_meters, meter }
 import ./progress { Goal, Progress }
 import ./right_of_way { Rule, contact_distance, duty }
-import ./wind { Air, Weather }
+import ./wind { Air, Weather, shadow_at }
 
 pub const fleet_size = 6
 pub type BoatId = Int where 0 <= it < fleet_size
@@ -76,9 +76,34 @@ pub fn Race.sails(self) -> List<Point> {
   @entries.filter(entry => entry.status is :racing).map(entry => entry.boat.place)
 }
 
-pub fn Race.air_for(self, id: BoatId) -> Air { @weather.air_at(@entries[id].boat.place, @sails()) }
+// The air that a boat sails in, which is also what its gauges show and what its sailor sees.
+pub fn Race.air_for(self, id: BoatId) -> Air {
+  // It has the direction and the gusts of the place where the boat is.
+  spec place = @entries[id].boat.place
+  claim result == Air { ..@weather.clean_air_at(place), shadow: result.shadow }
+
+  // Its shadow is the deepest that a boat on the water casts there.
+  claim every other in @entries {
+    if other.status is :racing {
+      result.shadow >= shadow_at(place, other.boat.place, @weather.direction)
+    }
+  }
+
+  claim result.shadow == 0 or any other in @entries {
+    other.status is :racing
+      and result.shadow == shadow_at(place, other.boat.place, @weather.direction)
+  }
+
+  @weather.air_at(@entries[id].boat.place, @sails())
+}
 
 pub fn Race.command(edit self, id: BoatId, command: Command) {
+  // A key does the same to any boat, by the wind that the boat is in, and changes nothing else.
+  spec was = (old @entries)[id]
+  spec obeyed = was.boat.after_key(command, (old self).air_for(id).from)
+  claim @entries == (old @entries).with_item_at(id, Entry { ..was, boat: obeyed })
+  claim identical(self, Race { ..old self, entries: @entries })
+
   wind_from = @air_for(id).from
   @entries[id].boat.obey(command, wind_from)
 }
@@ -87,11 +112,27 @@ pub fn Race.retire(edit self, id: BoatId) {
   if @entries[id].status is :racing { @entries[id].status = :retired }
 }
 
+// Whether `entry` is where one tick takes this boat of the race `before`.
+spec fn has_sailed(before: Race, id: BoatId, entry: Entry) -> Bool {
+  was = before.entries[id]
+  if was.status is not :racing { return entry.boat == was.boat }
+  entry.boat == was.boat.after_sailing(before.air_for(id), was.is_penalized(before.clock))
+}
+
 // Runs the race for one tick.
 pub fn Race.advance(edit self) {
+  spec before = old self
+
+  claim @clock == before.clock + tick and @course == before.course
+
+  // Every boat on the water sails by the same rule, in the air that its gauges showed.
+  claim every id in 0..fleet_size { has_sailed(before, id, @entries[id]) }
+
   // Shadows are cast from where the boats were, so it doesn't matter which of them moves first.
   sails = @sails()
-  for edit entry in @entries {
+  for id, edit entry in @entries {
+    invariant every done in 0..id { has_sailed(before, done, @entries[done]) }
+
     if entry.status is :racing {
       entry.sail(@course, @weather.air_at(entry.boat.place, sails), @clock)
     }
@@ -154,6 +195,8 @@ fn Race.foul_by(self, id: BoatId) -> Foul? {
 }
 
 fn Entry.sail(edit self, course: Course, air: Air, clock: Duration) {
+  claim @boat == (old @boat).after_sailing(air, (old self).is_penalized(clock))
+
   // A boat is judged on the move that it really made, and gets a time only by finishing the course.
   claim @progress == (old @progress).after_move(course, old @boat.place, @boat.place, clock >= 0s)
   claim if old @status is :racing { (@status is :finished(_)) == @progress.has_finished }

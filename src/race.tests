@@ -65,6 +65,79 @@ test "two boats that swap places and keys swap their tracks" (
   }
 }
 
+type Keys = List<(BoatId, Command)> where it.size <= 30
+
+// A boat that touches two at once is told of the one with the lower number, so this leaves out whom
+// it fouled.
+fn unnumbered(entry: Entry) -> (Boat, Progress, Status, Duration?) {
+  (entry.boat, entry.progress, entry.status, entry.last_foul.map(foul => foul.at))
+}
+
+test "a boat's number makes no difference to its race" (seed: Int, keys: Keys) {
+  // The fleet is bunched on both tacks at the line, so that it starts, fouls and casts shadows.
+  boats = boat_ids().map(id => {
+    Boat.new(
+      at_meters(188 + 3 * id, 50 + 4 * (id % 2)),
+      if id % 2 == 0 { 315 } else { 225 },
+      7 * knot,
+      0,
+    )
+  })
+
+  // Boat `id` of the first race is boat `numbers[id]` of the second.
+  var numbers = boat_ids(), rng = random.new(seed), shuffled = copy boats
+  rng.shuffle(edit numbers)
+  for id, number in numbers { shuffled[number] = boats[id] }
+
+  var race = race_between(boats, seed), other = race_between(shuffled, seed)
+  for step in 0..30 {
+    if keys.get(step) is some((id, key)) {
+      race.command(id, key)
+      other.command(numbers[id], key)
+    }
+
+    race.run_for(300ms)
+    other.run_for(300ms)
+    for id, number in numbers {
+      expect unnumbered(race.entries[id]) == unnumbered(other.entries[number])
+    }
+  }
+}
+
+test "every boat draws every place behind the line about as often" {
+  var draws = Map<(Int, Int), Int>()
+  for seed in 0..1200 {
+    for id, entry in Race.new(courses[0], seed).entries {
+      draws.increment((id, entry.boat.place.y))
+    }
+  }
+
+  // Each is expected 200 times, and 50 is about four standard deviations.
+  expect draws.size == fleet_size * fleet_size and draws.all((_, count) => 150 <= count <= 250)
+}
+
+test "the boats start alike, apart from their places" (seed: Int) {
+  entries = Race.new(courses[each(0..courses.size)], seed).entries
+  first = entries[0].boat
+  for entry in entries {
+    expect entry
+      == Entry { boat: Boat.new(entry.boat.place, first.heading, first.speed, first.sheet) }
+  }
+}
+
+test "the weather keeps time with the race, whatever the boats do" (seed: Int, keys: Keys) {
+  var race = Race.new(courses[0], seed), weather = Weather.new(seed)
+  for (id, key) in keys {
+    race.command(id, key)
+    race.advance()
+    weather.advance(tick)
+    expect race.weather.direction == weather.direction
+    for entry in race.entries {
+      expect race.weather.clean_air_at(entry.boat.place) == weather.clean_air_at(entry.boat.place)
+    }
+  }
+}
+
 // Puts a boat on the last leg of Up and Back.
 fn Race.skip_to_last_leg(edit self, id: BoatId) {
   track = [(190, 50), (180, 50), (20, 60), (20, 50), (225, 50), (225, 60)].map(

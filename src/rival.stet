@@ -79,7 +79,7 @@ fn Rival.look(self, race: Race) -> Sight? {
   waypoint = try pilot.waypoint(place, race.goal(@id), line, race.course.finish)
   angle = @sailable_angle(waypoint, air)
   gusts = [Side.port, :starboard].map(tack => {
-    race.weather.air_at(place.moved(heading_on(tack, angle, air.from), gust_lookahead), []).gust()
+    race.weather.clean_air_at(place.moved(heading_on(tack, angle, air.from), gust_lookahead)).gust()
   })
 
   rounded = entry.progress.marks_rounded

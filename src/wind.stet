@@ -94,8 +94,10 @@ pub fn Weather.advance(edit self, time: Duration) {
   }
 }
 
-// The wind at a place, with the shadows of the sails that stand at `sails`.
-pub fn Weather.air_at(self, place: Point, sails: [Point]) -> Air {
+// The wind at a place, as it would be with no boats on the water.
+pub fn Weather.clean_air_at(self, place: Point) -> Air {
+  claim result.shadow == 0
+
   var boost = 0, shift = 0
   for gust in @gusts {
     reach = gust.radius * gust.radius
@@ -104,15 +106,25 @@ pub fn Weather.air_at(self, place: Point, sails: [Point]) -> Air {
     shift += gust.shift * depth / reach
   }
 
+  Air { from: turned(@direction, shift), clean_speed: base_speed * (100 + boost) / 100 }
+}
+
+// The wind at a place, with the shadows of the sails that stand at `sails`.
+pub fn Weather.air_at(self, place: Point, sails: [Point]) -> Air {
+  claim result == Air { ..@clean_air_at(place), shadow: result.shadow }
+  claim every sail in sails { result.shadow >= shadow_at(place, sail, @direction) }
+  claim result.shadow == 0
+    or any sail in sails { result.shadow == shadow_at(place, sail, @direction) }
+
   // Only the deepest shadow counts, so a crowd can't becalm a boat.
   var shadow: Shadow = 0
   for sail in sails { shadow = max(shadow, shadow_at(place, sail, @direction)) }
 
-  Air { from: turned(@direction, shift), clean_speed: base_speed * (100 + boost) / 100, shadow }
+  Air { ..@clean_air_at(place), shadow }
 }
 
 // A shadow is a cone that widens and fades downwind of the sail.
-fn shadow_at(place: Point, sail: Point, wind_from: Bearing) -> Shadow {
+pub fn shadow_at(place: Point, sail: Point, wind_from: Bearing) -> Shadow {
   // A boat isn't in its own shadow.
   claim if place == sail { result == 0 }
 

@@ -47,3 +47,12 @@ test "a crowd's shadow is no deeper than one boat's" (seed: Int) {
   expect behind_one.speed() < weather.air_at(place, []).speed()
   expect weather.air_at(place, [sail, sail, place]) == behind_one
 }
+
+test "a gust turns the wind, most of all at its center" (seed: Int) {
+  var weather = Weather.new(seed)
+  shift = each(-8, 8)
+  weather.gusts = [Gust { center: at_meters(100, 50), radius: 20 * meter, boost: 40, shift }]
+  airs = [100, 110, 120].map(x => weather.clean_air_at(at_meters(x, 50)))
+  expect airs.map(air => turn_between(weather.direction, air.from)) == [shift, shift * 3 / 4, 0]
+  expect airs.map(air => air.clean_speed) == [140, 130, 100].map(share => base_speed * share / 100)
+}
