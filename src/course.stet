@@ -105,3 +105,10 @@ test "there's room to round every mark, and its gate points away from the course
     expect outside.distance_to(center) > mark.place.distance_to(center)
   }
 }
+
+test "no boat can sail around the far end of a mark's gate" {
+  for mark in courses[each(0..courses.size)].marks {
+    gate = mark.gate()
+    expect [gate.left, gate.right].any(end => end.distance_to_shore() < 0)
+  }
+}

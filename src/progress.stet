@@ -23,7 +23,7 @@ pub fn Progress.goal(self, course: Course) -> Goal {
 }
 
 // Whether a boat that goes from `from` to `to` has the buoy on this side of it.
-spec fn has_on_side(side: Side, buoy: Point, from: Point, to: Point) -> Bool {
+pub spec fn has_on_side(side: Side, buoy: Point, from: Point, to: Point) -> Bool {
   to_starboard = (buoy.x - from.x) * (to.y - from.y) - (buoy.y - from.y) * (to.x - from.x)
   if side is :starboard { to_starboard > 0 } else { to_starboard < 0 }
 }

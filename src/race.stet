@@ -5,7 +5,7 @@ import ./boat { Boat, Command, heading_on, tick }
 import ./course { Course, Gate }
 import ./curve { best_upwind_angle, knot }
 import ./geometry { Point, at_meters, meter }
-import ./progress { Goal, Progress }
+import ./progress { Goal, Progress, has_on_side }
 import ./right_of_way { Rule, contact_distance, duty }
 import ./wind { Air, Weather, shadow_at }
 
@@ -48,6 +48,21 @@ pub type Race {
   // The time since the gun, which is negative during the countdown.
   pub readonly clock: Duration,
 } where entries.size == fleet_size
+  // Nobody has started before the gun.
+  claim every entry in @entries {
+    if entry.progress.has_started { @clock >= 0s }
+  }
+  claim every entry in @entries { has_earned_status(entry, @course) }
+
+// A boat has a finishing time exactly if it started, rounded every mark and then finished.
+spec fn has_earned_status(entry: Entry, course: Course) -> Bool {
+  progress = entry.progress
+  (entry.status is :finished(_)) == progress.has_finished
+    and progress.marks_rounded <= if progress.has_started { course.marks.size } else { 0 }
+    and if progress.has_finished {
+      progress.has_started and progress.marks_rounded == course.marks.size
+    }
+}
 
 // The boats draw lots for places in a row behind the line, and edge toward it with sails eased.
 pub fn Race.new(course: Course, seed: Int) -> Race {
@@ -109,14 +124,28 @@ pub fn Race.command(edit self, id: BoatId, command: Command) {
 }
 
 pub fn Race.retire(edit self, id: BoatId) {
+  // It can't take away a finish, or touch another boat.
+  spec was = (old @entries)[id]
+  claim @entries
+    == if was.status is :racing {
+      (old @entries).with_item_at(id, Entry { ..was, status: :retired })
+    } else {
+      old @entries
+    }
+
   if @entries[id].status is :racing { @entries[id].status = :retired }
 }
 
-// Whether `entry` is where one tick takes this boat of the race `before`.
+// Whether `entry` is where one tick takes this boat of the race `before`, and has been judged on
+// that very move.
 spec fn has_sailed(before: Race, id: BoatId, entry: Entry) -> Bool {
   was = before.entries[id]
-  if was.status is not :racing { return entry.boat == was.boat }
+  if was.status is not :racing { return entry == was }
+
+  (from, to) = (was.boat.place, entry.boat.place)
   entry.boat == was.boat.after_sailing(before.air_for(id), was.is_penalized(before.clock))
+    and entry.progress == was.progress.after_move(before.course, from, to, before.clock >= 0s)
+    and entry.status is not :retired
 }
 
 // Runs the race for one tick.
@@ -125,13 +154,24 @@ pub fn Race.advance(edit self) {
 
   claim @clock == before.clock + tick and @course == before.course
 
-  // Every boat on the water sails by the same rule, in the air that its gauges showed.
+  // Every boat on the water sails by the same rule, in the air that its gauges showed. One
+  // that has left the water stays as it is.
   claim every id in 0..fleet_size { has_sailed(before, id, @entries[id]) }
+
+  // A boat gains only its next mark, and only by passing with the buoy on the correct side.
+  claim every id, was in before.entries {
+    if @entries[id].progress.marks_rounded > was.progress.marks_rounded {
+      @entries[id].progress.marks_rounded == was.progress.marks_rounded + 1
+        and @course.marks.get(was.progress.marks_rounded) is some(mark)
+        and has_on_side(mark.leave_to, mark.place, was.boat.place, @entries[id].boat.place)
+    }
+  }
 
   // Shadows are cast from where the boats were, so it doesn't matter which of them moves first.
   sails = @sails()
   for id, edit entry in @entries {
     invariant every done in 0..id { has_sailed(before, done, @entries[done]) }
+    invariant every each_entry in @entries { has_earned_status(each_entry, @course) }
 
     if entry.status is :racing {
       entry.sail(@course, @weather.air_at(entry.boat.place, sails), @clock)
@@ -144,6 +184,8 @@ pub fn Race.advance(edit self) {
   // Every foul is found before any is recorded, for the same reason.
   fouls = List.filled_by(fleet_size, id => @foul_by(id))
   for id, found in fouls {
+    invariant every other in 0..fleet_size { has_sailed(before, other, @entries[other]) }
+
     if found is not none { @entries[id].last_foul = found }
   }
 }
@@ -175,6 +217,8 @@ fn Race.foul_by(self, id: BoatId) -> Foul? {
     @entries[id].boat.place.is_within(contact_distance, @entries[foul.against].boat.place)
       and duty(@entries[id].boat, @entries[foul.against].boat, @weather.direction) == foul.rule
   }
+
+  claim if result is not none { @entries[id].is_under_rules(@clock) }
 
   // No such touch is overlooked.
   claim if result is none {

@@ -138,15 +138,18 @@ test "the weather keeps time with the race, whatever the boats do" (seed: Int, k
   }
 }
 
+// Credits a boat with having sailed through these places, in meters.
+fn Race.follow(edit self, id: BoatId, track: [(Int, Int)]) {
+  places = track.map(((x, y)) => at_meters(x, y))
+  edit entry = @entries[id]
+  for index in 1..places.size {
+    entry.progress = entry.progress.after_move(@course, places[index - 1], places[index], true)
+  }
+}
+
 // Puts a boat on the last leg of Up and Back.
 fn Race.skip_to_last_leg(edit self, id: BoatId) {
-  track = [(190, 50), (180, 50), (20, 60), (20, 50), (225, 50), (225, 60)].map(
-    ((x, y)) => at_meters(x, y)
-  )
-  edit entry = @entries[id]
-  for index in 1..track.size {
-    entry.progress = entry.progress.after_move(@course, track[index - 1], track[index], true)
-  }
+  @follow(id, [(190, 50), (180, 50), (20, 60), (20, 50), (225, 50), (225, 60)])
 }
 
 test "of two boats that finish in one tick, the one that crossed first wins" {
@@ -159,6 +162,31 @@ test "of two boats that finish in one tick, the one that crossed first wins" {
   race.skip_to_last_leg(1)
   race.advance()
   expect race.is_over() and race.order()[..2] == [1, 0]
+}
+
+test "a boat's time is the moment at which it crossed the line" {
+  short_by = each(0, 20, 60, 100)
+  var race = race_between([close_hauled_at(Point { x: 186 * meter + short_by, y: 40 * meter })])
+  race.clock = 2m
+  race.skip_to_last_leg(0)
+  race.advance()
+  gained = 186 * meter + short_by - race.entries[0].boat.place.x
+  expect race.entries[0].status == :finished(2m + tick * short_by / gained)
+}
+
+test "a boat that crosses in the last tick before the gun hasn't started" {
+  (clock, starts) = each((0s - tick, false), (0s, true))
+  var race = race_between([close_hauled_at(Point { x: 186 * meter + 20, y: 40 * meter })])
+  race.clock = clock
+  race.run_for(1s)
+  expect race.entries[0].progress.has_started == starts
+}
+
+test "a boat that has rounded more marks is ahead of one that's nearer to its own" {
+  var race = race_between([30, 40].map(x => close_hauled_at(at_meters(x, 50))))
+  race.follow(0, [(190, 50), (180, 50)])
+  race.follow(1, [(190, 50), (180, 50), (20, 60), (20, 50)])
+  expect race.order()[..2] == [1, 0]
 }
 
 test "a boat on a later leg is ahead, and one that retires is last" {
