@@ -18,6 +18,7 @@ None. SPEC.md leaves the curve, the courses and the right-of-way rules to the bu
 - A rounding may be as wide as you like. Going around the wrong way has to be unwound before the mark can count.
 - Touching a buoy costs nothing. Boats pass through each other, and slide along the shore.
 - A boat that has fouled can't foul or be fouled again for 7 seconds. The rules apply before the gun too.
+- For right of way, a boat's tack is the one on its gauge, which goes by the wind at the boat. Which boat is to windward goes by the wind outside the gusts.
 - A sail doesn't drive within 25° of the wind, but a boat that has stopped can still steer.
 - Only the deepest shadow on a boat counts. It takes away up to 40% of the wind.
 - The gauge reads over 100% while a boat coasts out of a gust or from a faster angle.

@@ -1,12 +1,12 @@
 // One race: a fleet, a course, the weather and the clock. It treats every boat alike, and doesn't
 // know which one is the player's.
 import random
-import ./boat { Boat, Command, heading_on, tick }
+import ./boat { Boat, Command, heading_on, tack_of, tick }
 import ./course { Course, Gate }
 import ./curve { best_upwind_angle, knot }
 import ./geometry { Point, at_meters, meter }
 import ./progress { Goal, Progress, has_on_side }
-import ./right_of_way { Rule, contact_distance, duty }
+import ./right_of_way { Party, Rule, contact_distance, duty }
 import ./wind { Air, Weather, shadow_at }
 
 pub const fleet_size = 6
@@ -198,7 +198,15 @@ pub fn Race.duty(self, id: BoatId, other: BoatId) -> Rule? {
     return none
   }
 
-  duty(@entries[id].boat, @entries[other].boat, @weather.direction)
+  duty(
+    party(@entries[id].boat, @weather),
+    party(@entries[other].boat, @weather),
+    @weather.direction,
+  )
+}
+
+fn party(boat: Boat, weather: Weather) -> Party {
+  Party { boat, tack: tack_of(boat.heading, weather.clean_air_at(boat.place).from) }
 }
 
 // The other boats that are near enough to meet this one soon, and that it could foul.
@@ -215,7 +223,11 @@ fn Race.foul_by(self, id: BoatId) -> Foul? {
   // Only a boat that touched another, and had to give way to it, has fouled.
   claim if result is some(foul) {
     @entries[id].boat.place.is_within(contact_distance, @entries[foul.against].boat.place)
-      and duty(@entries[id].boat, @entries[foul.against].boat, @weather.direction) == foul.rule
+      and duty(
+        party(@entries[id].boat, @weather),
+        party(@entries[foul.against].boat, @weather),
+        @weather.direction,
+      ) == foul.rule
   }
 
   claim if result is not none { @entries[id].is_under_rules(@clock) }

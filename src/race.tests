@@ -1,4 +1,6 @@
+import ./boat { Side, tack_of }
 import ./course { courses }
+import ./geometry { turn_between }
 
 fn Race.run_for(edit self, time: Duration) {
   for _ in 0..time.ms() / tick.ms() { @advance() }
@@ -220,4 +222,27 @@ test "a boat that has left the water can't be fouled" {
   race.retire(1)
   race.advance()
   expect race.entries[0].last_foul is none
+}
+
+test "a boat on a run is judged by the tack that its gauge shows, even in a gust" {
+  var race = Race.new(courses[0], 1)
+  place = List.filled_by(220, x => at_meters(10 + x, 55)).max_by(spot => {
+    turn_between(race.weather.direction, race.weather.clean_air_at(spot).from).abs()
+  }) else panic("the list isn't empty")
+
+  gust_from = race.weather.clean_air_at(place).from
+  expect turn_between(race.weather.direction, gust_from).abs() >= 3
+
+  // One runs just off dead downwind on each tack in turn, and meets another on the opposite tack.
+  tack = each(Side.all)
+  race = race_between([
+    Boat.new(place, heading_on(tack, 179, gust_from), 0, 8),
+    Boat.new(place.moved(0, meter), heading_on(tack.other(), 135, gust_from), 0, 6),
+  ])
+  race.advance()
+  expect tack_of(race.entries[0].boat.heading, race.air_for(0).from) == tack
+
+  (on_port, on_starboard) = if tack is :port { (0, 1) } else { (1, 0) }
+  expect race.entries[on_port].last_foul?.rule == Rule.port_tack
+  expect race.entries[on_starboard].last_foul is none
 }

@@ -1,5 +1,5 @@
 // Which of two boats has to keep clear of the other.
-import ./boat { Boat, tack_of }
+import ./boat { Boat, Side, tack_of }
 import ./geometry { Bearing, Point, meter }
 import ./wind
 
@@ -14,25 +14,28 @@ pub table Rule | reason: Str {
   windward     | "you're to windward"
 }
 
-// The rule that makes `boat` keep clear of `other`, if it has to.
-pub fn duty(boat: Boat, other: Boat, wind_from: Bearing) -> Rule? {
+// One of two boats that meet. A gust turns the wind, so its tack goes by the wind at the boat
+// itself, as on its gauge.
+pub data Party { boat: Boat, tack: Side }
+
+// The rule that makes `this` keep clear of `that`, if it has to. `wind_from` is the wind outside
+// the gusts, which both have to agree on to tell which is to windward.
+pub fn duty(this: Party, that: Party, wind_from: Bearing) -> Rule? {
   // Nobody wins right of way by tacking under another boat's bow.
-  claim if boat.is_tacking() and not other.is_tacking() { result == Rule.tacking }
+  claim if this.boat.is_tacking() and not that.boat.is_tacking() { result == Rule.tacking }
 
   // Between boats that have settled on their tacks, starboard has right of way over port.
-  claim if not boat.is_tacking()
-      and not other.is_tacking()
-      and tack_of(boat.heading, wind_from) != tack_of(other.heading, wind_from) {
-    result == if tack_of(boat.heading, wind_from) is :port { some(Rule.port_tack) } else { none }
+  claim if not this.boat.is_tacking() and not that.boat.is_tacking() and this.tack != that.tack {
+    result == if this.tack is :port { some(Rule.port_tack) } else { none }
   }
 
+  (boat, other) = (this.boat, that.boat)
   if boat.is_tacking() != other.is_tacking() {
     return if boat.is_tacking() { :tacking } else { none }
   }
 
-  tack = tack_of(boat.heading, wind_from)
-  if tack != tack_of(other.heading, wind_from) {
-    return if tack is :port { :port_tack } else { none }
+  if this.tack != that.tack {
+    return if this.tack is :port { :port_tack } else { none }
   }
 
   if is_astern(boat, other) != is_astern(other, boat) {
@@ -58,12 +61,12 @@ fn windwardness(place: Point, wind_from: Bearing) -> (Int, Int, Int) {
 }
 
 // Two boats never both have to give way, and one of them does unless they're in the very same spot.
-pub fn exactly_one_gives_way(first: Boat, second: Boat, wind_from: Bearing) -> Bool {
+pub fn exactly_one_gives_way(first: Party, second: Party, wind_from: Bearing) -> Bool {
   claim result
 
   first_must = duty(first, second, wind_from) is not none
   second_must = duty(second, first, wind_from) is not none
-  first_must != second_must or (first.place == second.place and not first_must)
+  first_must != second_must or (first.boat.place == second.boat.place and not first_must)
 }
 
 // How near `boat` would come to `other` in this time, if it sailed on `heading`.
@@ -82,6 +85,14 @@ fn sailing(x: Int, y: Int, heading: Bearing) -> Boat {
   Boat.new(geometry.at_meters(x, y), heading, speed: 4 * meter, sheet: 0)
 }
 
+fn duty_in_a_westerly(boat: Boat, other: Boat) -> Rule? {
+  duty(
+    Party { boat, tack: tack_of(boat.heading, 270) },
+    Party { boat: other, tack: tack_of(other.heading, 270) },
+    270,
+  )
+}
+
 test "port gives way to starboard, a boat astern to one ahead, and windward to leeward" {
   (giver, holder, rule) = each(
     (sailing(50, 48, 315), sailing(50, 50, 225), Rule.port_tack),
@@ -89,7 +100,7 @@ test "port gives way to starboard, a boat astern to one ahead, and windward to l
     (sailing(52, 52, 225), sailing(50, 50, 225), Rule.astern),
     (sailing(48, 52, 225), sailing(50, 50, 225), Rule.windward),
   )
-  expect duty(giver, holder, 270) == rule and duty(holder, giver, 270) is none
+  expect duty_in_a_westerly(giver, holder) == rule and duty_in_a_westerly(holder, giver) is none
 }
 
 test "a boat that has just tacked onto starboard has to wait for its rights" {
@@ -97,10 +108,10 @@ test "a boat that has just tacked onto starboard has to wait for its rights" {
   var tacker = sailing(50, 50, 315)
   tacker.obey(:tack, air.from)
   for _ in 0..20 { tacker.sail(air) }
-  expect tacker.heading == 225 and duty(tacker, sailing(50, 40, 315), air.from) == :tacking
+  expect tacker.heading == 225 and duty_in_a_westerly(tacker, sailing(50, 40, 315)) == :tacking
 
   for _ in 0..20 { tacker.sail(air) }
-  expect duty(tacker, sailing(50, 40, 315), air.from) is none
+  expect duty_in_a_westerly(tacker, sailing(50, 40, 315)) is none
 }
 
 test "boats come close only if they'd reach the same water at the same time" {
