@@ -148,6 +148,69 @@ spec fn has_sailed(before: Race, id: BoatId, entry: Entry) -> Bool {
     and entry.status is not :retired
 }
 
+// Whether a boat can foul or be fouled at the end of the tick that led from `before` to `after`.
+spec fn is_liable(before: Race, after: Race, id: BoatId) -> Bool {
+  after.entries[id].status is :racing
+    and not (before.entries[id].last_foul is some(foul) and after.clock < foul.at + grace_time)
+}
+
+spec fn have_touched(before: Race, after: Race, id: BoatId, other: BoatId) -> Bool {
+  is_liable(before, after, id)
+    and is_liable(before, after, other)
+    and after.entries[id].boat.place.is_within(contact_distance, after.entries[other].boat.place)
+}
+
+// The rule that one boat broke against another in that tick, if it did.
+spec fn broken_rule(before: Race, after: Race, id: BoatId, other: BoatId) -> Rule? {
+  if id == other or not have_touched(before, after, id, other) { return none }
+  duty(
+    party(after.entries[id].boat, after.weather),
+    party(after.entries[other].boat, after.weather),
+    after.weather.direction,
+  )
+}
+
+spec fn has_just_fouled(race: Race, id: BoatId) -> Bool {
+  race.entries[id].last_foul is some(foul) and foul.at == race.clock
+}
+
+// A boat is given a foul only for a rule that it broke in that tick, and always if it broke one.
+spec fn is_fairly_judged(before: Race, after: Race, id: BoatId) -> Bool {
+  last_foul = after.entries[id].last_foul
+  is_deserved = last_foul is some(foul)
+    and foul.at == after.clock
+    and broken_rule(before, after, id, foul.against) == foul.rule
+  is_deserved
+    or (last_foul == before.entries[id].last_foul
+      and every other in 0..fleet_size { broken_rule(before, after, id, other) is none })
+}
+
+// Two boats that touch are never both let off, unless they're in the very same spot.
+pub proof fn one_of_two_is_penalized(before: Race, after: Race, first: BoatId, second: BoatId) {
+  require is_fairly_judged(before, after, first), is_fairly_judged(before, after, second)
+  require have_touched(before, after, first, second)
+  require after.entries[first].boat.place != after.entries[second].boat.place
+
+  claim if party(after.entries[first].boat, after.weather) returns one
+      and party(after.entries[second].boat, after.weather) returns two
+      and duty(one, two, after.weather.direction) returns _
+      and duty(two, one, after.weather.direction) returns _ {
+    has_just_fouled(after, first) or has_just_fouled(after, second)
+  }
+
+  prove have_touched(before, after, second, first)
+}
+
+// Two boats are never both penalized for touching each other.
+pub proof fn only_one_is_penalized(before: Race, after: Race, first: BoatId, second: BoatId) {
+  require is_fairly_judged(before, after, first), is_fairly_judged(before, after, second)
+  require after.entries[first].last_foul != before.entries[first].last_foul
+  require after.entries[second].last_foul != before.entries[second].last_foul
+
+  claim after.entries[first].last_foul?.against != second
+    or after.entries[second].last_foul?.against != first
+}
+
 // Runs the race for one tick.
 pub fn Race.advance(edit self) {
   spec before = old self
@@ -167,11 +230,16 @@ pub fn Race.advance(edit self) {
     }
   }
 
+  claim every id in 0..fleet_size { is_fairly_judged(before, self, id) }
+
   // Shadows are cast from where the boats were, so it doesn't matter which of them moves first.
   sails = @sails()
   for id, edit entry in @entries {
     invariant every done in 0..id { has_sailed(before, done, @entries[done]) }
     invariant every each_entry in @entries { has_earned_status(each_entry, @course) }
+    invariant every other in 0..fleet_size {
+      @entries[other].last_foul == before.entries[other].last_foul
+    }
 
     if entry.status is :racing {
       entry.sail(@course, @weather.air_at(entry.boat.place, sails), @clock)
@@ -180,13 +248,40 @@ pub fn Race.advance(edit self) {
 
   @weather.advance(tick)
   @clock += tick
+  @call_fouls()
+}
 
-  // Every foul is found before any is recorded, for the same reason.
+fn Race.call_fouls(edit self) {
+  spec before = old self
+  claim identical(self, Race { ..before, entries: @entries })
+  claim every id, was in before.entries {
+    @entries[id] == Entry { ..was, last_foul: @entries[id].last_foul }
+  }
+
+  claim every id in 0..fleet_size { is_fairly_judged(before, self, id) }
+
+  // Every foul is found before any is recorded, so it doesn't matter which boat is judged first.
   fouls = List.filled_by(fleet_size, id => @foul_by(id))
   for id, found in fouls {
-    invariant every other in 0..fleet_size { has_sailed(before, other, @entries[other]) }
+    invariant every other, was in before.entries {
+      @entries[other] == Entry {
+        ..was,
+        last_foul: if other < id { fouls[other] else was.last_foul } else { was.last_foul },
+      }
+    }
 
     if found is not none { @entries[id].last_foul = found }
+  }
+
+  prove every id in 0..fleet_size {
+    @entries[id].boat == before.entries[id].boat
+      and @entries[id].status == before.entries[id].status
+  }
+
+  prove every id in 0..fleet_size {
+    every other in 0..fleet_size {
+      broken_rule(before, self, id, other) == broken_rule(before, before, id, other)
+    }
   }
 }
 
@@ -222,22 +317,12 @@ pub fn Race.neighbors(self, id: BoatId) -> List<BoatId> {
 fn Race.foul_by(self, id: BoatId) -> Foul? {
   // Only a boat that touched another, and had to give way to it, has fouled.
   claim if result is some(foul) {
-    @entries[id].boat.place.is_within(contact_distance, @entries[foul.against].boat.place)
-      and duty(
-        party(@entries[id].boat, @weather),
-        party(@entries[foul.against].boat, @weather),
-        @weather.direction,
-      ) == foul.rule
+    foul.at == @clock and broken_rule(self, self, id, foul.against) == foul.rule
   }
-
-  claim if result is not none { @entries[id].is_under_rules(@clock) }
 
   // No such touch is overlooked.
   claim if result is none {
-    every other in 0..fleet_size {
-      @duty(id, other) is none
-        or not @entries[id].boat.place.is_within(contact_distance, @entries[other].boat.place)
-    }
+    every other in 0..fleet_size { broken_rule(self, self, id, other) is none }
   }
 
   for other in 0..fleet_size {
@@ -252,6 +337,8 @@ fn Race.foul_by(self, id: BoatId) -> Foul? {
 
 fn Entry.sail(edit self, course: Course, air: Air, clock: Duration) {
   claim @boat == (old @boat).after_sailing(air, (old self).is_penalized(clock))
+
+  claim @last_foul == old @last_foul
 
   // A boat is judged on the move that it really made, and gets a time only by finishing the course.
   claim @progress == (old @progress).after_move(course, old @boat.place, @boat.place, clock >= 0s)

@@ -246,3 +246,33 @@ test "a boat on a run is judged by the tack that its gauge shows, even in a gust
   expect race.entries[on_port].last_foul?.rule == Rule.port_tack
   expect race.entries[on_starboard].last_foul is none
 }
+
+test "a penalty lasts 3 seconds, and a boat that stays in contact fouls again after 7" {
+  // Their sails are right out, so they lie still.
+  var race = race_between([100, 102].map(x => Boat.new(at_meters(x, 50), 225, 0, 8)))
+  race.advance()
+  giver = race.entries.find_where(entry => entry.last_foul is not none) else panic("they touch")
+  for ticks in 0..140 {
+    expect race.entries[giver].is_penalized(race.clock) == (ticks < 60)
+    expect race.entries.filter_map(entry => entry.last_foul?.at) == [tick]
+    race.advance()
+  }
+
+  expect race.entries.any(entry => entry.last_foul?.at == tick + 7s)
+}
+
+test "in a pile-up, each boat that had to give way is penalized in the same tick" {
+  var race = race_between([0, 2, 4].map(gap => Boat.new(at_meters(100 + gap, 50), 45, 0, 8)))
+  race.advance()
+  expect race.entries[..3].map(entry => entry.last_foul?.against) == [1, 2, none]
+}
+
+test "boats touch within 3 meters, before the gun too" {
+  (gap, touch) = each((2999, true), (3000, false))
+  var race = race_between(
+    [0, gap].map(x => Boat.new(Point { x: 200 * meter + x, y: 50 * meter }, 225, 0, 8))
+  )
+  race.clock = each(0s - 10s, 10s)
+  race.advance()
+  expect race.entries.count(entry => entry.last_foul is not none) == if touch { 1 } else { 0 }
+}

@@ -103,6 +103,12 @@ test "port gives way to starboard, a boat astern to one ahead, and windward to l
   expect duty_in_a_westerly(giver, holder) == rule and duty_in_a_westerly(holder, giver) is none
 }
 
+test "a boat is astern only within 45 degrees of the other's wake" {
+  leader = sailing(50, 50, 90)
+  expect duty_in_a_westerly(sailing(40, each(41, 59), 90), leader) == :astern
+  expect duty_in_a_westerly(sailing(40, each(39, 61), 90), leader) == :windward
+}
+
 test "a boat that has just tacked onto starboard has to wait for its rights" {
   air = wind.Air { from: 270, clean_speed: 7 * meter }
   var tacker = sailing(50, 50, 315)
