@@ -64,3 +64,6 @@ pub const rivals: List<Rival> = [
     caution: 3s,
   }),
 ]
+
+// No boat gets two keys in a tick, and no rival presses the player's.
+expect [player] + rivals.map(rival => rival.id) == race.boat_ids()

@@ -112,12 +112,19 @@ pub fn Race.air_for(self, id: BoatId) -> Air {
   @weather.air_at(@entries[id].boat.place, @sails())
 }
 
+// Whether `after` is `before` with this key pressed. A key does the same to any boat, by the wind
+// that the boat is in, and changes nothing else.
+pub spec fn is_after_key(before: Race, after: Race, id: BoatId, key: Command) -> Bool {
+  was = before.entries[id]
+  obeyed = Entry { ..was, boat: was.boat.after_key(key, before.air_for(id).from) }
+  after.entries == before.entries.with_item_at(id, obeyed)
+    and after.clock == before.clock
+    and after.course == before.course
+    and identical(after.weather, before.weather)
+}
+
 pub fn Race.command(edit self, id: BoatId, command: Command) {
-  // A key does the same to any boat, by the wind that the boat is in, and changes nothing else.
-  spec was = (old @entries)[id]
-  spec obeyed = was.boat.after_key(command, (old self).air_for(id).from)
-  claim @entries == (old @entries).with_item_at(id, Entry { ..was, boat: obeyed })
-  claim identical(self, Race { ..old self, entries: @entries })
+  claim is_after_key(old self, self, id, command)
 
   wind_from = @air_for(id).from
   @entries[id].boat.obey(command, wind_from)

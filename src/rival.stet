@@ -4,7 +4,7 @@ import ./course { Mark }
 import ./curve { Sheet, WindAngle, best_speed, ideal_sheet, max_sheet, no_go_angle }
 import ./geometry { Bearing, meter, nearest, turn_between, turned }
 import ./pilot { Waypoint }
-import ./race { BoatId, Race }
+import ./race { BoatId, Race, is_after_key }
 import ./right_of_way { closest_approach }
 import ./wind { Air }
 
@@ -65,13 +65,22 @@ pub type Rival {
 
 pub fn Rival.new(id: BoatId, habits: Habits) -> Rival { Rival { id, habits } }
 
-// Presses at most one key. Call it once in each tick.
+// Call this once in each tick.
 pub fn Rival.sail(edit self, edit race: Race) {
+  // All that it can do to the race is press one of the player's keys, on its own boat.
+  claim identical(race, old race) or any key: Command { is_after_key(old race, race, @id, key) }
+  claim @id == old @id
+
   sight = @look(race) else return
   if @react(sight) is some(key) { race.command(@id, key) }
 }
 
 fn Rival.look(self, race: Race) -> Sight? {
+  // It sees its own boat, and the air that the boat sails in.
+  claim if result is some(sight) {
+    sight.boat == race.entries[@id].boat and sight.air == race.air_for(@id)
+  }
+
   entry = race.entries[@id]
   if entry.status is not :racing { return none }
 

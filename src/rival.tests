@@ -1,4 +1,4 @@
-import ./course { courses }
+import ./course { Course, courses }
 import ./crew
 import ./curve { knot }
 import ./geometry { Point, at_meters }
@@ -73,6 +73,80 @@ test "a rival that's headed doesn't tack into the boat beside it" {
   }
 
   expect key_when_settled(Sight { ..beating_in(wind_from(255)), traffic: [beside] }) is none
+}
+
+// Runs a race, and passes `check` what each rival sees, once a second.
+fn for_each_sight(course: Course, seed: Int, time: Duration, check: fn(Race, Rival, Sight)) {
+  var race = Race.new(course, seed), rivals = crew.rivals
+  while race.clock < time {
+    for edit rival in rivals {
+      if race.clock.ms() % 1000 == 0 and rival.look(race) is some(sight) {
+        check(race, rival, sight)
+      }
+
+      rival.sail(edit race)
+    }
+
+    race.advance()
+  }
+}
+
+test "a rival sees the gusts where each tack would take it" {
+  var uneven = 0
+  for_each_sight(courses[each(0..courses.size)], 1, 100s, (race, rival, sight) => {
+    // With the wind over the left side, the bow points to the right of where the wind comes from.
+    angle = rival.sailable_angle(sight.waypoint, sight.air)
+    [on_port, on_starboard] = [angle, -angle].map(turn => {
+      race.weather.air_at(sight.boat.place.moved(turned(sight.air.from, turn), 25 * meter), [])
+        .gust()
+    }) else panic("there are two tacks")
+
+    expect (sight.gust_on(:port), sight.gust_on(:starboard)) == (on_port, on_starboard)
+    if on_port != on_starboard { uneven += 1 }
+  })
+
+  expect uneven > 50
+}
+
+test "a rival knows which boats it has to give way to" {
+  var crossings = 0
+  for_each_sight(courses[0], 1, 100s, (race, _, sight) => {
+    for other in sight.traffic {
+      tack = tack_of(sight.boat.heading, sight.air.from)
+      their_tack = tack_of(other.boat.heading, race.weather.clean_air_at(other.boat.place).from)
+      is_settled = not sight.boat.is_tacking() and not other.boat.is_tacking()
+      if is_settled and tack != their_tack and race.entries.all(entry => entry.last_foul is none) {
+        expect other.has_right_of_way == (tack is :port)
+        crossings += 1
+      }
+    }
+  })
+
+  expect crossings > 10
+}
+
+// The gusts that a rival sails through, alone, on its way to the first mark.
+fn gusts_met(gust_hunger: Int, seed: Int) -> List<Int> {
+  var race = Race.new(courses[0], seed), met = List<Int>()
+  var rival = Rival.new(0, Habits { ..by_the_book.habits, gust_hunger })
+  for id in 1..race.entries.size { race.retire(id) }
+  while race.entries[0].progress.marks_rounded == 0 {
+    expect race.clock < 2m
+    rival.sail(edit race)
+    race.advance()
+    met.push(race.air_for(0).gust())
+  }
+
+  met
+}
+
+test "a rival that chases gusts finds more wind than one that ignores them" {
+  [chasing, ignoring] = [160, 0].map(gust_hunger => {
+    met = List.filled_by(20, seed => seed).flat_map(seed => gusts_met(gust_hunger, seed))
+    F64(met.sum()) / F64(met.size)
+  }) else panic("there are two rivals")
+
+  expect chasing > ignoring * 1.1
 }
 
 // Watches one boat for signs that it's stalled or circling.
