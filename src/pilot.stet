@@ -1,9 +1,12 @@
 // Where a rival has to go to sail the course, whatever the wind is doing.
 import ./course { Gate, Mark }
-import ./geometry { Bearing, Point, meter, nearest, turned }
+import ./geometry { Bearing, Point, meter, nearest, turn_between, turned }
 import ./progress { Goal }
 
 const rounding_radius = 6 * meter
+
+// A boat is still leaving a buoy until it's this far from it.
+const leaving_distance = 20 * meter
 
 // How far inside a line's ends a rival aims to cross it.
 const line_margin = 8 * meter
@@ -40,6 +43,13 @@ pub fn spoils_rounding(mark: Mark, place: Point, heading: Bearing) -> Bool {
   buoy = place.offset_to(mark.place, facing: heading)
   room = if mark.leave_to is :port { -buoy.right } else { buoy.right }
   place.is_within(2 * rounding_radius, mark.place) and buoy.ahead > -meter and room < meter
+}
+
+// Whether this heading would carry a boat on around a buoy that it should be leaving for `next`.
+pub fn overdoes_rounding(mark: Mark, place: Point, heading: Bearing, next: Waypoint) -> Bool {
+  turn = turn_between(next.bearing, heading)
+  too_far_by = if mark.leave_to is :port { -turn } else { turn }
+  place.is_within(leaving_distance, mark.place) and too_far_by > 60
 }
 
 // Heads for the nearest safe part of the line, or back behind it if the boat is on the wrong side.

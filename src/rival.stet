@@ -45,8 +45,8 @@ data Sight {
   air: Air,
   waypoint: Waypoint,
   marks_rounded: Size,
-  // The mark that it last rounded and the next one, where it has those.
-  marks: List<Mark>,
+  last_mark: Mark?,
+  next_mark: Mark?,
   // The time until the gun and the distance to the line, during the countdown.
   approach: (Duration, Int)?,
   // How dark the water looks ahead on each tack, as `Air.gust` measures it.
@@ -98,7 +98,8 @@ fn Rival.look(self, race: Race) -> Sight? {
     air,
     waypoint,
     marks_rounded: rounded,
-    marks: [rounded - 1, rounded].filter_map(index => race.course.marks.get(index)),
+    last_mark: race.course.marks.get(rounded - 1),
+    next_mark: race.course.marks.get(rounded),
     approach: if race.gun_has_fired() or distance_to_line < 0 {
       none
     } else {
@@ -150,6 +151,12 @@ fn Rival.prefers_other_tack(self, sight: Sight, tack: Side, angle: WindAngle) ->
   this = heading_on(tack, angle, sight.air.from)
   other = heading_on(tack.other(), angle, sight.air.from)
   if sight.runs_aground(this) != sight.runs_aground(other) { return sight.runs_aground(this) }
+
+  // Passing the buoy on the wrong side would cost a whole turn around it.
+  if sight.spoils_rounding(this) != sight.spoils_rounding(other) {
+    return sight.spoils_rounding(this)
+  }
+
   if @time_on_tack < settling_time or sight.waypoint.distance < final_approach { return false }
 
   // A wind shift that pushes this tack away from the goal lifts the other one toward it.
@@ -167,6 +174,17 @@ fn Sight.runs_aground(self, heading: Bearing) -> Bool {
   @boat.place.moved(heading, shore_lookahead).distance_to_shore() < 0
 }
 
+fn Sight.spoils_rounding(self, heading: Bearing) -> Bool {
+  [@last_mark, @next_mark].any(
+    near => near is some(mark) and pilot.spoils_rounding(mark, @boat.place, heading)
+  )
+}
+
+// A swerve starts from where the last one ended, so a series of them could make a whole circle.
+fn Sight.overdoes_rounding(self, heading: Bearing) -> Bool {
+  @last_mark is some(mark) and pilot.overdoes_rounding(mark, @boat.place, heading, @waypoint)
+}
+
 // The heading that it wants if that's clear of the traffic, or else the first that is, or else the
 // one that leaves the most room. It never stops to wait, since that could last forever.
 fn Sight.keep_clear(self, wanted: Bearing) -> Bearing {
@@ -177,7 +195,8 @@ fn Sight.keep_clear(self, wanted: Bearing) -> Bearing {
   choices = swerves.map(swerve => turned(base, swerve)).filter(heading => {
     wind_angle(heading, @air.from) > no_go_angle + 10
       and not @runs_aground(heading)
-      and not @marks.any(mark => pilot.spoils_rounding(mark, @boat.place, heading))
+      and not @spoils_rounding(heading)
+      and not @overdoes_rounding(heading)
   })
 
   choices.max_by(heading => @room_on(heading)) else wanted

@@ -12,7 +12,8 @@ fn beating_in(air: Air) -> Sight {
     air,
     waypoint: Waypoint { bearing: 270, distance: 120 * meter },
     marks_rounded: 0,
-    marks: [],
+    last_mark: none,
+    next_mark: none,
     approach: none,
     gust_on_port: 0,
     gust_on_starboard: 0,
@@ -73,6 +74,19 @@ test "a rival that's headed doesn't tack into the boat beside it" {
   }
 
   expect key_when_settled(Sight { ..beating_in(wind_from(255)), traffic: [beside] }) is none
+}
+
+test "a rival tacks sooner than pass a buoy on the wrong side" {
+  mark = courses[2].marks[0]
+  place = mark.place.moved(133, 10 * meter)
+  sight = Sight {
+    ..beating_in(wind_from(270)),
+    boat: Boat.new(place, 315, 7 * knot, 0),
+    waypoint: Waypoint { bearing: 276, distance: 10 * meter },
+  }
+
+  expect key_when_settled(sight) is none
+  expect key_when_settled(Sight { ..sight, next_mark: mark }) == :tack
 }
 
 // Runs a race, and passes `check` what each rival sees, once a second.
@@ -194,6 +208,32 @@ test "every rival finishes, without stalling or circling a buoy" (seed: Int, ind
   set_time_limit(120s)
   var race = Race.new(courses[index], seed)
   expect sail_to_the_end(edit race, crew.rivals) < widest_rounding
+}
+
+// Stands in for a player who races among the rivals, and sails nearly dead downwind.
+const challenger = Rival.new(crew.player, Habits {
+  upwind_angle: 45,
+  downwind_angle: 178,
+  patience: 30,
+  gust_hunger: 100,
+  reaction: 200ms,
+  caution: 1s,
+})
+
+test "nobody stalls or circles a buoy with the player in the thick of it" (
+  seed: Int,
+  index: CourseIndex,
+) {
+  set_time_limit(120s)
+  var race = Race.new(courses[index], seed)
+  expect sail_to_the_end(edit race, crew.rivals + [challenger]) < widest_rounding
+}
+
+test "races in which a rival once circled a buoy" {
+  // In the first two it swerved on around the buoy. In the last it passed on the wrong side.
+  (index, seed) = each((1, 1093), (2, 6698), (2, 13883))
+  var race = Race.new(courses[index], seed)
+  expect sail_to_the_end(edit race, crew.rivals + [challenger]) < widest_rounding
 }
 
 type RivalIndex = Int where 0 <= it < 5
