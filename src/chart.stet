@@ -126,7 +126,8 @@ fn numeral(mark: Mark) -> Char { Char('0' + u8(mark.number)) }
 
 // A dotted arc around the outside of the mark, which ends in an arrowhead.
 fn draw_way_around(edit plot: Plot, mark: Mark) {
-  radius = 10 * meter
+  // On a short terminal, a smaller arc would hide its arrowhead under the mark's numeral.
+  radius = max(10 * meter, lake_height / plot.rows + meter)
   spin = if mark.leave_to is :port { -1 } else { 1 }
   for degrees in -100..90 by 10 {
     plot.dot(mark.place.moved(turned(mark.outward, degrees * spin), radius), buoy_color)
