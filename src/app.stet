@@ -1,10 +1,10 @@
 // The state of the game, and what the player and the clock can do to it. It knows nothing about the
 // screen.
 import random
-import ./boat { Command }
+import ./boat { Command, tick }
 import ./course { courses }
 import ./crew { player }
-import ./race { Race }
+import ./race { Race, fleet_size, is_after_key }
 import ./rival { Rival }
 import ./series { Series, race_count }
 import ./wakes { Wakes }
@@ -28,6 +28,12 @@ pub type App {
   // Each race is scored once, when it ends.
   claim @series.outcomes.size == @race_index + if @phase is :results { 1 } else { 0 }
   claim @race_index < race_count
+  // What's scored is how each boat really ended the race, once all of them have.
+  claim if @phase is :results {
+    @race.is_over() and every id in 0..fleet_size {
+      @series.outcomes[@race_index][id] == @race.entries[id].status
+    }
+  }
 
 pub fn App.new(seed: Int) -> App {
   var rng = random.new(seed)
@@ -41,18 +47,23 @@ fn lay_race(index: Size, edit rng: random.Rng) -> Race {
 
 pub fn App.command(edit self, command: Command) {
   claim if old @phase is not :sailing { identical(self, old self) }
+  claim if old @phase is :sailing { is_after_key(old @race, @race, player, command) }
+  claim @series == old @series
 
   if @phase is :sailing { @race.command(player, command) }
 }
 
 pub fn App.toggle_pause(edit self) {
-  claim identical(@race, old @race)
+  claim identical(@race, old @race) and @series == old @series
 
   if @phase is :sailing { @phase = :paused } else if @phase is :paused { @phase = :sailing }
 }
 
 // This works only during a pause, so that a stray key can't end a race.
 pub fn App.retire(edit self) {
+  claim if old @phase is not :paused { identical(self, old self) }
+  claim @series == old @series
+
   if @phase is not :paused { return }
   @race.retire(player)
   @phase = :sailing
@@ -60,6 +71,9 @@ pub fn App.retire(edit self) {
 
 // Goes on from a briefing, a pause or the results. A new series follows the last race.
 pub fn App.proceed(edit self) {
+  claim if old @phase is not :results { identical(@race, old @race) }
+  claim if not (old @series).is_over() { @series == old @series }
+
   if @phase is not :results {
     @phase = :sailing
     return
@@ -74,6 +88,12 @@ pub fn App.proceed(edit self) {
 // Lets one tick of real time pass.
 pub fn App.advance(edit self) {
   claim if old @phase is not :sailing { identical(self, old self) }
+  claim (old @series).outcomes.is_prefix_of(@series.outcomes)
+
+  // While the player is racing, the clock runs at its true speed.
+  claim if old @phase is :sailing and (old @race).entries[player].status is :racing {
+    @race.clock == (old @race).clock + tick
+  }
 
   if @phase is not :sailing { return }
   ticks = match @race.entries[player].status {

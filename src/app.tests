@@ -1,6 +1,9 @@
 import extra/term_ui as ui
+import ./geometry
 import ./rival { Habits }
 import ./view
+import ./wind
+import ./words
 
 const autopilot = Habits {
   upwind_angle: 45,
@@ -52,4 +55,71 @@ test "a player who wins every race wins the series" {
 
   var app = App { ..App.new(1), series, race_index: race_count - 1, phase: :results }
   expect app.screen().contains("You win the series!")
+}
+
+// Every boat's place in each race, by number, where 0 stands for a retirement.
+fn app_after(races: [[Int; 6]]) -> App {
+  var series = Series.new()
+  for places in races {
+    series.record(race.boat_ids().map(id => {
+      if places[id] == 0 { race.Status.retired } else { :finished(2m + 1s * places[id]) }
+    }))
+  }
+
+  App { ..App.new(1), series, race_index: races.size - 1, phase: :results }
+}
+
+test "the results give the player's place in the race that has just ended" {
+  var app = app_after([[1, 2, 3, 4, 5, 6], [3, 1, 2, 4, 5, 6]])
+  expect app.screen().contains("You finished 3rd.")
+}
+
+test "the results give each boat's points for each race, and their total" {
+  var app = app_after([[1, 2, 3, 4, 5, 6], [3, 1, 2, 0, 4, 5], [6, 5, 1, 2, 3, 4]])
+  rows = app.screen().lines().filter(line => line.contains("retired")).map(line => {
+    line.split_text("│").list()[1].words().filter(word => word != "retired").join(" ")
+  })
+
+  expect rows == [
+    "1 Bo 3 2 1 6", "2 Ada 2 1 5 8", "3 You 1 3 6 10", "4 Dee 5 4 3 12", "5 Cy 4 7 2 13",
+    "6 Eli 6 5 4 15",
+  ]
+  expect app.screen().contains("Bo wins the series. You are 3rd.")
+}
+
+// Retires the player, and lets the rivals finish.
+fn App.sit_out_race(edit self) {
+  @proceed()
+  @toggle_pause()
+  @retire()
+  while @phase is :sailing { @advance() }
+}
+
+test "the results give each rival's own time, in the order of the finish" {
+  var app = App.new(1)
+  app.sit_out_race()
+  screen = app.screen()
+  for index, id in app.race.order() {
+    if app.race.entries[id].status is :finished(time) {
+      row =
+        "{index + 1}  {crew.sailors[id].name.pad_end(6)}   {words.finish_time(time)}   {index + 1} "
+      expect screen.contains(row)
+    }
+  }
+}
+
+test "each race has its own weather, and a briefing that names its side" {
+  var app = App.new(1), winds = List<List<wind.Air>>()
+  for marks in [
+    "1, 2 to port (left)",
+    "1, 2, 3 to port (left)",
+    "1, 2, 3, 1 to starboard (right)",
+  ] {
+    expect app.screen().contains("Leave marks {marks}.")
+    across = List.filled_by(24, x => app.race.weather.clean_air_at(geometry.at_meters(10 * x, 55)))
+    expect not winds.has(across)
+    winds.push(across)
+    app.sit_out_race()
+    app.proceed()
+  }
 }
