@@ -44,6 +44,17 @@ pub fn Mark.gate(self) -> Gate {
 pub const line = Gate { left: at_meters(186, 24), right: at_meters(186, 80) }
 const line_from_the_west = Gate { left: line.right, right: line.left }
 
+// The claims about starts all go by `is_passed`, so this says what it means on the water.
+pub proof fn passing_the_line_is_crossing_it_westward(from: Point, to: Point) {
+  require from.distance_to_shore() >= 0, to.distance_to_shore() >= 0
+
+  spec goes_west = to.x < line.left.x <= from.x
+  spec (south, north) = (min(from.y, to.y), max(from.y, to.y))
+
+  claim if line.is_passed(from, to) { goes_west and north > line.left.y and south < line.right.y }
+  claim if goes_west and south > line.left.y and north < line.right.y { line.is_passed(from, to) }
+}
+
 // Each buoy is a number and a place.
 fn lay_course(name: Str, leave_to: Side, buoys: [(Int, Point)], finish: Gate) -> Course {
   route = [line.middle()] + buoys.map(buoy => buoy.1) + [finish.middle()]

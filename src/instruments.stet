@@ -67,6 +67,14 @@ pub fn draw_panel(edit frame: Frame, race: Race) {
 // It's none if no speed is possible, and over 100 while a boat coasts from a faster angle or a
 // gust.
 fn percent_of_best(boat: Boat, air: Air) -> Int? {
+  spec possible = boat.best_possible_speed(air)
+  claim (result is none) == (possible == 0)
+
+  // It's right to the nearest percent.
+  claim if result is some(percent) {
+    2 * (percent * possible - 100 * boat.speed).abs() <= possible
+  }
+
   best = boat.best_possible_speed(air)
   if best == 0 { none } else { (boat.speed * 100 + best / 2) / best }
 }
