@@ -204,8 +204,6 @@ pub proof fn one_of_two_is_penalized(before: Race, after: Race, first: BoatId, s
       and duty(two, one, after.weather.direction) returns _ {
     has_just_fouled(after, first) or has_just_fouled(after, second)
   }
-
-  prove have_touched(before, after, second, first)
 }
 
 // Two boats are never both penalized for touching each other.
