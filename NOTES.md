@@ -16,6 +16,7 @@ None. SPEC.md leaves the curve, the courses and the right-of-way rules to the bu
 - The countdown is 15 seconds, and the boats draw lots for their places behind the line.
 - A boat that's over the line at the gun, or misses its ends, has to go back behind it and cross again.
 - A rounding may be as wide as you like. Going around the wrong way has to be unwound before the mark can count.
+- A boat that touches two at once gets one penalty.
 - Touching a buoy costs nothing. Boats pass through each other, and slide along the shore.
 - A boat that has fouled can't foul or be fouled again for 7 seconds. The rules apply before the gun too.
 - For right of way, a boat's tack is the one on its gauge, which goes by the wind at the boat. Which boat is to windward goes by the wind outside the gusts.
