@@ -236,6 +236,42 @@ test "races in which a rival once circled a buoy" {
   expect sail_to_the_end(edit race, crew.rivals + [challenger]) < widest_rounding
 }
 
+test "a rival that rounds wide doesn't cut back inside the buoy, and have to go around again" {
+  var race = Race.new(courses[2], 530), rivals = crew.rivals
+  race.retire(crew.player)
+  while race.clock < 3m {
+    before = race.entries.map(entry => entry.progress.marks_rounded)
+    for edit rival in rivals { rival.sail(edit race) }
+    race.advance()
+    for id, entry in race.entries { expect entry.progress.marks_rounded >= before[id] }
+  }
+}
+
+test "a rival that has to put off a gybe doesn't stray to the wrong side of the mark" {
+  var race = Race.new(courses[2], 218), rivals = crew.rivals, has_stopped = false
+  var helm =
+    Rival.new(crew.player, Habits { ..challenger.habits, upwind_angle: 44, downwind_angle: 163 })
+
+  // The player races as far as the first mark, and stops there.
+  while race.clock < 2m {
+    for edit rival in rivals { rival.sail(edit race) }
+    own = race.entries[crew.player].boat
+    if own.place.is_within(16 * meter, race.course.marks[0].place) { has_stopped = true }
+    if has_stopped {
+      race.command(crew.player, :ease)
+      turn = turn_between(own.aim(), 225)
+      if turn.abs() >= 5 {
+        race.command(crew.player, if turn < 0 { :steer_left } else { :steer_right })
+      }
+    } else {
+      helm.sail(edit race)
+    }
+
+    race.advance()
+    expect rivals.all(rival => race.entries[rival.id].progress.wrong_way_turns == 0)
+  }
+}
+
 type RivalIndex = Int where 0 <= it < 5
 type Burst = Int where 0 <= it <= 400
 type Blunders = List<(Command, Burst)> where it.size <= 12
