@@ -1,5 +1,6 @@
 import ./boat { Side, tack_of }
 import ./course { courses }
+import ./crew
 import ./geometry { turn_between }
 
 fn Race.run_for(edit self, time: Duration) {
@@ -275,4 +276,47 @@ test "boats touch within 3 meters, before the gun too" {
   race.clock = each(0s - 10s, 10s)
   race.advance()
   expect race.entries.count(entry => entry.last_foul is not none) == if touch { 1 } else { 0 }
+}
+
+type CourseIndex = Int where 0 <= it < 3
+type Berth = Int where 4 <= it <= 15  // meters
+
+// A race in which the only boat is about to round a mark, this far outside the buoy.
+fn race_at_mark(course: Course, seed: Int, id: BoatId, mark_index: Size, berth: Berth) -> Race {
+  var race = Race.new(course, seed)
+  race.clock = 0s
+  for other in boat_ids() {
+    if other != id { race.retire(other) }
+  }
+
+  edit entry = race.entries[id]
+  for gate in [course.start] + course.marks[..mark_index].map(mark => mark.gate()) {
+    (from, to) =
+      (gate.middle().moved(gate.forward(), -meter), gate.middle().moved(gate.forward(), meter))
+    entry.progress = entry.progress.after_move(course, from, to, true)
+  }
+
+  mark = course.marks[mark_index]
+  heading = mark.gate().forward()
+  place = mark.place.moved(mark.outward, berth * meter).moved(heading, -10)
+  entry.boat = Boat.new(place, heading, 4 * knot, sheet: 3)
+  race
+}
+
+test "however wide a rival rounds a mark, it doesn't have to round it again" (
+  seed: Int,
+  index: CourseIndex,
+  berth: Berth,
+) {
+  set_time_limit(120s)
+  for mark_index in 0..courses[index].marks.size {
+    for sailor in crew.rivals {
+      var rival = sailor, race = race_at_mark(courses[index], seed, sailor.id, mark_index, berth)
+      while race.clock < 10s {
+        rival.sail(edit race)
+        race.advance()
+        expect race.entries[rival.id].progress.marks_rounded > mark_index
+      }
+    }
+  }
 }

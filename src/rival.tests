@@ -76,6 +76,26 @@ test "a rival that's headed doesn't tack into the boat beside it" {
   expect key_when_settled(Sight { ..beating_in(wind_from(255)), traffic: [beside] }) is none
 }
 
+// Otherwise each swerve would start from where the last one ended, and they could add up to a
+// circle.
+test "a rival that puts off a tack or a gybe steers the same, however far it has swerved" (
+  other_lies: Bearing,
+  other_heading: Bearing,
+) {
+  (place, tack) = (at_meters(150, 55), each(Side.all))
+  wanted = heading_on(tack.other(), each(45, 150), 270)
+  other = Boat.new(place.moved(other_lies, 6 * meter), other_heading, 7 * knot, 0)
+  headings = [50, 75, 100, 125].map(
+    angle => Sight {
+      ..beating_in(wind_from(270)),
+      boat: Boat.new(place, heading_on(tack, angle, 270), 7 * knot, 0),
+      traffic: [Neighbor { boat: other, has_right_of_way: true }],
+    }.keep_clear(wanted)
+  )
+
+  expect headings.all(heading => heading == headings[0])
+}
+
 test "a rival tacks sooner than pass a buoy on the wrong side" {
   mark = courses[2].marks[0]
   place = mark.place.moved(133, 10 * meter)
