@@ -91,7 +91,7 @@ pub fn Boat.obey(edit self, command: Command, wind_from: Bearing) {
   }
 }
 
-// What `obey` does, in a form that a claim can use.
+// The boat as `obey` would leave it.
 pub fn Boat.after_key(take self, command: Command, wind_from: Bearing) -> Boat {
   @obey(command, wind_from)
   self

@@ -78,7 +78,7 @@ fn navigation(race: Race) -> Text? {
   if goal is :start and course.start.is_passed(boat.place, ahead) { return none }
   if goal is :finish and course.finish.is_passed(boat.place, ahead) { return none }
 
-  waypoint = try pilot.waypoint(boat.place, goal, course.start, course.finish)
+  waypoint = try pilot.waypoint(boat.place, race.entries[player].progress, course)
   directions(boat.aim(), waypoint.bearing, race.air_for(player).from)
 }
 

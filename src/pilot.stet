@@ -1,7 +1,7 @@
 // Where a rival has to go to sail the course, whatever the wind is doing.
-import ./course { Gate, Mark }
+import ./course { Course, Gate, Mark }
 import ./geometry { Bearing, Point, meter, nearest, turn_between, turned }
-import ./progress { Goal }
+import ./progress { Progress }
 
 const rounding_radius = 6 * meter
 
@@ -14,13 +14,31 @@ const line_margin = 8 * meter
 pub data Waypoint { bearing: Bearing, distance: Int }
 
 // A boat that has finished has none.
-pub fn waypoint(place: Point, goal: Goal, start: Gate, finish: Gate) -> Waypoint? {
-  match goal {
-    :start => across(start, place)
+pub fn waypoint(place: Point, progress: Progress, course: Course) -> Waypoint? {
+  next = match progress.goal(course) {
+    :start => across(course.start, place)
     :round(mark) => around(mark, place)
-    :finish => across(finish, place)
-    :done => none
+    :finish => across(course.finish, place)
+    :done => return none
   }
+
+  last_mark = course.marks.get(progress.marks_rounded - 1) else return next
+  leaving(last_mark, place, next)
+}
+
+// A mark counts halfway through the turn around it. A boat finishes that turn before it heads for
+// `next`, since cutting back inside the buoy would undo the rounding.
+fn leaving(mark: Mark, place: Point, next: Waypoint) -> Waypoint {
+  is_turning =
+    mark.gate().is_behind(place) and mark.place.offset_to(place, facing: mark.outward).ahead > 0
+  circle = around(mark, place)
+  if is_turning and turn_around(mark, circle.bearing, next.bearing) > 0 { circle } else { next }
+}
+
+// The turn between two bearings, which is positive the way that a boat turns around this mark.
+fn turn_around(mark: Mark, from: Bearing, to: Bearing) -> Int {
+  turn = turn_between(from, to)
+  if mark.leave_to is :port { -turn } else { turn }
 }
 
 // Follows the tangent to a circle around the buoy, and then the circle. From anywhere at all, that
@@ -47,9 +65,7 @@ pub fn spoils_rounding(mark: Mark, place: Point, heading: Bearing) -> Bool {
 
 // Whether this heading would carry a boat on around a buoy that it should be leaving for `next`.
 pub fn overdoes_rounding(mark: Mark, place: Point, heading: Bearing, next: Waypoint) -> Bool {
-  turn = turn_between(next.bearing, heading)
-  too_far_by = if mark.leave_to is :port { -turn } else { turn }
-  place.is_within(leaving_distance, mark.place) and too_far_by > 60
+  place.is_within(leaving_distance, mark.place) and turn_around(mark, next.bearing, heading) > 60
 }
 
 // Heads for the nearest safe part of the line, or back behind it if the boat is on the wrong side.

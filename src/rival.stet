@@ -1,7 +1,10 @@
 // A computer sailor. It sees what the player could see, and presses the player's keys.
 import ./boat { Boat, Command, Side, degrees_per_key, heading_on, tack_of, tick, wind_angle }
 import ./course { Mark }
-import ./curve { Sheet, WindAngle, best_speed, ideal_sheet, max_sheet, no_go_angle }
+import ./curve {
+  Sheet, WindAngle, best_downwind_angle, best_speed, best_upwind_angle, ideal_sheet, max_sheet,
+  no_go_angle,
+}
 import ./geometry { Bearing, meter, nearest, turn_between, turned }
 import ./pilot { Waypoint }
 import ./race { BoatId, Race, is_after_key }
@@ -85,7 +88,7 @@ fn Rival.look(self, race: Race) -> Sight? {
   if entry.status is not :racing { return none }
 
   (place, air, line) = (entry.boat.place, race.air_for(@id), race.course.start)
-  waypoint = try pilot.waypoint(place, race.goal(@id), line, race.course.finish)
+  waypoint = try pilot.waypoint(place, entry.progress, race.course)
   angle = @sailable_angle(waypoint, air)
   gusts = [Side.port, :starboard].map(tack => {
     race.weather.clean_air_at(place.moved(heading_on(tack, angle, air.from), gust_lookahead)).gust()
@@ -180,7 +183,6 @@ fn Sight.spoils_rounding(self, heading: Bearing) -> Bool {
   )
 }
 
-// A swerve starts from where the last one ended, so a series of them could make a whole circle.
 fn Sight.overdoes_rounding(self, heading: Bearing) -> Bool {
   @last_mark is some(mark) and pilot.overdoes_rounding(mark, @boat.place, heading, @waypoint)
 }
@@ -191,7 +193,7 @@ fn Sight.keep_clear(self, wanted: Bearing) -> Bearing {
   if @room_on(wanted) >= safe_distance { return wanted }
 
   // It puts off a tack that would cause a foul.
-  base = if @is_other_tack(wanted) { @boat.aim() } else { wanted }
+  base = if @is_other_tack(wanted) { @heading_before_tack(wanted) } else { wanted }
   choices = swerves.map(swerve => turned(base, swerve)).filter(heading => {
     wind_angle(heading, @air.from) > no_go_angle + 10
       and not @runs_aground(heading)
@@ -200,6 +202,14 @@ fn Sight.keep_clear(self, wanted: Bearing) -> Bearing {
   })
 
   choices.max_by(heading => @room_on(heading)) else wanted
+}
+
+// What it sails until it can turn to `wanted`, on the other tack: close-hauled if the shorter turn
+// is a tack, and downwind if it's a gybe. If it just held its heading, its swerves would add up.
+fn Sight.heading_before_tack(self, wanted: Bearing) -> Bearing {
+  turn_through_wind = wind_angle(@boat.aim(), @air.from) + wind_angle(wanted, @air.from)
+  angle = if turn_through_wind < 180 { best_upwind_angle } else { best_downwind_angle }
+  heading_on(tack_of(@boat.aim(), @air.from), angle, @air.from)
 }
 
 fn Sight.is_other_tack(self, heading: Bearing) -> Bool {
@@ -236,9 +246,10 @@ fn Rival.key_for(self, sight: Sight, heading: Bearing) -> Command? {
   (aim, wind_from) = (sight.boat.aim(), sight.air.from)
   turn = turn_between(aim, heading)
   steer: Command = if turn < 0 { :steer_left } else { :steer_right }
-  is_mirrored = sight.is_other_tack(heading)
-    and (wind_angle(aim, wind_from) <= 90) == (wind_angle(heading, wind_from) <= 90)
-  if is_mirrored and turn.abs() > 45 { return :tack }
+
+  // From a reach, the tack key would swing the boat half a circle, and far past its heading.
+  left_after_tack = turn_between(sight.boat.after_key(:tack, wind_from).aim(), heading)
+  if turn.abs() > 45 and left_after_tack.abs() <= 20 { return :tack }
 
   sheet = @choose_sheet(sight)
   trim: Command = if sheet < sight.boat.sheet { :trim_in } else { :ease }

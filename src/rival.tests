@@ -96,6 +96,16 @@ test "a rival that puts off a tack or a gybe steers the same, however far it has
   expect headings.all(heading => heading == headings[0])
 }
 
+test "a rival that's reaching steers onto the other tack, since the tack key would overshoot" {
+  reaching = Sight {
+    ..beating_in(wind_from(270)),
+    boat: Boat.new(at_meters(150, 55), 0, 7 * knot, 3),
+  }
+
+  expect by_the_book.key_for(reaching, 225) == :steer_left
+  expect by_the_book.key_for(reaching, 190) == :tack
+}
+
 test "a rival tacks sooner than pass a buoy on the wrong side" {
   mark = courses[2].marks[0]
   place = mark.place.moved(133, 10 * meter)
