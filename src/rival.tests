@@ -2,6 +2,7 @@ import ./course { Course, courses }
 import ./crew
 import ./curve { knot }
 import ./geometry { Point, at_meters }
+import ./progress { Goal }
 
 const by_the_book = crew.rivals[0]
 
@@ -300,6 +301,32 @@ test "a rival that has to put off a gybe doesn't stray to the wrong side of the 
     race.advance()
     expect rivals.all(rival => race.entries[rival.id].progress.wrong_way_turns == 0)
   }
+}
+
+// The lines that rivals sail past in this race, outside the ends, and have to turn back for.
+fn lines_missed(course: Course, seed: Int) -> List<Goal> {
+  var race = Race.new(course, seed), rivals = crew.rivals + [challenger], missed = List<Goal>()
+  while not race.is_over() {
+    expect race.clock < 5m
+    places = race.entries.map(entry => entry.boat.place)
+    for edit rival in rivals { rival.sail(edit race) }
+    race.advance()
+    for id, from in places {
+      (goal, to) = (race.goal(id), race.entries[id].boat.place)
+      line = if goal is :start { course.start } else { course.finish }
+      goes_past = line.is_behind(to) and not line.is_behind(from)
+      if goal is :start | :finish and goes_past and not line.is_passed(from, to) {
+        missed.push(goal)
+      }
+    }
+  }
+
+  missed
+}
+
+test "races in which a rival once sailed past the end of the line" {
+  // The first was at the finish, and the second at the start.
+  expect lines_missed(courses[0], each(4, 3)) == []
 }
 
 type RivalIndex = Int where 0 <= it < 5
