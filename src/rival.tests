@@ -329,6 +329,14 @@ test "races in which a rival once sailed past the end of the line" {
   expect lines_missed(courses[0], each(4, 3)) == []
 }
 
+// A crowd can still squeeze a boat out, in about one race in a thousand. So this is about a run of
+// races.
+test "rivals seldom miss the line, at the start or the finish of any course" {
+  set_time_limit(120s)
+  course = courses[each(0..courses.size)]
+  expect List.filled_by(30, seed => seed).flat_map(seed => lines_missed(course, seed)) == []
+}
+
 type RivalIndex = Int where 0 <= it < 5
 type Burst = Int where 0 <= it <= 400
 type Blunders = List<(Command, Burst)> where it.size <= 12
