@@ -11,6 +11,9 @@ const leaving_distance = 20 * meter
 // How far inside a line's ends a rival aims to cross it.
 const line_margin = 8 * meter
 
+// How far ahead a rival looks to see whether it will miss a line.
+const line_lookahead = 30 * meter
+
 pub data Waypoint { bearing: Bearing, distance: Int }
 
 // A boat that has finished has none.
@@ -66,6 +69,18 @@ pub fn spoils_rounding(mark: Mark, place: Point, heading: Bearing) -> Bool {
 // Whether this heading would carry a boat on around a buoy that it should be leaving for `next`.
 pub fn overdoes_rounding(mark: Mark, place: Point, heading: Bearing, next: Waypoint) -> Bool {
   place.is_within(leaving_distance, mark.place) and turn_around(mark, next.bearing, heading) > 60
+}
+
+// Whether this heading would soon take a boat past the line outside its ends, or nearly so.
+pub fn misses_line(line: Gate, place: Point, heading: Bearing) -> Bool {
+  along_line = line.left.bearing_to(line.right)
+  safe_part = Gate {
+    left: line.left.moved(along_line, meter),
+    right: line.right.moved(along_line, -meter),
+  }
+
+  ahead = place.moved(heading, line_lookahead)
+  not line.is_behind(place) and line.is_behind(ahead) and not safe_part.is_passed(place, ahead)
 }
 
 // Heads for the nearest safe part of the line, or back behind it if the boat is on the wrong side.

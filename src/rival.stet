@@ -1,6 +1,6 @@
 // A computer sailor. It sees what the player could see, and presses the player's keys.
 import ./boat { Boat, Command, Side, degrees_per_key, heading_on, tack_of, tick, wind_angle }
-import ./course { Mark }
+import ./course { Gate, Mark }
 import ./curve {
   Sheet, WindAngle, best_downwind_angle, best_speed, best_upwind_angle, ideal_sheet, max_sheet,
   no_go_angle,
@@ -50,6 +50,8 @@ data Sight {
   marks_rounded: Size,
   last_mark: Mark?,
   next_mark: Mark?,
+  // The starting or finishing line, if that's what it has to cross next.
+  line: Gate?,
   // The time until the gun and the distance to the line, during the countdown.
   approach: (Duration, Int)?,
   // How dark the water looks ahead on each tack, as `Air.gust` measures it.
@@ -103,6 +105,11 @@ fn Rival.look(self, race: Race) -> Sight? {
     marks_rounded: rounded,
     last_mark: race.course.marks.get(rounded - 1),
     next_mark: race.course.marks.get(rounded),
+    line: match race.goal(@id) {
+      :start => race.course.start
+      :finish => race.course.finish
+      :round(_) | :done => none
+    },
     approach: if race.gun_has_fired() or distance_to_line < 0 {
       none
     } else {
@@ -160,6 +167,9 @@ fn Rival.prefers_other_tack(self, sight: Sight, tack: Side, angle: WindAngle) ->
     return sight.spoils_rounding(this)
   }
 
+  // If it waited until it could just reach the line, a boat on its hip could keep it from tacking.
+  if sight.misses_line(this) != sight.misses_line(other) { return sight.misses_line(this) }
+
   if @time_on_tack < settling_time or sight.waypoint.distance < final_approach { return false }
 
   // A wind shift that pushes this tack away from the goal lifts the other one toward it.
@@ -183,6 +193,10 @@ fn Sight.spoils_rounding(self, heading: Bearing) -> Bool {
   )
 }
 
+fn Sight.misses_line(self, heading: Bearing) -> Bool {
+  @line is some(line) and pilot.misses_line(line, @boat.place, heading)
+}
+
 fn Sight.overdoes_rounding(self, heading: Bearing) -> Bool {
   @last_mark is some(mark) and pilot.overdoes_rounding(mark, @boat.place, heading, @waypoint)
 }
@@ -192,16 +206,32 @@ fn Sight.overdoes_rounding(self, heading: Bearing) -> Bool {
 fn Sight.keep_clear(self, wanted: Bearing) -> Bearing {
   if @room_on(wanted) >= safe_distance { return wanted }
 
-  // It puts off a tack that would cause a foul.
-  base = if @is_other_tack(wanted) { @heading_before_tack(wanted) } else { wanted }
-  choices = swerves.map(swerve => turned(base, swerve)).filter(heading => {
+  choices = @swerves_from(wanted).filter(heading => {
     wind_angle(heading, @air.from) > no_go_angle + 10
       and not @runs_aground(heading)
       and not @spoils_rounding(heading)
       and not @overdoes_rounding(heading)
+      and not @misses_line(heading)
   })
 
   choices.max_by(heading => @room_on(heading)) else wanted
+}
+
+// The headings that it may sail in place of `wanted`, with the best first. It puts off a tack that
+// would cause a foul. But if that would cost it the line, it first tries to tack and duck.
+fn Sight.swerves_from(self, wanted: Bearing) -> List<Bearing> {
+  if not @is_other_tack(wanted) { return swerves_around(wanted) }
+
+  held = @heading_before_tack(wanted)
+  if @misses_line(held) {
+    swerves_around(wanted) + swerves_around(held)
+  } else {
+    swerves_around(held)
+  }
+}
+
+fn swerves_around(heading: Bearing) -> List<Bearing> {
+  swerves.map(swerve => turned(heading, swerve))
 }
 
 // What it sails until it can turn to `wanted`, on the other tack: close-hauled if the shorter turn

@@ -15,6 +15,7 @@ fn beating_in(air: Air) -> Sight {
     marks_rounded: 0,
     last_mark: none,
     next_mark: none,
+    line: none,
     approach: none,
     gust_on_port: 0,
     gust_on_starboard: 0,
@@ -118,6 +119,27 @@ test "a rival tacks sooner than pass a buoy on the wrong side" {
 
   expect key_when_settled(sight) is none
   expect key_when_settled(Sight { ..sight, next_mark: mark }) == :tack
+}
+
+test "a rival that would miss the line tacks, and ducks the boat on its hip" {
+  near_the_end = Sight {
+    ..beating_in(wind_from(270)),
+    boat: Boat.new(at_meters(198, 30), 225, 7 * knot, 0),
+    waypoint: Waypoint { bearing: 278, distance: 14 * meter },
+    line: courses[0].start,
+  }
+
+  expect key_when_settled(near_the_end) == :tack
+  expect key_when_settled(Sight { ..near_the_end, line: none }) is none
+
+  on_its_hip = Boat.new(at_meters(198, 39), 225, 7 * knot, 0)
+  pinned = Sight {
+    ..near_the_end,
+    traffic: [Neighbor { boat: on_its_hip, has_right_of_way: false }],
+  }
+
+  ducking = pinned.keep_clear(315)
+  expect tack_of(ducking, 270) is :port and pinned.room_on(ducking) >= safe_distance
 }
 
 // Runs a race, and passes `check` what each rival sees, once a second.
