@@ -57,3 +57,23 @@ test "a player who passes the mark on the wrong side is told so" {
   expect race.entries[player].progress.marks_rounded == 0
   expect advice(race) == Advice { text: remedy(:wrong_way), is_urgent: true }
 }
+
+test "a player who is sailing past the end of the line isn't promised a start, or called early" {
+  // With this seed the player is at the south end of the row, and the wind has swung to the south.
+  var race = Race.new(courses[0], 0), told = List<Text>()
+  for id in 1..race.entries.size { race.retire(id) }
+  while not race.course.start.is_behind(race.entries[player].boat.place) {
+    told.push(advice(race).text)
+    if race.clock.ms() % 500 == 0 {
+      if advice(race).text.contains("↑") { race.command(player, :trim_in) }
+      if advice(race).text.contains("↓") { race.command(player, :ease) }
+    }
+
+    race.advance()
+  }
+
+  expect race.gun_has_fired() and not race.entries[player].progress.has_started
+  expect not told.any(text => text.contains("reach the line"))
+  expect told.last() is some(text) and text.contains("miss the line")
+  expect condition_of(race, player)?.label != "too early"
+}
