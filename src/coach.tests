@@ -1,3 +1,7 @@
+import ./boat { Boat, Command }
+import ./curve { settled_speed }
+import ./geometry { Point }
+
 test "a player is told of a penalty for as long as it lasts" {
   var race = Race.new(courses[0], 3), penalized_ticks = 0
   race.command(player, :tack)
@@ -76,4 +80,40 @@ test "a player who is sailing past the end of the line isn't promised a start, o
   expect not told.any(text => text.contains("reach the line"))
   expect told.last() is some(text) and text.contains("miss the line")
   expect condition_of(race, player)?.label != "too early"
+}
+
+type Ticks = Int where 0 <= it <= 40
+type Helming = List<(Command, Ticks)> where it.size <= 12
+
+// Where the boat's aim first takes it past the line, or past the water beyond the line's ends.
+fn crossing_of(own: Boat) -> Point? {
+  List
+    .filled_by(3000, step => own.place.moved(own.aim(), step * 100))
+    .first_where(place => course.line.is_behind(place))
+    .map(place => copy place)
+}
+
+test "the advice in the countdown is true, whatever the player does" (seed: Int, helming: Helming) {
+  var race = Race.new(courses[0], seed)
+  for (key, ticks) in helming {
+    for _ in 0..3 { race.command(player, key) }
+    for _ in 0..ticks { race.advance() }
+    if race.gun_has_fired() { return }
+
+    (own, air, text) = (race.entries[player].boat, race.air_for(player), advice(race).text)
+    if text.starts_with("At this speed") {
+      expect crossing_of(own) is some(place)
+        and course.line.left.y - 100 <= place.y <= course.line.right.y + 100
+    }
+
+    // A key that it names moves the sail, and doesn't do the opposite of what it says.
+    if text.contains("↑") or text.contains("↓") {
+      trimmed = own.after_key(if text.contains("↑") { :trim_in } else { :ease }, air.from)
+      angle = wind_angle(own.heading, air.from)
+      gain = settled_speed(angle, air.speed(), trimmed.sheet)
+        - settled_speed(angle, air.speed(), own.sheet)
+      expect trimmed.sheet != own.sheet
+      expect if text.contains("speed up") { gain >= 0 } else { gain <= 0 }
+    }
+  }
 }
