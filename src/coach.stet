@@ -1,18 +1,20 @@
 // One line of advice for the player, about whatever matters most.
-import ./boat { tack_of, wind_angle }
+import ./boat { Boat, tack_of, wind_angle }
 import ./condition { Condition, condition_of }
 import ./crew { player, sailors }
-import ./curve { best_upwind_angle }
+import ./curve { best_upwind_angle, max_sheet }
 import ./geometry { Bearing, lake_width, turn_between }
 import ./pilot
 import ./race { Race }
 import ./right_of_way { closest_approach, contact_distance }
-import ./course { courses }
+import ./course { Gate, courses }
 
 const warning_time = 3s
 
 // A boat that points this many degrees from where it should is told which way to steer.
 const off_course = 35
+
+const missing_the_line = "On this heading you'll miss the line. Aim between the ▲s."
 
 pub data Advice { text: Text, is_urgent: Bool = false }
 
@@ -25,7 +27,7 @@ pub fn advice(race: Race) -> Advice {
   if rules_warning(race) is some(text) { return Advice { text, is_urgent: true } }
 
   condition = condition_of(race, player)
-  if condition is some(trouble) and trouble is :too_early | :wrong_way | :ashore | :in_irons {
+  if condition is some(trouble) and trouble is :no_start | :wrong_way | :ashore | :in_irons {
     return Advice { text: remedy(trouble), is_urgent: true }
   }
 
@@ -57,28 +59,37 @@ fn timing(race: Race) -> Text {
   closing_speed =
     boat.place.offset_to(boat.place.moved(boat.heading, boat.speed), facing: line.forward()).ahead
   if closing_speed <= 0 { return "You aren't nearing the line." }
+  if not aims_through(line, boat) { return missing_the_line }
 
+  // A key is named only if it would help. Easing a sail that's too tight speeds the boat up.
+  slack = boat.notches_too_far_out(race.air_for(player))
   late_by = (1s * distance / closing_speed + race.clock).ms().floor_div(1000)
   if late_by < 0 {
-    return "At this speed you'll be {-late_by} s early. Press ↓ to slow down."
+    hint = if slack >= 0 and boat.sheet < max_sheet { " Press ↓ to slow down." } else { "" }
+    return "At this speed you'll be {-late_by} s early.{hint}"
   }
 
   if late_by > 1 {
-    return "At this speed you'll be {late_by} s late. Press ↑ to speed up."
+    hint = if slack > 0 { " Press ↑ to speed up." } else { "" }
+    return "At this speed you'll be {late_by} s late.{hint}"
   }
 
   "At this speed you'll reach the line just after the gun."
 }
 
+fn aims_through(line: Gate, boat: Boat) -> Bool {
+  line.is_passed(boat.place, boat.place.moved(boat.aim(), lake_width))
+}
+
 fn navigation(race: Race) -> Text? {
-  (boat, goal, course) = (race.entries[player].boat, race.goal(player), race.course)
+  boat = race.entries[player].boat
+  if race.next_line(player) is some(line) {
+    // Any part of a line will do.
+    if aims_through(line, boat) { return none }
+    if pilot.misses_line(line, boat.place, boat.aim()) { return missing_the_line }
+  }
 
-  // Any part of a line will do.
-  ahead = boat.place.moved(boat.aim(), lake_width)
-  if goal is :start and course.start.is_passed(boat.place, ahead) { return none }
-  if goal is :finish and course.finish.is_passed(boat.place, ahead) { return none }
-
-  waypoint = try pilot.waypoint(boat.place, race.entries[player].progress, course)
+  waypoint = try pilot.waypoint(boat.place, race.entries[player].progress, race.course)
   directions(boat.aim(), waypoint.bearing, race.air_for(player).from)
 }
 
@@ -105,7 +116,7 @@ fn directions(heading: Bearing, wanted: Bearing, wind_from: Bearing) -> Text? {
 
 table remedy(condition: Condition) -> Str {
   :penalty   => "Penalty! Your sail flaps for a moment."
-  :too_early => "You're over the line without a start. Go back behind it, and cross again."
+  :no_start  => "You're over the line without a start. Go back behind it, and cross again."
   :wrong_way => "Wrong side of the mark! Go back around it, and then follow the arc."
   :waiting   => ""
   :ashore    => "You're scraping along the shore. Tack or steer away."
@@ -136,7 +147,7 @@ test "a player who trims in too soon is told that they're over the line" {
 
   for _ in 0..3 { race.command(player, :trim_in) }
   while not race.gun_has_fired() { race.advance() }
-  expect advice(race) == Advice { text: remedy(:too_early), is_urgent: true }
+  expect advice(race) == Advice { text: remedy(:no_start), is_urgent: true }
 }
 
 test "a player who tacks into the fleet is warned, and then told why they're penalized" {

@@ -14,7 +14,7 @@ const noticeable_shift = 6  // degrees
 // In order of importance.
 pub table Condition | label: Str  | is_good: Bool {
   penalty           | "penalty"   | false
-  too_early         | "too early" | false
+  no_start          | "no start"  | false
   wrong_way         | "wrong way" | false
   waiting           | "waiting"   | true
   ashore            | "ashore"    | false
@@ -34,7 +34,7 @@ pub fn condition_of(race: Race, id: BoatId) -> Condition? {
   entry = race.entries[id]
   if entry.is_penalized(race.clock) { return :penalty }
   if not entry.progress.has_started and race.course.start.is_behind(entry.boat.place) {
-    return :too_early
+    return :no_start
   }
 
   if entry.progress.wrong_way_turns > 0 { return :wrong_way }

@@ -86,6 +86,15 @@ pub fn Race.is_over(self) -> Bool { @entries.all(entry => entry.status is not :r
 
 pub fn Race.goal(self, id: BoatId) -> Goal { @entries[id].progress.goal(@course) }
 
+// The starting or finishing line, if that's what a boat has to cross next.
+pub fn Race.next_line(self, id: BoatId) -> Gate? {
+  match @goal(id) {
+    :start => @course.start
+    :finish => @course.finish
+    :round(_) | :done => none
+  }
+}
+
 // A boat that has finished or retired leaves the water, and casts no shadow.
 pub fn Race.sails(self) -> List<Point> {
   @entries.filter(entry => entry.status is :racing).map(entry => entry.boat.place)

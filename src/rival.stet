@@ -50,8 +50,7 @@ data Sight {
   marks_rounded: Size,
   last_mark: Mark?,
   next_mark: Mark?,
-  // The starting or finishing line, if that's what it has to cross next.
-  line: Gate?,
+  next_line: Gate?,
   // The time until the gun and the distance to the line, during the countdown.
   approach: (Duration, Int)?,
   // How dark the water looks ahead on each tack, as `Air.gust` measures it.
@@ -105,11 +104,7 @@ fn Rival.look(self, race: Race) -> Sight? {
     marks_rounded: rounded,
     last_mark: race.course.marks.get(rounded - 1),
     next_mark: race.course.marks.get(rounded),
-    line: match race.goal(@id) {
-      :start => race.course.start
-      :finish => race.course.finish
-      :round(_) | :done => none
-    },
+    next_line: race.next_line(@id),
     approach: if race.gun_has_fired() or distance_to_line < 0 {
       none
     } else {
@@ -194,7 +189,7 @@ fn Sight.spoils_rounding(self, heading: Bearing) -> Bool {
 }
 
 fn Sight.misses_line(self, heading: Bearing) -> Bool {
-  @line is some(line) and pilot.misses_line(line, @boat.place, heading)
+  @next_line is some(line) and pilot.misses_line(line, @boat.place, heading)
 }
 
 fn Sight.overdoes_rounding(self, heading: Bearing) -> Bool {

@@ -15,7 +15,7 @@ fn beating_in(air: Air) -> Sight {
     marks_rounded: 0,
     last_mark: none,
     next_mark: none,
-    line: none,
+    next_line: none,
     approach: none,
     gust_on_port: 0,
     gust_on_starboard: 0,
@@ -126,11 +126,11 @@ test "a rival that would miss the line tacks, and ducks the boat on its hip" {
     ..beating_in(wind_from(270)),
     boat: Boat.new(at_meters(198, 30), 225, 7 * knot, 0),
     waypoint: Waypoint { bearing: 278, distance: 14 * meter },
-    line: courses[0].start,
+    next_line: courses[0].start,
   }
 
   expect key_when_settled(near_the_end) == :tack
-  expect key_when_settled(Sight { ..near_the_end, line: none }) is none
+  expect key_when_settled(Sight { ..near_the_end, next_line: none }) is none
 
   on_its_hip = Boat.new(at_meters(198, 39), 225, 7 * knot, 0)
   pinned = Sight {
