@@ -1,6 +1,8 @@
 import ./boat { Boat, Command }
+import ./course { Course }
 import ./curve { settled_speed }
 import ./geometry { Point }
+import ./rival { Habits, Rival }
 
 test "a player is told of a penalty for as long as it lasts" {
   var race = Race.new(courses[0], 3), penalized_ticks = 0
@@ -116,4 +118,36 @@ test "the advice in the countdown is true, whatever the player does" (seed: Int,
       expect if text.contains("speed up") { gain >= 0 } else { gain <= 0 }
     }
   }
+}
+
+// Sails the player around alone, and passes `check` the race once a second.
+fn for_each_second(course: Course, seed: Int, check: fn(Race)) {
+  var race = Race.new(course, seed)
+  var helm = Rival.new(player, Habits {
+    upwind_angle: 47,
+    downwind_angle: 150,
+    patience: 60,
+    gust_hunger: 0,
+    reaction: 200ms,
+    caution: 1s,
+  })
+
+  for id in 1..race.entries.size { race.retire(id) }
+  while not race.is_over() {
+    expect race.clock < 5m
+    if race.clock.ms() % 1000 == 0 { check(race) }
+    helm.sail(edit race)
+    race.advance()
+  }
+}
+
+test "a player who is on course to round the mark isn't told to tack away from it" {
+  for_each_second(courses[0], 3, race => {
+    entry = race.entries[player]
+    if race.goal(player) is :round(_)
+        and pilot.waypoint(entry.boat.place, entry.progress, race.course) is some(way)
+        and turn_between(entry.boat.aim(), way.bearing).abs() <= 3 {
+      expect not advice(race).text.contains("other tack")
+    }
+  })
 }
