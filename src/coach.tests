@@ -151,3 +151,19 @@ test "a player who is on course to round the mark isn't told to tack away from i
     }
   })
 }
+
+type CourseIndex = Int where 0 <= it < 3
+
+test "a player who is told to tack isn't told to tack straight back" (
+  seed: Int,
+  index: CourseIndex,
+) {
+  set_time_limit(120s)
+  for_each_second(courses[index], seed, race => {
+    if advice(race).text.contains("other tack") {
+      var tacked = copy race
+      tacked.command(player, :tack)
+      expect not advice(tacked).text.contains("other tack")
+    }
+  })
+}
