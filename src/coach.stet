@@ -34,6 +34,14 @@ pub fn advice(race: Race) -> Advice {
   if not race.gun_has_fired() { return Advice { text: timing(race) } }
 
   if navigation(race) is some(text) { return Advice { text } }
+
+  // A shift is no reason to change course for a boat that can sail straight to where it's going.
+  if condition is some(shift)
+      and shift is :lifted | :headed
+      and not lies_upwind(way_on(race), race.air_for(player).from) {
+    return Advice { text: "" }
+  }
+
   Advice { text: if condition is some(known) { remedy(known) } else { "" } }
 }
 
@@ -89,14 +97,26 @@ fn navigation(race: Race) -> Text? {
     if pilot.misses_line(line, boat.place, boat.aim()) { return missing_the_line }
   }
 
-  waypoint = try pilot.waypoint(boat.place, race.entries[player].progress, race.course)
-  directions(boat.aim(), waypoint.bearing, race.air_for(player).from)
+  directions(boat.aim(), way_on(race), race.air_for(player).from)
+}
+
+// The way that the player has to go, whatever the wind is doing.
+fn way_on(race: Race) -> Bearing {
+  entry = race.entries[player]
+  waypoint = pilot.waypoint(entry.boat.place, entry.progress, race.course)
+    else panic("a boat that's racing has somewhere to go")
+  waypoint.bearing
+}
+
+// Whether a boat has to zigzag to go this way.
+fn lies_upwind(way: Bearing, wind_from: Bearing) -> Bool {
+  wind_angle(way, wind_from) < best_upwind_angle
 }
 
 // There are none while the boat is making fair progress toward `wanted`.
 fn directions(heading: Bearing, wanted: Bearing, wind_from: Bearing) -> Text? {
   angle = wind_angle(heading, wind_from)
-  if wind_angle(wanted, wind_from) < best_upwind_angle {
+  if lies_upwind(wanted, wind_from) {
     return if angle > best_upwind_angle + 20 {
       "Your way lies upwind. Steer up to 45° from the wind."
     } else {

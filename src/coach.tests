@@ -167,3 +167,9 @@ test "a player who is told to tack isn't told to tack straight back" (
     }
   })
 }
+
+test "a player who is beating to a mark is told of lifts and headers" {
+  var told = Set<Text>()
+  for_each_second(courses[0], 3, race => { told.add(advice(race).text) })
+  expect told.has(remedy(:lifted)) and told.has(remedy(:headed))
+}
