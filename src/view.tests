@@ -172,3 +172,12 @@ test "any keys at any size leave a screen that can be drawn" (inputs: Inputs) {
   game.session.resize((80, 24))
   expect game.screen().contains("q quit")
 }
+
+test "the smallest terminal shows all of the advice, and why a boat is slow" {
+  // The player trims in too soon, and is over the line at the gun.
+  var game = Game.new((min_columns, min_rows))
+  game.type_keys(up + up + up)
+  for _ in 0..320 { game.app.advance() }
+  expect game.screen().contains(coach.advice(game.app.race).text)
+  expect game.screen().contains("no start") and game.screen().contains("bad air")
+}
