@@ -3,6 +3,7 @@ import ./course { Course }
 import ./curve { settled_speed }
 import ./geometry { Point }
 import ./rival { Habits, Rival }
+import ./view
 
 test "a player is told of a penalty for as long as it lasts" {
   var race = Race.new(courses[0], 3), penalized_ticks = 0
@@ -172,4 +173,8 @@ test "a player who is beating to a mark is told of lifts and headers" {
   var told = Set<Text>()
   for_each_second(courses[0], 3, race => { told.add(advice(race).text) })
   expect told.has(remedy(:lifted)) and told.has(remedy(:headed))
+}
+
+test "every remedy fits the narrowest terminal" {
+  expect remedy(each(Condition.all)).char_count() <= view.min_columns
 }

@@ -12,7 +12,7 @@ const key_help = "←→ steer  ↑ trim in  ↓ ease  space tack  p pause  q qu
 const pause_help = " Paused.  p sail on  r retire from this race  q quit "
 
 // The gauges and the cards need this much room.
-const min_columns = 60
+pub const min_columns = 60
 const min_rows = 16
 
 const alarm = Style { color: :white, background: :red, bold: true }

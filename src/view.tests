@@ -1,7 +1,9 @@
 // A Session runs the view with no terminal.
+import ./condition { condition_of }
 import ./crew { player }
 import ./geometry { turned }
 import ./race
+import ./words
 
 const left = "\x1b[D"
 const right = "\x1b[C"
@@ -180,4 +182,34 @@ test "the smallest terminal shows all of the advice, and why a boat is slow" {
   for _ in 0..320 { game.app.advance() }
   expect game.screen().contains(coach.advice(game.app.race).text)
   expect game.screen().contains("no start") and game.screen().contains("bad air")
+}
+
+// What the fleet list has to say of the boats, besides their speeds.
+fn fleet_notes(now: race.Race) -> List<Text> {
+  race.boat_ids().filter_map(id => match now.entries[id].status {
+    :racing => condition_of(now, id).map(why => "{why.label}")
+    :finished(time) => some(words.finish_time(time))
+    :retired => some("retired")
+  })
+}
+
+type Columns = Int where min_columns <= it <= 90
+
+test "at any width, the screen has the advice and each boat's reason or time in full" (
+  seed: Int,
+  columns: Columns,
+) {
+  set_time_limit(120s)
+  var game = Game { app: App.new(seed), session: ui.Session.new((columns, min_rows)) }
+  game.app.proceed()
+  while game.app.race.clock < 150s {
+    for _ in 0..220 { game.app.advance() }
+    (screen, now) = (game.screen(), game.app.race)
+    expect screen.contains(coach.advice(now).text)
+
+    notes = fleet_notes(now)
+    for note in notes {
+      expect screen.count(" {note}") >= notes.count(other => other == note)
+    }
+  }
 }
