@@ -136,19 +136,19 @@ fn directions(heading: Bearing, wanted: Bearing, wind_from: Bearing) -> Text? {
 
 table remedy(condition: Condition) -> Str {
   :penalty   => "Penalty! Your sail flaps for a moment."
-  :no_start  => "You're over the line without a start. Go back behind it, and cross again."
-  :wrong_way => "Wrong side of the mark! Go back around it, and then follow the arc."
+  :no_start  => "You haven't started. Go back behind the line, and recross."
+  :wrong_way => "Wrong side! Go back around the mark, then follow the arc."
   :waiting   => ""
   :ashore    => "You're scraping along the shore. Tack or steer away."
   :tacking   => ""
-  :in_irons  => "You're pointing into the wind. Steer away from it, or press space."
+  :in_irons  => "You're pointing into the wind. Steer away, or press space."
   :flapping  => "Your sail is flapping. Press ↑ to trim it in."
   :stalled   => "Your sail is too tight. Press ↓ to ease it."
   :bad_air   => "You're in another boat's wind shadow. Tack or steer clear."
   :pinching  => "You're too close to the wind. Steer away from it, to 45°."
   :gust      => "A gust! Stay in the dark water."
-  :lifted    => "The wind has swung your way. Steer up to 45°, and stay on this tack."
-  :headed    => "The wind has swung against you. The other tack gains more now."
+  :lifted    => "The wind has swung your way. Steer up to 45°. Don't tack."
+  :headed    => "The wind has swung against you. The other tack gains more."
 }
 
 test directions {

@@ -11,22 +11,22 @@ pub const noticeable_shadow = 8
 
 const noticeable_shift = 6  // degrees
 
-// In order of importance.
-pub table Condition | label: Str  | is_good: Bool {
-  penalty           | "penalty"   | false
-  no_start          | "no start"  | false
-  wrong_way         | "wrong way" | false
-  waiting           | "waiting"   | true
-  ashore            | "ashore"    | false
-  tacking           | "turning"   | false
-  in_irons          | "in irons"  | false
-  flapping          | "flapping"  | false
-  stalled           | "too tight" | false
-  bad_air           | "bad air"   | false
-  pinching          | "pinching"  | false
-  gust              | "gust"      | true
-  lifted            | "lifted"    | true
-  headed            | "headed"    | false
+// In order of importance. The narrowest fleet list has room for 8 letters.
+pub table Condition | label: Str | is_good: Bool {
+  penalty           | "penalty"  | false
+  no_start          | "no start" | false
+  wrong_way         | "astray"   | false
+  waiting           | "waiting"  | true
+  ashore            | "ashore"   | false
+  tacking           | "turning"  | false
+  in_irons          | "in irons" | false
+  flapping          | "flapping" | false
+  stalled           | "too taut" | false
+  bad_air           | "bad air"  | false
+  pinching          | "pinching" | false
+  gust              | "gust"     | true
+  lifted            | "lifted"   | true
+  headed            | "headed"   | false
 }
 
 // The one that matters most, or none if the boat is sailing well in ordinary wind.

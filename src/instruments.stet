@@ -11,8 +11,11 @@ import ./wind { Air }
 import ./words
 
 pub const panel_rows = 3
-const gauge_columns = 38
+const gauge_columns = 37
 const bar_columns = 12
+
+// A boat's entry in the fleet list needs this many columns for its name, speed and reason.
+const full_entry_columns = 19
 
 // The terminal's own colors, which suit a light background as well as a dark one.
 const faint = Style { dim: true }
@@ -55,12 +58,12 @@ pub fn draw_panel(edit frame: Frame, race: Race) {
     }
   }
 
-  width = min((frame.columns - gauge_columns) / 2, 26)
-  if width <= 1 { return }
+  width = min((frame.columns - gauge_columns - 1) / 2, 25)
+  if width <= 0 { return }
   for index, id in race.order() {
-    var entry = Frame.new((width - 1, 1))
-    entry.put_row(0, 0, fleet_entry(race, index + 1, id))
-    frame.put_frame(gauge_columns + index / panel_rows * width, index % panel_rows, entry)
+    var entry = Frame.new((width, 1))
+    entry.put_row(0, 0, fleet_entry(race, index + 1, id, is_brief: width < full_entry_columns))
+    frame.put_frame(gauge_columns + index / panel_rows * (width + 1), index % panel_rows, entry)
   }
 }
 
@@ -134,12 +137,11 @@ fn wind_gauge(boat: Boat, air: Air) -> List<Run> {
   ]
 }
 
-fn fleet_entry(race: Race, place: Int, id: BoatId) -> List<Run> {
+// A brief entry has the sailor's badge for a name, and a reason takes the place of its speed.
+fn fleet_entry(race: Race, place: Int, id: BoatId, is_brief: Bool) -> List<Run> {
   (entry, sailor) = (race.entries[id], sailors[id])
-  name = run("{place} {sailor.name.pad_end(3)}", Style {
-    color: :rgb(0, 0, 0),
-    background: sailor.color,
-  })
+  title: Text = if is_brief { "{place}{sailor.badge}" } else { "{place} {sailor.name.pad_end(3)}" }
+  name = run(title, Style { color: :rgb(0, 0, 0), background: sailor.color })
 
   match entry.status {
     :finished(time) => [name, run(" {words.finish_time(time)}", strong)]
@@ -147,7 +149,8 @@ fn fleet_entry(race: Race, place: Int, id: BoatId) -> List<Run> {
     :racing => {
       speed = run("{words.knots(entry.boat.speed).pad_start(5)} ")
       why = condition_of(race, id) else return [name, speed]
-      [name, speed, run(why.label, if why.is_good { good } else { bad })]
+      reason = run(why.label, if why.is_good { good } else { bad })
+      [name, if is_brief { run(" ") } else { speed }, reason]
     }
   }
 }

@@ -144,7 +144,7 @@ test "the race waits while the terminal is too small" {
   expect game.app.race.clock == 0s - race.countdown
 
   game.session.resize((60, 16))
-  expect game.screen().contains("q quit") and game.screen().contains("6 ")
+  expect game.screen().contains("q quit") and game.screen().contains("6@ ")
   game.wait(100ms)
   expect game.app.race.clock == 100ms - race.countdown
 }
