@@ -213,3 +213,13 @@ test "at any width, the screen has the advice and each boat's reason or time in 
     }
   }
 }
+
+test "the race keeps real time on a terminal that takes 100 ms to draw a frame" {
+  var game = Game.new()
+  for _ in 0..20 {
+    game.session.advance(100ms)
+    _ = game.screen()
+  }
+
+  expect game.app.race.clock == 2s - race.countdown
+}
