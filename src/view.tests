@@ -223,3 +223,38 @@ test "the race keeps real time on a terminal that takes 100 ms to draw a frame" 
 
   expect game.app.race.clock == 2s - race.countdown
 }
+
+type FrameMs = Int where 1 <= it <= 250
+type Spell = frame(FrameMs) | pause(u16) | shrink(u16)
+type Spells = List<Spell> where it.size <= 30
+
+test "the clock counts the time spent sailing, however unevenly the frames come" (spells: Spells) {
+  set_time_limit(120s)
+  var game = Game.new(), sailed = 0s, breaks = 0
+  for spell in spells {
+    match spell {
+      :frame(ms) => {
+        game.session.advance(1ms * ms)
+        sailed += 1ms * ms
+      }
+      :pause(ms) => {
+        game.type_keys("p")
+        game.session.advance(1ms * Int(ms))
+        game.type_keys("p")
+        breaks += 1
+      }
+      :shrink(ms) => {
+        game.session.resize((40, 10))
+        _ = game.screen()
+        game.session.advance(1ms * Int(ms))
+        game.session.resize((80, 24))
+        breaks += 1
+      }
+    }
+
+    // It's never ahead, and loses only the part of a tick that had passed at each break.
+    _ = game.screen()
+    behind_by = sailed - (game.app.race.clock + race.countdown)
+    expect 0s <= behind_by < tick * (breaks + 1)
+  }
+}
