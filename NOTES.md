@@ -26,5 +26,6 @@ None. SPEC.md leaves the curve, the courses and the right-of-way rules to the bu
 - A boat scores its place, a dead heat shares the better place, and retiring scores 7. The fewest points win. The latest race that parts two boats breaks their tie, and if none does, the player comes first and then the rivals by name.
 - A race has no time limit. Once the player has finished or retired, the rivals sail on at a faster clock.
 - A boat leaves the water when it finishes.
+- A terminal that's slow to draw skips frames, and the race keeps real time. It makes up at most 0.3 seconds in a frame, so it waits while the program is suspended.
 - The race waits while the terminal is smaller than 60 by 16.
 - Nothing is saved between runs.

@@ -1,4 +1,5 @@
 // How the screen is laid out, and what each key does.
+import bytes
 import extra/term_ui as ui
 import extra/tui { Key, Style }
 import ./app { App }
@@ -15,6 +16,10 @@ const pause_help = " Paused.  p sail on  r retire from this race  q quit "
 pub const min_columns = 60
 const min_rows = 16
 
+// The race makes up for a late frame by at most this many ticks, so that it doesn't leap ahead
+// after the program has been suspended.
+const max_ticks_per_frame = 6
+
 const alarm = Style { color: :white, background: :red, bold: true }
 
 // This runs again after every key or timer, so change the state only inside a handler.
@@ -28,10 +33,29 @@ pub fn show(edit app: App) {
       return
     }
 
-    if app.phase is :sailing and ui.every("tick", tick) { app.advance() }
+    if app.phase is :sailing { keep_time(edit app) }
     show_race(app)
     cards.show(app)
   })
+}
+
+// Runs the ticks that are due, which are several if the terminal is slow. `sailed_until` is
+// forgotten whenever a frame doesn't call this, so a pause is never made up for.
+fn keep_time(edit app: App) {
+  ui.with_state(
+    "clock",
+    "race",
+    ui.elapsed(),
+    bytes.try_decode<Duration>,
+    bytes.encode_to<Duration>,
+    (edit sailed_until) => {
+      if ui.every("tick", tick) {
+        due = (ui.elapsed() - sailed_until).ms() / tick.ms()
+        sailed_until += tick * due
+        for _ in 0..min(due, max_ticks_per_frame) { app.advance() }
+      }
+    },
+  )
 }
 
 fn show_race(app: App) {

@@ -252,9 +252,18 @@ test "the clock counts the time spent sailing, however unevenly the frames come"
       }
     }
 
-    // It's never ahead, and loses only the part of a tick that had passed at each break.
+    // It's never ahead. It may lag by the time since the last beat, and by the part of a tick that
+    // was left over at that beat. A break loses only that much.
     _ = game.screen()
     behind_by = sailed - (game.app.race.clock + race.countdown)
-    expect 0s <= behind_by < tick * (breaks + 1)
+    expect 0s <= behind_by < tick * 2 * (breaks + 1)
   }
+}
+
+test "the race doesn't leap ahead after the program has been suspended" {
+  var game = Game.new()
+  game.session.advance(1m)
+  _ = game.screen()
+  game.wait(1s)
+  expect game.app.race.clock == 1300ms - race.countdown
 }
