@@ -123,3 +123,29 @@ test "each race has its own weather, and a briefing that names its side" {
     app.proceed()
   }
 }
+
+// The claims about fair play are about one turn and one tick. This is about how the game deals
+// them.
+test "in each race, every rival gets one turn a tick, and nobody presses the player's keys" {
+  set_time_limit(120s)
+  var app = App.new(1)
+  for _ in courses {
+    app.proceed()
+    var model = copy app.race, rivals = crew.rivals
+    while not model.is_over() {
+      expect model.clock < 5m
+      if model.clock == 90s {
+        expect app.race.entries == model.entries
+        model.retire(player)
+        app.sit_out_race()
+      }
+
+      if model.clock < 90s { app.advance() }
+      for edit rival in rivals { rival.sail(edit model) }
+      model.advance()
+    }
+
+    expect app.race.entries == model.entries
+    app.proceed()
+  }
+}
