@@ -1,5 +1,6 @@
 // How much of the course a boat has sailed. It follows sailing's string rule: the boat's track,
-// pulled tight, has to go around each mark in order and on the correct side.
+// pulled tight, has to go around each mark in order and on the correct side. But an extra lap the
+// correct way around isn't counted.
 import ./boat { Side }
 import ./course { Course, Mark }
 import ./geometry { Point }
@@ -58,9 +59,16 @@ pub fn Progress.after_move(
       or @is_undone(course, from, to)
   }
 
-  // Going around the wrong way is remembered.
+  // Each turn the wrong way around is remembered.
   claim if @goal(course) is :round(mark) and mark.gate().is_passed(to, from) {
-    result.wrong_way_turns > 0 or @is_undone(course, from, to)
+    result.wrong_way_turns == @wrong_way_turns + 1 or @is_undone(course, from, to)
+  }
+
+  // They're forgotten only one at a time, as the boat goes back around the correct way.
+  claim if result.wrong_way_turns < @wrong_way_turns {
+    result.wrong_way_turns == @wrong_way_turns - 1
+      and @goal(course) is :round(mark)
+      and mark.gate().is_passed(from, to)
   }
 
   // A rounding is lost exactly when the boat goes back around that mark.

@@ -53,6 +53,12 @@ test "going back around a mark takes it away" {
   expect after_track(off_the_line + around_first + [(20, 60)]).marks_rounded == 0
 }
 
+test "an extra lap of a mark costs nothing, but going back then takes the mark away all the same" {
+  lapped = off_the_line + around_first + [(40, 50), (40, 60)] + around_first
+  expect after_track(lapped) == Progress { has_started: true, marks_rounded: 1 }
+  expect after_track(lapped + [(20, 60)]).marks_rounded == 0
+}
+
 type Swing = Int where -80 <= it <= 80
 
 // The model adds up the angle that the boat sweeps around the buoy, and knows nothing of gates.
