@@ -289,6 +289,11 @@ test "races in which a rival once circled a buoy" {
   expect sail_to_the_end(edit race, crew.rivals + [challenger]) < widest_rounding
 }
 
+test "a rival that can't gybe for a mark doesn't sail far past it, and loop back around" {
+  var race = Race.new(courses[0], 3301)
+  expect sail_to_the_end(edit race, crew.rivals + [challenger]) < widest_rounding
+}
+
 test "a rival that rounds wide doesn't cut back inside the buoy, and have to go around again" {
   var race = Race.new(courses[2], 530), rivals = crew.rivals
   race.retire(crew.player)
