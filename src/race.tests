@@ -320,3 +320,37 @@ test "however wide a rival rounds a mark, it doesn't have to round it again" (
     }
   }
 }
+
+type Gap = Int where 5 <= it <= 10      // meters
+type Stagger = Int where -3 <= it <= 3  // meters
+
+test "a rival with a boat on its hip isn't carried far past the mark" (
+  seed: Int,
+  gap: Gap,
+  stagger: Stagger,
+) {
+  set_time_limit(120s)
+  mark = courses[0].marks[0]
+  var rival = crew.rivals[each(0..crew.rivals.size)]
+  var boats = List.filled(fleet_size, close_hauled_at(at_meters(55, 40)))
+  boats[crew.player] = close_hauled_at(at_meters(55 + stagger, 40 + gap))
+  var race = race_between(boats, seed)
+  for other in crew.rivals {
+    if other.id != rival.id { race.retire(other.id) }
+  }
+
+  race.follow(rival.id, [(190, 50), (180, 50)])
+  while race.entries[rival.id].progress.marks_rounded == 0 {
+    expect race.clock < 1m and race.entries[rival.id].boat.place.x > mark.place.x - 15 * meter
+
+    // The player stays close-hauled on starboard, all the way to the shore.
+    close_hauled = heading_on(:starboard, best_upwind_angle, race.air_for(crew.player).from)
+    turn = turn_between(race.entries[crew.player].boat.aim(), close_hauled)
+    if turn.abs() >= 5 {
+      race.command(crew.player, if turn < 0 { :steer_left } else { :steer_right })
+    }
+
+    rival.sail(edit race)
+    race.advance()
+  }
+}
