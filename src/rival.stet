@@ -40,6 +40,9 @@ const traffic_lookahead = 2s
 // The swerves that a rival tries, in degrees, when it has to give way.
 const swerves = [0, 10, -10, 20, -20, 35, -35, 50, -50, 70, -70]
 
+// A rival puts off a tack only until its goal is this many degrees off its bow.
+const overstood_angle = 125
+
 data Neighbor { boat: Boat, has_right_of_way: Bool }
 
 // All that a rival knows. The only wind direction here is the one at its own boat, now.
@@ -213,11 +216,13 @@ fn Sight.keep_clear(self, wanted: Bearing) -> Bearing {
 }
 
 // The headings that it may sail in place of `wanted`, with the best first. It puts off a tack that
-// would cause a foul. But if that would cost it the line, it first tries to tack and duck.
+// would cause a foul. But if that would cost it the line, it first tries to tack and duck, and once
+// it's sailing away from its goal, it has to.
 fn Sight.swerves_from(self, wanted: Bearing) -> List<Bearing> {
   if not @is_other_tack(wanted) { return swerves_around(wanted) }
 
   held = @heading_before_tack(wanted)
+  if turn_between(held, @waypoint.bearing).abs() > overstood_angle { return swerves_around(wanted) }
   if @misses_line(held) {
     swerves_around(wanted) + swerves_around(held)
   } else {
