@@ -1,7 +1,8 @@
 # Notes
 
 ## Open questions
-None. SPEC.md leaves the curve, the courses and the right-of-way rules to the builder.
+1. Should an extra lap of a mark be counted? Today it costs nothing, but a boat that laps a mark and then goes back around it once loses the rounding, though it has still been around once. The alternative is to count laps, so that going back undoes only the lap.
+2. Should a race have a time limit? Today it has none, and the results wait for the last rival. No rival has failed to finish in any simulated race, but that isn't proved. The alternative is to retire whoever is still out some minutes after the player.
 
 ## Rules that must always hold
 1. A rounding counts only when I pass the mark in order and on the correct side, and nobody starts before the gun.
@@ -15,7 +16,8 @@ None. SPEC.md leaves the curve, the courses and the right-of-way rules to the bu
 ## Other rules that a player would notice
 - The countdown is 15 seconds, and the boats draw lots for their places behind the line.
 - A boat that's over the line at the gun, or misses its ends, has to go back behind it and cross again.
-- A rounding may be as wide as you like. Going around the wrong way has to be unwound before the mark can count.
+- A rounding may be as wide as you like. Going around the wrong way has to be unwound before the mark can count, and going back around the last mark takes it away.
+- A rival puts off a tack that would cause a foul, but risks the foul sooner than miss a line or sail far past a mark. A crowd, or a player who hounds it, can still push it outside the line.
 - A boat that touches two at once gets one penalty.
 - Touching a buoy costs nothing. Boats pass through each other, and slide along the shore.
 - A boat that has fouled can't foul or be fouled again for 7 seconds. The rules apply before the gun too.
