@@ -2,6 +2,7 @@ import ./boat { Side, tack_of }
 import ./course { courses }
 import ./crew
 import ./geometry { turn_between }
+import ./instruments
 
 fn Race.run_for(edit self, time: Duration) {
   for _ in 0..time.ms() / tick.ms() { @advance() }
@@ -147,6 +148,30 @@ fn Race.follow(edit self, id: BoatId, track: [(Int, Int)]) {
   edit entry = @entries[id]
   for index in 1..places.size {
     entry.progress = entry.progress.after_move(@course, places[index - 1], places[index], true)
+  }
+}
+
+// Takes the player straight to a place in meters, and judges the move by the race's clock.
+fn Race.move_player(edit self, x: Int, y: Int) {
+  (to, gun_has_fired) = (at_meters(x, y), @gun_has_fired())
+  edit entry = @entries[crew.player]
+  entry.progress = entry.progress.after_move(@course, entry.boat.place, to, gun_has_fired)
+  entry.boat = close_hauled_at(to)
+}
+
+// What the header tells the player to do.
+fn Race.orders(self) -> Text { instruments.header(self, 1)[1].text.trim() }
+
+test "the header sends a player who passed outside the line back, and then on again" {
+  var race = race_between([close_hauled_at(at_meters(190, 90))])
+  for (x, y, orders) in [
+    (180, 90, "Go back behind the line"),
+    (190, 90, "Go! Cross the line"),
+    (190, 50, "Go! Cross the line"),
+    (180, 50, "Leave mark 1 to port (left)"),
+  ] {
+    race.move_player(x, y)
+    expect race.orders() == orders
   }
 }
 

@@ -13,8 +13,8 @@ const down = "\x1b[B"
 
 type Game { app: App, session: ui.Session }
 
-fn Game.at_briefing(size: (Int, Int) = (80, 24)) -> Game {
-  var game = Game { app: App.new(1), session: ui.Session.new(size) }
+fn Game.at_briefing(size: (Int, Int) = (80, 24), seed: Int = 1) -> Game {
+  var game = Game { app: App.new(seed), session: ui.Session.new(size) }
   _ = game.screen()
   game
 }
@@ -134,6 +134,17 @@ test "the instruments show the countdown, the trim and every boat" {
 
   game.type_keys(up + up + up)
   expect game.screen().contains("in ●──────── out  good")
+}
+
+test "the header sends a player who is over the line early back behind it" {
+  var game = Game.at_briefing(each((80, 24), (60, 16)), seed: 7)
+  game.type_keys(enter + up + up + up)
+  game.wait(5s)
+  expect game.screen().starts_with(" Gun in 10   Stay behind the line ")
+  game.wait(8s)
+  expect game.screen().starts_with(" Gun in 2   Go back behind the line ")
+  game.wait(7s)
+  expect game.screen().starts_with(" 0:05   Go back behind the line ")
 }
 
 test "the race waits while the terminal is too small" {
