@@ -175,6 +175,32 @@ test "the header sends a player who passed outside the line back, and then on ag
   }
 }
 
+// In meters, on the line at x = 186 or to either side of it, and from shore to shore.
+type NearLine = Int where 183 <= it <= 189
+type Northing = Int where 0 <= it <= 110
+type Seconds = Int where 0 <= it <= 6
+
+test "the header says to go back exactly when the player has to, wherever they sail" (
+  legs: List<(NearLine, Northing, Seconds)>,
+) {
+  var race = Race.new(courses[each(0..courses.size)], 1)
+  for (x, y, seconds) in legs {
+    race.move_player(x, y)
+    race.clock += 1s * seconds
+    if race.entries[crew.player].progress.has_started {
+      expect race.orders().starts_with("Leave mark 1 to ")
+    } else if x < 186 {
+      expect race.orders() == "Go back behind the line"
+    } else {
+      expect race.orders()
+        == if race.clock < 0s { "Stay behind the line" } else { "Go! Cross the line" }
+    }
+  }
+
+  race.retire(crew.player)
+  expect race.orders() == "Retired"
+}
+
 // Puts a boat on the last leg of Up and Back.
 fn Race.skip_to_last_leg(edit self, id: BoatId) {
   @follow(id, [(190, 50), (180, 50), (20, 60), (20, 50), (225, 50), (225, 60)])
