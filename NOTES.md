@@ -12,10 +12,12 @@
 5. When two boats meet, exactly one has to give way, and only that one is penalized.
 6. Nothing moves while the game is paused.
 7. The series adds up. Each race is scored once, and a better finish never costs me points.
+8. The header never tells me to go on, or to stay, when I have to go back to start.
 
 ## Other rules that a player would notice
 - The countdown is 15 seconds, and the boats draw lots for their places behind the line.
 - A boat that's over the line at the gun, or misses its ends, has to go back behind it and cross again.
+- The header says "Go back behind the line" whenever I'm racing, haven't started and am on the course side of the line, before the gun or after it.
 - A rounding may be as wide as you like. Going around the wrong way has to be unwound before the mark can count, and going back around the last mark takes it away.
 - A rival puts off a tack that would cause a foul, but risks the foul sooner than miss a line or sail far past a mark. A crowd, or a player who hounds it, can still push it outside the line.
 - A boat that touches two at once gets one penalty.

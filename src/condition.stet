@@ -33,10 +33,7 @@ pub table Condition | label: Str | is_good: Bool {
 pub fn condition_of(race: Race, id: BoatId) -> Condition? {
   entry = race.entries[id]
   if entry.is_penalized(race.clock) { return :penalty }
-  if not entry.progress.has_started and race.course.start.is_behind(entry.boat.place) {
-    return :no_start
-  }
-
+  if race.has_to_go_back(id) { return :no_start }
   if entry.progress.wrong_way_turns > 0 { return :wrong_way }
 
   // Before the gun, a flapping sail is how a boat keeps from being early.

@@ -42,6 +42,7 @@ pub fn header(race: Race, race_number: Int) -> List<Run> {
 fn next_task(race: Race) -> Text {
   if race.entries[player].status is :retired { return "Retired" }
   match race.goal(player) {
+    :start if race.has_to_go_back(player) => "Go back behind the line"
     :start => if race.gun_has_fired() { "Go! Cross the line" } else { "Stay behind the line" }
     :round(mark) => "Leave mark {mark.number} to {words.side_name(mark.leave_to)}"
     :finish => "Cross the finish line"

@@ -86,6 +86,11 @@ pub fn Race.is_over(self) -> Bool { @entries.all(entry => entry.status is not :r
 
 pub fn Race.goal(self, id: BoatId) -> Goal { @entries[id].progress.goal(@course) }
 
+// Whether a boat is on the course side of the line without having started.
+pub fn Race.has_to_go_back(self, id: BoatId) -> Bool {
+  not @entries[id].progress.has_started and @course.start.is_behind(@entries[id].boat.place)
+}
+
 // The starting or finishing line, if that's what a boat has to cross next.
 pub fn Race.next_line(self, id: BoatId) -> Gate? {
   match @goal(id) {
