@@ -6,6 +6,8 @@ const up_and_back = courses[0]
 const off_the_line: List<(Int, Int)> = [(190, 50), (180, 50)]
 const around_first: List<(Int, Int)> = [(20, 60), (20, 50)]
 const around_second: List<(Int, Int)> = [(225, 50), (225, 60)]
+const round_first = off_the_line + around_first
+const lap_first: List<(Int, Int)> = [(40, 50), (40, 60), (20, 60), (20, 50)]
 
 fn after_track(track: [(Int, Int)], gun_has_fired: Bool = true) -> Progress {
   places = track.map(((x, y)) => at_meters(x, y))
@@ -53,10 +55,34 @@ test "going back around a mark takes it away" {
   expect after_track(off_the_line + around_first + [(20, 60)]).marks_rounded == 0
 }
 
-test "an extra lap of a mark costs nothing, but going back then takes the mark away all the same" {
-  lapped = off_the_line + around_first + [(40, 50), (40, 60)] + around_first
-  expect after_track(lapped) == Progress { has_started: true, marks_rounded: 1 }
-  expect after_track(lapped + [(20, 60)]).marks_rounded == 0
+test "going back around a mark undoes a lap of it, and leaves the rounding" {
+  undone = round_first + lap_first + [(20, 60)]
+  expect after_track(undone).marks_rounded == 1
+  expect after_track(undone + [(40, 60), (40, 50)] + around_second + [(180, 60)]).has_finished
+}
+
+test "going back takes the mark away once there's no lap left to undo" {
+  back_twice: List<(Int, Int)> = [(20, 60), (40, 60), (40, 50), (20, 50), (20, 60)]
+  expect after_track(round_first + lap_first + back_twice).marks_rounded == 0
+}
+
+test "a lap protects no other rounding, and is still there when the next one is lost" {
+  both = round_first + lap_first + around_second
+  expect after_track(both).marks_rounded == 2
+  expect after_track(both + [(225, 50)]).marks_rounded == 1
+  expect after_track(both + [(225, 50), (20, 50), (20, 60)]).marks_rounded == 1
+}
+
+test "a lap never counts as another mark" {
+  progress = after_track(round_first + lap_first + lap_first + lap_first + [(200, 50), (180, 50)])
+  expect progress.marks_rounded == 1 and not progress.has_finished
+}
+
+test "a lap costs nothing, and needn't be undone" {
+  lapped = round_first + lap_first
+  expect after_track(lapped)
+    is Progress { has_started: true, marks_rounded: 1, wrong_way_turns: 0, has_finished: false, .. }
+  expect after_track(lapped + around_second + [(180, 60)]).has_finished
 }
 
 type Swing = Int where -80 <= it <= 80
