@@ -118,3 +118,32 @@ pub fn there_and_back_gains_nothing(
   back = out.after_move(course, there, here, true)
   back.marks_rounded <= progress.marks_rounded
 }
+
+// Whether the move does something at the next mark or line.
+spec fn Progress.meets_goal(self, course: Course, from: Point, to: Point) -> Bool {
+  match @goal(course) {
+    :start => course.start.is_passed(from, to)
+    :round(mark) => mark.gate().is_passed(from, to) or mark.gate().is_passed(to, from)
+    :finish => course.finish.is_passed(from, to)
+    :done => false
+  }
+}
+
+// A boat that laps its last mark, and then goes back around it by any route, is as it was.
+pub fn undone_lap_changes_nothing(
+  progress: Progress,
+  course: Course,
+  lap: (Point, Point),
+  back: (Point, Point),
+) -> Bool {
+  claim if course.marks.get(progress.marks_rounded - 1) is some(last)
+      and last.gate().is_passed(lap.0, lap.1)
+      and last.gate().is_passed(back.1, back.0)
+      and not progress.meets_goal(course, lap.0, lap.1)
+      and not progress.meets_goal(course, back.0, back.1) {
+    result
+  }
+
+  lapped = progress.after_move(course, lap.0, lap.1, true)
+  lapped.after_move(course, back.0, back.1, true) == progress
+}

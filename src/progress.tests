@@ -93,19 +93,90 @@ test "a mark counts once the boat has swept around it the correct way" (swings: 
   for index, mark in course.marks {
     alone = Course { ..course, marks: course.marks[index..=index] }
     correct_way = if mark.leave_to is :port { -1 } else { 1 }
-    var progress = Progress { has_started: true }, swept = -179, furthest = -179
+    var progress = Progress { has_started: true }, swept = -179
     var place = mark.place.moved(geometry.turned(mark.outward, swept * correct_way), 9 * meter)
     for swing in swings {
       // Odd angles keep the boat off the line itself, where rounding would decide.
       swept += swing * 2
-      furthest = max(furthest, swept)
       next = mark.place.moved(geometry.turned(mark.outward, swept * correct_way), 9 * meter)
       progress = progress.after_move(alone, place, next, true)
       place = next
-
-      // The model doesn't cover a second full turn.
-      if furthest > 360 { break }
       expect progress.marks_rounded == if swept > 0 { 1 } else { 0 }
     }
   }
+}
+
+// One full circle around a buoy, from the inside of the course. `spin` is 1 for the correct way,
+// and -1 for the wrong way.
+fn after_circle(take progress: Progress, course: Course, mark: Mark, spin: Int) -> Progress {
+  clockwise = if mark.leave_to is :port { -spin } else { spin }
+  places = [-180, -60, 60, 180].map(swept => {
+    mark.place.moved(geometry.turned(mark.outward, swept * clockwise), 9 * meter)
+  })
+
+  for index in 1..places.size {
+    progress = progress.after_move(course, places[index - 1], places[index], true)
+  }
+
+  progress
+}
+
+// Circles these buoys of Second Chance in turn, the wrong way if the number is negative.
+fn rounded_by_circling(buoys: [Int]) -> Int {
+  var progress = Progress { has_started: true }
+  for buoy in buoys {
+    progress = after_circle(progress, courses[2], courses[2].marks[buoy.abs() - 1], buoy.sign())
+  }
+
+  progress.marks_rounded
+}
+
+test "the two visits to buoy 1 on Second Chance have their own laps" {
+  expect rounded_by_circling([1, 1, 2, 3, 1, -1]) == 3
+  expect rounded_by_circling([1, 1, 2, 3, 1, -1, -3, -2, -1]) == 1
+  expect rounded_by_circling([1, 2, 3, 1, 1, -1]) == 4
+}
+
+test "nothing counts at the last mark while there's a turn to unwind at the next" {
+  expect rounded_by_circling([1, -2, -1]) == 1
+  expect rounded_by_circling([1, -2, 1, 2, -1]) == 0
+  expect rounded_by_circling([1, 1, -2, -1, 2, -1]) == 1
+}
+
+// Which mark to circle, counting on from the next one, so that the last one is -1.
+type MarksOn = Int where -2 <= it <= 1
+
+// Two circles in three go the correct way, so that a boat gets far along the course.
+type Die = Int where 0 <= it < 3
+
+// The model keeps the net turns that have counted at each mark, and knows nothing of gates.
+test "a mark stays rounded while a turn around it is left" (circles: List<(MarksOn, Die)>) {
+  course = courses[each(0..courses.size)]
+  var progress = Progress { has_started: true }, turns = List.filled(course.marks.size, 0)
+  for (marks_on, die) in circles {
+    next = turns.count(net => net > 0)
+    mark = course.marks[(next + marks_on).floor_mod(course.marks.size)]
+    spin = if die < 2 { 1 } else { -1 }
+    is_unwinding = turns.any(net => net < 0)
+    if course.marks.get(next)?.number == mark.number {
+      turns[next] += spin
+    } else if course.marks.get(next - 1)?.number == mark.number and not is_unwinding {
+      turns[next - 1] += spin
+    }
+
+    progress = after_circle(progress, course, mark, spin)
+    expect progress.marks_rounded == turns.count(net => net > 0)
+  }
+
+  // Undoing it all, from the last mark to the first, shows any lap that was miscounted.
+  for index, mark in reverse course.marks {
+    while turns[index] != 0 {
+      spin = -turns[index].sign()
+      turns[index] += spin
+      progress = after_circle(progress, course, mark, spin)
+      expect progress.marks_rounded == turns.count(net => net > 0)
+    }
+  }
+
+  expect progress == Progress { has_started: true }
 }
