@@ -1,11 +1,10 @@
 # Notes
 
 ## Open questions
-1. Should an extra lap of a mark be counted? Today it costs nothing, but a boat that laps a mark and then goes back around it once loses the rounding, though it has still been around once. The alternative is to count laps, so that going back undoes only the lap.
-2. Should a race have a time limit? Today it has none, and the results wait for the last rival. No rival has failed to finish in any simulated race, but that isn't proved. The alternative is to retire whoever is still out some minutes after the player.
+1. Should a race have a time limit? Today it has none, and the results wait for the last rival. No rival has failed to finish in any simulated race, but that isn't proved. The alternative is to retire whoever is still out some minutes after the player.
 
 ## Rules that must always hold
-1. A rounding counts only when I pass the mark in order and on the correct side, and nobody starts before the gun.
+1. A rounding counts only when I pass the mark in order and on the correct side, and nobody starts before the gun. A lap that I sail and then undo leaves me as I was.
 2. No boat is favored. Rivals have my keys, my speed curve and the same wind.
 3. Rivals choose their tacks from the wind that they meet, and always get home, without stalling or circling a buoy.
 4. The gauge is honest. The right trim in clean air reaches its best speed, and no trim beats that.
@@ -18,7 +17,11 @@
 - The countdown is 15 seconds, and the boats draw lots for their places behind the line.
 - A boat that's over the line at the gun, or misses its ends, has to go back behind it and cross again.
 - The header says "Go back behind the line" whenever I'm racing, haven't started and am on the course side of the line, before the gun or after it.
-- A rounding may be as wide as you like. Going around the wrong way has to be unwound before the mark can count, and going back around the last mark takes it away.
+- A rounding may be as wide as you like. Going around the wrong way has to be unwound before the mark can count.
+- An extra lap of the last mark costs nothing, needn't be undone, and never counts as another mark.
+- Going back around the last mark undoes one extra lap of it. The rounding goes only when there's no lap left to undo.
+- Laps belong to the rounding that they follow. They protect no other, and they're still there if I round the next mark and then lose that one. The two visits to buoy 1 on Second Chance count separately.
+- While I have a wrong-way turn to unwind at my next mark, nothing that I do at the last mark counts either way.
 - A rival puts off a tack that would cause a foul, but risks the foul sooner than miss a line or sail far past a mark. A crowd, or a player who hounds it, can still push it outside the line.
 - A boat that touches two at once gets one penalty.
 - Touching a buoy costs nothing. Boats pass through each other, and slide along the shore.

@@ -123,3 +123,12 @@ test "no boat can sail around the far end of a mark's gate" {
     expect [gate.left, gate.right].any(end => end.distance_to_shore() < 0)
   }
 }
+
+// Otherwise one tick could pass both, and it would matter which came first.
+test "a mark's gate doesn't cross the next mark's" {
+  gates = courses[each(0..courses.size)].marks.map(mark => mark.gate())
+  for index in 1..gates.size {
+    (last, next) = (gates[index - 1], gates[index])
+    expect not next.is_passed(last.left, last.right) and not next.is_passed(last.right, last.left)
+  }
+}

@@ -1,6 +1,6 @@
 // How much of the course a boat has sailed. It follows sailing's string rule: the boat's track,
-// pulled tight, has to go around each mark in order and on the correct side. But an extra lap the
-// correct way around isn't counted.
+// pulled tight, has to go around each mark in order and on the correct side. An extra lap the
+// correct way around costs nothing.
 import ./boat { Side }
 import ./course { Course, Mark }
 import ./geometry { Point }
@@ -8,10 +8,13 @@ import ./geometry { Point }
 pub type Progress {
   pub readonly has_started: Bool = false,
   pub readonly marks_rounded: Size = 0,
+  // For each of those roundings, the extra laps that followed it and haven't been undone.
+  laps: List<Size> = [],
   // How often it has gone around its next mark the wrong way, and not yet gone back.
   pub readonly wrong_way_turns: Size = 0,
   pub readonly has_finished: Bool = false,
 }
+  claim @laps.size == @marks_rounded
 
 pub type Goal = start | round(Mark) | finish | done
 
@@ -71,24 +74,47 @@ pub fn Progress.after_move(
       and mark.gate().is_passed(from, to)
   }
 
-  // A rounding is lost exactly when the boat goes back around that mark.
-  claim (result.marks_rounded < @marks_rounded)
-    == (@has_started and not @has_finished and @is_undone(course, from, to))
+  // A rounding is lost exactly when the boat goes back around that mark with no lap to undo.
+  spec goes_back = @passes_last_mark(course, to, from)
+  claim (result.marks_rounded < @marks_rounded) == (goes_back and @laps[@marks_rounded - 1] == 0)
+  claim result.marks_rounded >= @marks_rounded - 1
+
+  // Only the last rounding gains or loses a lap, and a new one has none.
+  spec gained = if @passes_last_mark(course, from, to) { 1 } else if goes_back { -1 } else { 0 }
+  claim every index, count in result.laps {
+    count == (@laps.get(index) else 0) + if index == @marks_rounded - 1 { gained } else { 0 }
+  }
+
+  // Sailing anywhere else changes nothing.
+  claim if gained == 0 and not @meets_goal(course, from, to) { result == self }
 
   // Nobody finishes with a mark left out.
   claim if result.has_finished and not @has_finished {
     @has_started and @marks_rounded >= course.marks.size and course.finish.is_passed(from, to)
   }
 
-  var next = self
+  var next = copy self
+  if @is_undone(course, from, to) {
+    next.marks_rounded -= 1
+    _ = next.laps.pop()
+    return next
+  }
+
+  if @passes_last_mark(course, from, to) { next.laps[@marks_rounded - 1] += 1 }
+  if @passes_last_mark(course, to, from) { next.laps[@marks_rounded - 1] -= 1 }
+
   match @goal(course) {
     :done => {}
     :start => next.has_started = gun_has_fired and course.start.is_passed(from, to)
-    _ if @is_undone(course, from, to) => next.marks_rounded -= 1
     :round(mark) => if mark.gate().is_passed(to, from) {
       next.wrong_way_turns += 1
     } else if mark.gate().is_passed(from, to) {
-      if @wrong_way_turns > 0 { next.wrong_way_turns -= 1 } else { next.marks_rounded += 1 }
+      if @wrong_way_turns > 0 {
+        next.wrong_way_turns -= 1
+      } else {
+        next.marks_rounded += 1
+        next.laps.push(0)
+      }
     }
     :finish => next.has_finished = course.finish.is_passed(from, to)
   }
@@ -96,11 +122,20 @@ pub fn Progress.after_move(
   next
 }
 
-// Whether the move goes back around the last mark, which takes the string off it again.
-fn Progress.is_undone(self, course: Course, from: Point, to: Point) -> Bool {
-  @wrong_way_turns == 0
+// Whether the move counts as going the correct way around the last mark. Nothing counts there while
+// the boat has a wrong-way turn to unwind at its next one.
+fn Progress.passes_last_mark(self, course: Course, from: Point, to: Point) -> Bool {
+  @has_started
+    and not @has_finished
+    and @wrong_way_turns == 0
     and course.marks.get(@marks_rounded - 1) is some(last)
-    and last.gate().is_passed(to, from)
+    and last.gate().is_passed(from, to)
+}
+
+// Whether the move goes back around the last mark with no lap to undo, which takes the string off
+// it again.
+fn Progress.is_undone(self, course: Course, from: Point, to: Point) -> Bool {
+  @passes_last_mark(course, to, from) and @laps[@marks_rounded - 1] == 0
 }
 
 // Nobody gains a mark by poking past it and coming straight back.
