@@ -95,6 +95,32 @@ test "the clock waits for the briefing to be read" {
   expect game.app.race.clock == 0s - race.countdown
 }
 
+const first_briefing = [
+  "You are the yellow boat, @. Dots show your aim.",
+  "The wind is from the left. To sail against it, zigzag at 45°, and press space to change tack.",
+  "Keep the sail's ● on the ○ of its gauge. Dark water is a gust. Pale haze is bad air.",
+  "Give way if you're on port tack, tacking, behind or to windward. Touching then costs a penalty.",
+  "Cross the dotted line after the gun. Leave marks 1, 2 to port (left).",
+  "Finish across the same line. Press Enter to begin the countdown.",
+].join(" ")
+
+// What's between a card's sides, however it's wrapped.
+fn words_on_card(screen: Str) -> Text {
+  rows = screen.lines().filter_map(line => line.split_text("│").get(1))
+  rows.flat_map(row => row.words().list()).join(" ")
+}
+
+test "the first briefing leaves the line, the marks and the player in view at 80 by 24" {
+  var game = Game.at_briefing(seed: 7)
+  screen = game.screen()
+  expect words_on_card(screen) == first_briefing
+
+  rows = screen.lines().map(line => line.pad_end(80).char_list())
+  expect rows[5][61] == '▲' and rows[15][61] == '▲'
+  expect rows[6..15].all(row => row[61] is '⠁'..='⣿')
+  expect rows[9][9] == '1' and rows[9][73] == '2' and rows[5][70..72] == ['↙', '@']
+}
+
 test "r retires only during a pause" {
   var game = Game.new()
   game.type_keys("r")
