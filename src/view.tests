@@ -121,6 +121,88 @@ test "the first briefing leaves the line, the marks and the player in view at 80
   expect rows[9][9] == '1' and rows[9][73] == '2' and rows[5][70..72] == ['↙', '@']
 }
 
+// The rows of the screen that have the water, a character for each column.
+fn Game.water(edit self) -> List<List<Char>> {
+  rows = @screen().lines().map(line => line.char_list())
+  copy rows[1..rows.size - panel_rows - 2]
+}
+
+type Landmark = line | mark | own_boat
+
+// What the countdown's first screen shows, and the briefing before it didn't.
+fn hidden_by_briefing(app: App, size: (Int, Int)) -> Set<Landmark> {
+  var game = Game { app, session: ui.Session.new(size) }
+  covered = game.water()
+  game.type_keys(enter)
+  open = game.water()
+
+  top = open.find_where(row => row.has('▲')) else panic("the line has ends")
+  bottom = open.find_last_where(row => row.has('▲')) else panic("the line has ends")
+  line_column = open[top].find('▲')
+  var seen = Set<Landmark>(), hidden = Set<Landmark>()
+  for row, glyphs in open {
+    for column, glyph in glyphs {
+      // The countdown's 15 isn't a mark.
+      landmark: Landmark = if column == line_column and top <= row <= bottom {
+        :line
+      } else if glyph is '1'..='3' and glyphs.get(column + 1) != '5' {
+        :mark
+      } else if glyph == '@' or glyphs.get(column + 1) == '@' {
+        :own_boat
+      } else {
+        continue
+      }
+
+      seen.add(landmark)
+      if covered[row].get(column) != glyph { hidden.add(landmark) }
+    }
+  }
+
+  expect top < bottom and seen == Set.of(Landmark.all)
+  hidden
+}
+
+type SpareColumns = Int where 0 <= it <= 120
+type SpareRows = Int where 0 <= it <= 40
+
+test "at 80 by 24 or more, the first briefing is whole and hides nothing that it names" (
+  seed: Int,
+  columns: SpareColumns,
+  rows: SpareRows,
+) {
+  set_time_limit(120s)
+  size = (80 + columns, 24 + rows)
+  var game = Game.at_briefing(size, seed)
+  expect words_on_card(game.screen()) == first_briefing
+  expect hidden_by_briefing(game.app, size).keys() == []
+}
+
+test "no briefing of the series hides the line or the player" {
+  set_time_limit(120s)
+  var app = App.new(1)
+  for _ in 0..each(0..3) {
+    app.proceed()
+    app.toggle_pause()
+    app.retire()
+    while app.phase is :sailing { app.advance() }
+    app.proceed()
+  }
+
+  for columns in 80..=100 {
+    for rows in [24, 25, 40] {
+      hidden = hidden_by_briefing(app, (columns, rows))
+      expect not hidden.has(:line) and not hidden.has(:own_boat)
+    }
+  }
+}
+
+test "the first briefing is whole on a small terminal" {
+  var game = Game.at_briefing((each(60, 61, 79, 80), each(16, 17, 23)))
+  screen = game.screen()
+  expect words_on_card(screen) == first_briefing
+  expect screen.contains("╭ Race 1 of 3: Up and Back ") and screen.contains("╯")
+}
+
 test "r retires only during a pause" {
   var game = Game.new()
   game.type_keys("r")
