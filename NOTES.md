@@ -14,6 +14,7 @@
 8. The header never tells me to go on, or to stay, when I have to go back to start.
 
 ## Other rules that a player would notice
+- At 80 by 24 or more, every briefing leaves the whole line, both ▲s and my boat in view, and the first leaves marks 1 and 2 as well. Each is whole at 60 by 16.
 - The countdown is 15 seconds, and the boats draw lots for their places behind the line.
 - A boat that's over the line at the gun, or misses its ends, has to go back behind it and cross again.
 - The header says "Go back behind the line" whenever I'm racing, haven't started and am on the course side of the line, before the gun or after it.

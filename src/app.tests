@@ -113,9 +113,11 @@ test "each race has its own weather, and a briefing that names its side" {
   for marks in [
     "1, 2 to port (left)",
     "1, 2, 3 to port (left)",
-    "1, 2, 3, 1 to starboard (right)",
+    "1, 2, 3, 1 to starboard\n(right)",
   ] {
-    expect app.screen().contains("Leave marks {marks}.")
+    screen = app.screen()
+    card = screen.lines().filter_map(line => line.split_text("│").get(1)).map(row => row.trim())
+    expect card.join("\n").contains("Leave marks {marks}.")
     across = List.filled_by(24, x => app.race.weather.clean_air_at(geometry.at_meters(10 * x, 55)))
     expect not winds.has(across)
     winds.push(across)

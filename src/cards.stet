@@ -7,15 +7,20 @@ import ./race { BoatId }
 import ./series { points, race_count }
 import ./words
 
-// The lines are short, so that the card leaves the fleet in view on an 80-column screen.
+// With longer lines, a briefing would cover the starting line on an 80-column screen.
+const briefing_columns = 38
+
+// With these, the first briefing takes all 16 rows of the smallest terminal.
 const primer = [
-  "You are the yellow boat, @. Dots show your aim.",
-  "The wind is from the left. To sail against it,",
-  "zigzag at 45°, and press space to change tack.",
-  "Keep the sail's ● on the ○ of its gauge.",
-  "Dark water is a gust. Pale haze is bad air.",
-  "Give way if you're on port tack, tacking, behind",
-  "or to windward. Touching then costs a penalty.",
+  "You are the yellow boat, @. Dots show",
+  "your aim. The wind is from the left.",
+  "To sail against it, zigzag at 45°, and",
+  "press space to change tack. Keep the",
+  "sail's ● on the ○ of its gauge. Dark",
+  "water is a gust. Pale haze is bad air.",
+  "Give way if you're on port tack,",
+  "tacking, behind or to windward.",
+  "Touching then costs a penalty.",
 ]
 
 pub fn show(app: App) {
@@ -36,6 +41,7 @@ fn card(title: Str, prompt: Str, body: fn()) {
 fn briefing(app: App) {
   course = app.race.course
   numbers = course.marks.map(mark => "{mark.number}").join(", ")
+  side = words.side_name(course.marks[0].leave_to)
   title = "Race {app.race_index + 1} of {race_count}: {course.name}"
   card(title, "Press Enter to begin the countdown.", () => {
     if app.race_index == 0 {
@@ -44,9 +50,9 @@ fn briefing(app: App) {
     }
 
     ui.label("Cross the dotted line after the gun.")
-    ui.label("Leave marks {numbers} to {words.side_name(course.marks[0].leave_to)}.")
+    ui.text("Leave marks {numbers} to {side}.", width: :at_most(briefing_columns))
     ui.label("Finish across the same line.")
-    ui.label("")
+    if app.race_index > 0 { ui.label("") }
   })
 }
 
