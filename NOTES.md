@@ -1,8 +1,5 @@
 # Notes
 
-## Open questions
-1. Should a race have a time limit? Today it has none, and the results wait for the last rival. No rival has failed to finish in any simulated race, but that isn't proved. The alternative is to retire whoever is still out some minutes after the player.
-
 ## Rules that must always hold
 1. A rounding counts only when I pass the mark in order and on the correct side, and nobody starts before the gun. A lap that I sail and then undo leaves me as I was.
 2. No boat is favored. Rivals have my keys, my speed curve and the same wind.
@@ -23,7 +20,8 @@
 - Going back around the last mark undoes one extra lap of it. The rounding goes only when there's no lap left to undo.
 - Laps belong to the rounding that they follow. They protect no other, and they're still there if I round the next mark and then lose that one. The two visits to buoy 1 on Second Chance count separately.
 - While I have a wrong-way turn to unwind at my next mark, nothing that I do at the last mark counts either way.
-- A rival puts off a tack that would cause a foul, but risks the foul sooner than miss a line or sail far past a mark. A crowd, or a player who hounds it, can still push it outside the line.
+- A rival puts off a tack that would cause a foul, but risks the foul sooner than miss a line or sail far past a mark. A crowd, or a player who hounds it, can still push it outside the line, and hounding is fair tactics.
+- A rival may very rarely have to retake a mark, so long as it gets home.
 - A boat that touches two at once gets one penalty.
 - Touching a buoy costs nothing. Boats pass through each other, and slide along the shore.
 - A boat that has fouled can't foul or be fouled again for 7 seconds. The rules apply before the gun too.
@@ -32,7 +30,7 @@
 - Only the deepest shadow on a boat counts. It takes away up to 40% of the wind.
 - The gauge reads over 100% while a boat coasts out of a gust or from a faster angle.
 - A boat scores its place, a dead heat shares the better place, and retiring scores 7. The fewest points win. The latest race that parts two boats breaks their tie, and if none does, the player comes first and then the rivals by name.
-- A race has no time limit. Once the player has finished or retired, the rivals sail on at a faster clock.
+- A race has no time limit, and no rival is ever retired for being slow. Once the player has finished or retired, the rivals sail on at a faster clock.
 - A boat leaves the water when it finishes.
 - A terminal that's slow to draw skips frames, and the race keeps real time. It makes up at most 0.3 seconds in a frame, so it waits while the program is suspended.
 - The race waits while the terminal is smaller than 60 by 16.
