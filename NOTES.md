@@ -9,6 +9,9 @@
 6. Nothing moves while the game is paused.
 7. The series adds up. Each race is scored once, and a better finish never costs me points.
 8. The header never tells me to go on, or to stay, when I have to go back to start.
+9. The debrief adds up as printed: causes to their time, gaps to the gap in time, and legs to the time in the results.
+10. Every boat is measured by one rule, on what it really sailed, however fast the clock ran.
+11. The debrief changes no race and no score.
 
 ## Other rules that a player would notice
 - At 80 by 24 or more, every briefing leaves the whole line, both ▲s and my boat in view, and the first leaves marks 1 and 2 as well. Each is whole at 60 by 16.
@@ -34,4 +37,12 @@
 - A boat leaves the water when it finishes.
 - A terminal that's slow to draw skips frames, and the race keeps real time. It makes up at most 0.3 seconds in a frame, so it waits while the program is suspended.
 - The race waits while the terminal is smaller than 60 by 16.
+- In the debrief, a start or a rounding happens at the end of the tick (0.05 seconds) in which the boat crossed. A finish happens at the time in the results, and the rest of that tick doesn't count.
+- A tick is measured by the air that drove the boat through it, and by the heading that the boat had turned to.
+- A cause that's halfway between two tenths is rounded away from zero. Route takes up the rounding, so it can be slightly negative.
+- Losing a rounding reopens its leg, which takes all the causes and track since. If I then retire, that leg isn't one that I completed.
+- Rivals in a dead heat come in the debrief in the order of their names.
+- Tracks begin at the gun, so I have none if I retire before it.
+- The debrief has its chart on any terminal of 24 rows or more, and the rest of it is whole at 60 by 16.
+- An hour adrift neither slows the game nor spoils the debrief's table.
 - Nothing is saved between runs.
