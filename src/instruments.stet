@@ -5,9 +5,9 @@ import ./chart { arrow }
 import ./condition { condition_of }
 import ./crew { player, sailors }
 import ./curve { ideal_sheet, max_sheet }
-import ./geometry { turned }
+import ./geometry { Turn, turn_between, turned }
 import ./race { BoatId, Race }
-import ./wind { Air }
+import ./wind { Air, prevailing }
 import ./words
 
 pub const panel_rows = 3
@@ -135,7 +135,13 @@ fn wind_gauge(boat: Boat, air: Air) -> List<Run> {
     run("{arrow(turned(air.from, 180))} {words.knots(air.speed())} kn  "),
     run("{wind_angle(boat.heading, air.from)}°", strong),
     run(" {tack_of(boat.heading, air.from).name}"),
+    run(shift_reading(turn_between(prevailing, air.from))),
   ]
+}
+
+// A wind that has swung clockwise has gone to the right, for someone who faces it.
+fn shift_reading(shift: Turn) -> Text {
+  if shift > 0 { " R{shift}°" } else if shift < 0 { " L{-shift}°" } else { "" }
 }
 
 // A brief entry has the sailor's badge for a name, and a reason takes the place of its speed.

@@ -59,11 +59,32 @@ test "the gauges read the player's boat, and the air that it's in" {
     )
     expect panel[2].contains("° {tack_of(own.heading, air.from).name}")
 
+    gauge = panel[2].char_list()[..gauge_columns].map(glyph => "{glyph}").join("")
+    expect gauge.contains(" R{air.from - 270}° ") == (air.from > 270)
+    expect gauge.contains(" L{270 - air.from}° ") == (air.from < 270)
+
     if air.shadow >= 10 { shadowed += 1 }
     if air.gust() >= 10 { gusty += 1 }
   }
 
   expect shadowed > 0 and gusty > 0
+}
+
+// The wind gauge of a boat at 150° on starboard, which is as long as it gets.
+fn wind_reading(from: Int) -> Text {
+  own = Boat.new(geometry.at_meters(120, 55), turned(from, -150), 0, sheet: 7)
+  wind_gauge(own, Air { from, clean_speed: 14 * knot }).map(part => part.text).join("")
+}
+
+test wind_reading {
+  277 => "Wind  → 14.0 kn  150° starboard R7°"
+  255 => "Wind  → 14.0 kn  150° starboard L15°"
+  270 => "Wind  → 14.0 kn  150° starboard"
+  294 => "Wind  ↘ 14.0 kn  150° starboard R24°"
+}
+
+test "the longest wind gauge stops short of the fleet list" {
+  expect wind_reading(294).char_count() < gauge_columns
 }
 
 test "doing as the sail gauge says brings the speed gauge to 100%" {
