@@ -18,7 +18,7 @@ pub const best_upwind_angle = 45
 pub const best_downwind_angle = 150
 
 type Thousandths = Int where 0 <= it <= 1000
-type Percent = Int where 0 <= it <= 100
+pub type Percent = Int where 0 <= it <= 100
 
 // A boat's speed in thousandths of the wind's, at every fifth degree from 0 to 180.
 const curve: [Thousandths; 37] = [
@@ -47,7 +47,7 @@ pub table ideal_sheet(angle: WindAngle) -> Sheet {
 }
 
 // A sail that's too far out flaps, and can stop the boat. One that's too far in only stalls.
-table drive(notches_too_far_out: Int) -> Percent {
+pub table drive(notches_too_far_out: Int) -> Percent {
   0    => 100
   1    => 88
   2    => 66
