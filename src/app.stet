@@ -4,6 +4,7 @@ import random
 import ./boat { Command, tick }
 import ./course { courses }
 import ./crew { player }
+import ./logbook { Logbook }
 import ./race { Race, fleet_size, is_after_key }
 import ./rival { Rival }
 import ./series { Series, race_count }
@@ -21,6 +22,7 @@ pub type App {
   pub readonly race_index: Size = 0,
   pub readonly series: Series = Series.new(),
   pub readonly wakes: Wakes = Wakes.new(),
+  pub readonly logbook: Logbook = Logbook.new(),
   rivals: List<Rival> = crew.rivals,
   // Gives each race its seed.
   rng: random.Rng,
@@ -81,6 +83,7 @@ pub fn App.proceed(edit self) {
 
   index = if @series.is_over() { 0 } else { @race_index + 1 }
   @race = lay_race(index, edit @rng)
+  @logbook = Logbook.new()
   if index == 0 { @series = Series.new() }
   (@race_index, @rivals, @wakes, @phase) = (index, crew.rivals, Wakes.new(), :briefing)
 }
@@ -104,7 +107,9 @@ pub fn App.advance(edit self) {
 
   for _ in 0..ticks {
     for edit rival in @rivals { rival.sail(edit @race) }
+    before = copy @race
     @race.advance()
+    @logbook.follow(before, @race)
     @wakes.follow(@race)
   }
 

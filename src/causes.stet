@@ -65,3 +65,9 @@ pub type Figures { tenths: [Int; 7], pub readonly time: Int }
 pub fn Figures.new(tenths: [Int; 7]) -> Figures { Figures { tenths, time: tenths.sum() } }
 
 pub fn Figures.spent_on(self, cause: Cause) -> Int { @tenths[Int(cause)] }
+
+pub fn Figures.plus(self, other: Figures) -> Figures {
+  var tenths = copy @tenths
+  for index, more in other.tenths { tenths[index] += more }
+  Figures { tenths, time: @time + other.time }
+}

@@ -26,6 +26,11 @@ pub fn Progress.goal(self, course: Course) -> Goal {
   if course.marks.get(@marks_rounded) is some(mark) { :round(mark) } else { :finish }
 }
 
+// A leg ends at each mark, and the last one at the finish.
+pub fn Progress.legs_completed(self) -> Int {
+  @marks_rounded + if @has_finished { 1 } else { 0 }
+}
+
 // Whether a boat that goes from `from` to `to` has the buoy on this side of it.
 pub spec fn has_on_side(side: Side, buoy: Point, from: Point, to: Point) -> Bool {
   to_starboard = (buoy.x - from.x) * (to.y - from.y) - (buoy.y - from.y) * (to.x - from.x)

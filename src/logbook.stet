@@ -1,0 +1,70 @@
+// What each boat did on each leg of a race. It only watches the race, and doesn't know which boat
+// is the player's.
+import ./causes { Figures, Sailing, Tally }
+import ./race { BoatId, Race, fleet_size }
+
+// The legs from `first` up to `end`, which isn't included. They're counted from 0.
+pub data Stretch { first: Size, end: Size } where first <= end
+
+// `until` is the clock at its end, or as far as the boat has sailed it.
+data Leg { tally: Tally = Tally.new(), until: Duration = 0s }
+
+pub type Log { completed: List<Leg> = [], current: Leg = Leg {} }
+
+// In the order of the boats.
+pub type Logbook { pub readonly logs: List<Log> } where logs.size == fleet_size
+
+pub fn Logbook.new() -> Logbook { Logbook { logs: List.filled(fleet_size, Log {}) } }
+
+// Call this for each tick of the race, with the race as it was just before and just after it.
+pub fn Logbook.follow(edit self, before: Race, after: Race) {
+  for id, edit log in @logs { log.follow(before, after, id) }
+}
+
+fn Log.follow(edit self, before: Race, after: Race, id: BoatId) {
+  (was, now) = (before.entries[id], after.entries[id])
+  if not before.gun_has_fired() or was.status is not :racing { return }
+
+  // A boat turns at the start of a tick, and then sails on its new heading in the air that it had.
+  sailing = Sailing {
+    boat: now.boat,
+    air: before.air_for(id),
+    has_started: was.progress.has_started,
+    is_penalized: was.is_penalized(before.clock),
+  }
+
+  @current.until = if now.status is :finished(time) { time } else { after.clock }
+  @current.tally.add(sailing, @current.until - before.clock)
+
+  if now.progress.legs_completed() > @completed.size {
+    @completed.push(replace(edit @current, Leg {}))
+  } else if now.progress.legs_completed() < @completed.size {
+    @reopen_last_leg()
+  }
+}
+
+// The boat has lost a rounding, so it was on the way to that mark all along.
+fn Log.reopen_last_leg(edit self) {
+  var leg = @completed.pop() else panic("a boat can only lose a rounding that it had")
+  leg.tally.absorb(@current.tally)
+  leg.until = @current.until
+  @current = leg
+}
+
+// This is none unless the boat completed all of those legs.
+pub fn Log.figures(self, stretch: Stretch) -> Figures? {
+  if stretch.end > @completed.size { return none }
+
+  var total = Figures.new([0; 7])
+  for index in stretch.first..stretch.end {
+    time = @tenths_after(index + 1) - @tenths_after(index)
+    total = total.plus(@completed[index].tally.figures(time))
+  }
+
+  total
+}
+
+// The clock at the end of this many legs, cut to tenths of a second.
+fn Log.tenths_after(self, legs: Size) -> Int {
+  if legs == 0 { 0 } else { @completed[legs - 1].until.ms() / 100 }
+}
