@@ -23,6 +23,7 @@ pub type App {
   pub readonly series: Series = Series.new(),
   pub readonly wakes: Wakes = Wakes.new(),
   pub readonly logbook: Logbook = Logbook.new(),
+  pub readonly is_debriefing: Bool = false,
   rivals: List<Rival> = crew.rivals,
   // Gives each race its seed.
   rng: random.Rng,
@@ -71,7 +72,12 @@ pub fn App.retire(edit self) {
   @phase = :sailing
 }
 
-// Goes on from a briefing, a pause or the results. A new series follows the last race.
+pub fn App.toggle_debrief(edit self) {
+  if @phase is :results { @is_debriefing = not @is_debriefing }
+}
+
+// Goes on from a briefing, a pause, the results or their debrief. A new series follows the last
+// race.
 pub fn App.proceed(edit self) {
   claim if old @phase is not :results { identical(@race, old @race) }
   claim if not (old @series).is_over() { @series == old @series }
@@ -83,7 +89,7 @@ pub fn App.proceed(edit self) {
 
   index = if @series.is_over() { 0 } else { @race_index + 1 }
   @race = lay_race(index, edit @rng)
-  @logbook = Logbook.new()
+  (@logbook, @is_debriefing) = (Logbook.new(), false)
   if index == 0 { @series = Series.new() }
   (@race_index, @rivals, @wakes, @phase) = (index, crew.rivals, Wakes.new(), :briefing)
 }

@@ -71,3 +71,19 @@ pub fn Figures.plus(self, other: Figures) -> Figures {
   for index, more in other.tenths { tenths[index] += more }
   Figures { tenths, time: @time + other.time }
 }
+
+pub fn Figures.minus(self, other: Figures) -> Figures {
+  var tenths = copy @tenths
+  for index, less in other.tenths { tenths[index] -= less }
+  Figures { tenths, time: @time - other.time }
+}
+
+// The cause with the largest figure, if that's positive. A tie goes to the earlier one.
+pub fn Figures.worst_cause(self) -> Cause? {
+  var worst: Cause? = none, most = 0
+  for cause in Cause.all {
+    if @spent_on(cause) > most { (worst, most) = (cause, @spent_on(cause)) }
+  }
+
+  worst
+}

@@ -10,6 +10,9 @@ pub data Mark { number: Int, place: Point, leave_to: Side, outward: Bearing }
 
 pub data Course { name: Text, start: Gate, marks: List<Mark>, finish: Gate }
 
+// A leg ends at each mark, and the last one at the finish.
+pub fn Course.leg_count(self) -> Size { @marks.size + 1 }
+
 // This is positive if `place` is on the left of someone going from `from` to `to`, and negative if
 // it's on their right.
 fn leftness(place: Point, from: Point, to: Point) -> Int {

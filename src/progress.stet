@@ -26,7 +26,6 @@ pub fn Progress.goal(self, course: Course) -> Goal {
   if course.marks.get(@marks_rounded) is some(mark) { :round(mark) } else { :finish }
 }
 
-// A leg ends at each mark, and the last one at the finish.
 pub fn Progress.legs_completed(self) -> Int {
   @marks_rounded + if @has_finished { 1 } else { 0 }
 }

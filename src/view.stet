@@ -7,9 +7,10 @@ import ./boat { Command, tick }
 import ./cards
 import ./chart
 import ./coach
+import ./debrief_screen
 import ./instruments { panel_rows }
 
-const key_help = "←→ steer  ↑ trim in  ↓ ease  space tack  p pause  q quit"
+const sailing_help = "←→ steer  ↑ trim in  ↓ ease  space tack  p pause  q quit"
 const pause_help = " Paused.  p sail on  r retire from this race  q quit "
 
 // The gauges and the cards need this much room.
@@ -34,8 +35,14 @@ pub fn show(edit app: App) {
     }
 
     if app.phase is :sailing { keep_time(edit app) }
-    show_race(app)
-    cards.show(app)
+    if app.is_debriefing {
+      debrief_screen.show(app.race, app.race_index + 1, app.logbook)
+    } else {
+      show_race(app)
+      cards.show(app)
+    }
+
+    ui.label(key_help(app), style: Style { dim: true })
   })
 }
 
@@ -64,7 +71,14 @@ fn show_race(app: App) {
   ui.canvas((edit frame) => chart.draw(edit frame, race, app.wakes))
   message_line(app)
   ui.canvas(height: :fixed(panel_rows), (edit frame) => instruments.draw_panel(edit frame, race))
-  ui.label(key_help, style: Style { dim: true })
+}
+
+fn key_help(app: App) -> Text {
+  if app.phase is not :results { return sailing_help }
+
+  debrief_keys = if app.is_debriefing { "v results" } else { "v debrief" }
+  next = if app.series.is_over() { "new series" } else { "next race" }
+  "{debrief_keys}  Enter {next}  q quit"
 }
 
 // A pause covers none of the water, so that the player can study it.
@@ -96,6 +110,7 @@ fn press(edit app: App, typed: Key) -> Bool {
     :char('q') => ui.quit()
     :char('p') => app.toggle_pause()
     :char('r') => app.retire()
+    :char('v') => app.toggle_debrief()
     :enter => app.proceed()
     else => app.command(command_for(key) else return false)
   }

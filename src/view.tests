@@ -386,3 +386,78 @@ test "the race doesn't leap ahead after the program has been suspended" {
   game.wait(1s)
   expect game.app.race.clock == 1300ms - race.countdown
 }
+
+// Retires from the race that's being briefed before its first tick, and waits for the results.
+fn Game.sit_out_race(edit self) {
+  @type_keys(enter + "pr")
+  while @app.phase is :sailing { @app.advance() }
+}
+
+fn Game.bottom_row(edit self) -> Text { @screen().lines().last() else panic("there's a screen") }
+
+// The screen's rows, with one space between their words.
+fn Game.rows(edit self) -> List<Text> {
+  @screen().lines().map(line => line.words().list().join(" "))
+}
+
+test "v shows a player who retired how the best rival sailed, and then the results again" {
+  size = each((80, 24), (60, 16))
+  var game = Game.at_briefing(size, seed: 7)
+  game.sit_out_race()
+  results = game.screen()
+  for finish in ["1 Ada 2:09.9", "2 Cy 2:11.9", "3 Bo 2:13.7", "4 Dee 2:23.5", "5 Eli 2:32.6"] {
+    expect words_on_card(results).contains(finish)
+  }
+
+  expect results.lines()[size.1 - 1] == "v debrief  Enter next race  q quit"
+
+  game.type_keys("v")
+  rows = game.rows()
+  top = rows.find("You Ada Gap") else panic("the table has no headings")
+  expect rows[0] == "Debrief Whole race Race 1: Up and Back"
+  expect rows[top + 1..top + 11] == [
+    "Start retired 2.1",
+    "Penalties retired 0.0",
+    "Head to wind retired 3.1",
+    "Trim retired 2.6",
+    "Bad air retired 6.0",
+    "Gusts retired -8.2",
+    "Route retired 124.3",
+    "Time retired 129.9",
+    "",
+    "Route covers distance, angles and shifts.",
+  ]
+  expect rows[size.1 - 1] == "v results Enter next race q quit"
+
+  game.type_keys("V")
+  expect game.screen() == results
+}
+
+test "Enter and q work in the debrief as they do at the results" {
+  var game = Game.at_briefing((min_columns, min_rows))
+  for number in 1..=3 {
+    expect game.screen().contains("Race {number} of 3")
+    expect game.app.series.outcomes.size == number - 1
+    game.sit_out_race()
+    game.type_keys("v")
+    expect game.screen().starts_with(" Debrief ")
+    expect game.bottom_row()
+      .ends_with(if number == 3 { "Enter new series  q quit" } else { "Enter next race  q quit" })
+    game.type_keys(enter)
+  }
+
+  expect game.screen().contains("Race 1 of 3") and game.app.series.outcomes.is_empty()
+  game.sit_out_race()
+  game.type_keys("vq")
+  expect game.session.has_quit()
+}
+
+test "v does nothing at a briefing, in a race or a pause, or while the rivals finish" {
+  var game = Game.at_briefing()
+  for keys in ["", enter, "p", "r"] {
+    game.type_keys(keys)
+    before = game.screen()
+    game.type_keys("v")
+    expect game.screen() == before
+  }
+}
