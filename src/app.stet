@@ -4,6 +4,7 @@ import random
 import ./boat { Command, tick }
 import ./course { courses }
 import ./crew { player }
+import ./debrief { Debrief, Step }
 import ./logbook { Logbook }
 import ./race { Race, fleet_size, is_after_key }
 import ./rival { Rival }
@@ -23,7 +24,7 @@ pub type App {
   pub readonly series: Series = Series.new(),
   pub readonly wakes: Wakes = Wakes.new(),
   pub readonly logbook: Logbook = Logbook.new(),
-  pub readonly is_debriefing: Bool = false,
+  pub readonly debrief: Debrief? = none,
   rivals: List<Rival> = crew.rivals,
   // Gives each race its seed.
   rng: random.Rng,
@@ -73,7 +74,11 @@ pub fn App.retire(edit self) {
 }
 
 pub fn App.toggle_debrief(edit self) {
-  if @phase is :results { @is_debriefing = not @is_debriefing }
+  @debrief = if @phase is :results and @debrief is none { Debrief.new() } else { none }
+}
+
+pub fn App.browse_debrief(edit self, step: Step) {
+  if edit @debrief is some(open) { open.browse(step, @race.course) }
 }
 
 // Goes on from a briefing, a pause, the results or their debrief. A new series follows the last
@@ -89,7 +94,7 @@ pub fn App.proceed(edit self) {
 
   index = if @series.is_over() { 0 } else { @race_index + 1 }
   @race = lay_race(index, edit @rng)
-  (@logbook, @is_debriefing) = (Logbook.new(), false)
+  (@logbook, @debrief) = (Logbook.new(), none)
   if index == 0 { @series = Series.new() }
   (@race_index, @rivals, @wakes, @phase) = (index, crew.rivals, Wakes.new(), :briefing)
 }

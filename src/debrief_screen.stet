@@ -4,7 +4,8 @@ import extra/tui { Run, Style }
 import ./causes { Cause, Figures }
 import ./course { Course }
 import ./crew { player, sailors }
-import ./logbook { Logbook, Stretch }
+import ./debrief { Debrief }
+import ./logbook { Logbook }
 import ./race { BoatId, Race }
 import ./words
 
@@ -14,13 +15,12 @@ const figure_columns = 10
 const faint = Style { dim: true }
 const strong = Style { bold: true }
 
-pub fn show(race: Race, race_number: Int, logbook: Logbook) {
-  rival = race.order().filter(id => id != player)[0]
-  stretch = Stretch { first: 0, end: race.course.leg_count() }
+pub fn show(debrief: Debrief, race: Race, race_number: Int, logbook: Logbook) {
+  (rival, stretch) = (debrief.rival(race), debrief.stretch(race.course))
   mine = logbook.logs[player].figures(stretch)
   theirs = logbook.logs[rival].figures(stretch) else panic("every rival finishes")
 
-  ui.styled_text(header(race.course, race_number), wraps: false)
+  ui.styled_text(header(debrief, race.course, race_number), wraps: false)
   ui.styled_text(headings(rival), wraps: false)
   for index, line in table_rows(mine, theirs) {
     ui.label(line, style: Style { bold: index == Cause.all.size })
@@ -31,10 +31,10 @@ pub fn show(race: Race, race_number: Int, logbook: Logbook) {
   ui.spacer()
 }
 
-fn header(course: Course, race_number: Int) -> List<Run> {
+fn header(debrief: Debrief, course: Course, race_number: Int) -> List<Run> {
   [
     Run { text: " Debrief ", style: Style { bold: true, reverse: true } },
-    Run { text: "  Whole race", style: strong },
+    Run { text: "  {debrief.title(course)}", style: strong },
     Run { text: "   Race {race_number}: {course.name}", style: faint },
   ]
 }

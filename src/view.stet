@@ -7,6 +7,7 @@ import ./boat { Command, tick }
 import ./cards
 import ./chart
 import ./coach
+import ./debrief { Step }
 import ./debrief_screen
 import ./instruments { panel_rows }
 
@@ -35,8 +36,8 @@ pub fn show(edit app: App) {
     }
 
     if app.phase is :sailing { keep_time(edit app) }
-    if app.is_debriefing {
-      debrief_screen.show(app.race, app.race_index + 1, app.logbook)
+    if app.debrief is some(debrief) {
+      debrief_screen.show(debrief, app.race, app.race_index + 1, app.logbook)
     } else {
       show_race(app)
       cards.show(app)
@@ -76,7 +77,7 @@ fn show_race(app: App) {
 fn key_help(app: App) -> Text {
   if app.phase is not :results { return sailing_help }
 
-  debrief_keys = if app.is_debriefing { "v results" } else { "v debrief" }
+  debrief_keys = if app.debrief is none { "v debrief" } else { "←→ rival  ↑↓ leg  v results" }
   next = if app.series.is_over() { "new series" } else { "next race" }
   "{debrief_keys}  Enter {next}  q quit"
 }
@@ -102,6 +103,14 @@ table command_for(key: Key) -> Command? {
   else                     => none
 }
 
+table step_for(key: Key) -> Step? {
+  :left or :char('a')  => :previous_rival
+  :right or :char('d') => :next_rival
+  :up or :char('w')    => :previous_leg
+  :down or :char('s')  => :next_leg
+  else                 => none
+}
+
 // Returns false if the key means nothing.
 fn press(edit app: App, typed: Key) -> Bool {
   // Caps Lock shouldn't cost anyone a race.
@@ -112,6 +121,7 @@ fn press(edit app: App, typed: Key) -> Bool {
     :char('r') => app.retire()
     :char('v') => app.toggle_debrief()
     :enter => app.proceed()
+    _ if app.debrief is not none => app.browse_debrief(step_for(key) else return false)
     else => app.command(command_for(key) else return false)
   }
 

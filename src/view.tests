@@ -427,7 +427,7 @@ test "v shows a player who retired how the best rival sailed, and then the resul
     "",
     "Route covers distance, angles and shifts.",
   ]
-  expect rows[size.1 - 1] == "v results Enter next race q quit"
+  expect rows[size.1 - 1] == "←→ rival ↑↓ leg v results Enter next race q quit"
 
   game.type_keys("V")
   expect game.screen() == results
@@ -459,5 +459,73 @@ test "v does nothing at a briefing, in a race or a pause, or while the rivals fi
     before = game.screen()
     game.type_keys("v")
     expect game.screen() == before
+  }
+}
+
+// The words that follow a label in the debrief's table.
+fn Game.cells(edit self, label: Str) -> Text {
+  row = @rows().first_where(row => row.starts_with("{label} ")) else panic("there's no {label}")
+  row.trim_prefix("{label} ")
+}
+
+// The leg and the rival that the debrief is on.
+fn Game.subject(edit self) -> Text {
+  title = copy @screen().split_text("   ").list()[1]
+  "{title}: {@cells("You").trim_suffix(" Gap")}"
+}
+
+test "the arrows go through the legs and the rivals, and a reopened debrief starts afresh" {
+  var game = Game.at_briefing(seed: 7)
+  game.sit_out_race()
+  (results, before) = (game.screen(), copy game.app)
+  for (keys, subject, time) in [
+    ("v", "Whole race: Ada", "129.9"),
+    (down, "Leg 1, to mark 1: Ada", "59.9"),
+    (down, "Leg 2, to mark 2: Ada", "52.8"),
+    (down, "Leg 3, to the finish: Ada", "17.2"),
+    (down, "Whole race: Ada", "129.9"),
+    (up, "Leg 3, to the finish: Ada", "17.2"),
+    (right, "Leg 3, to the finish: Cy", "16.3"),
+    (" tpr", "Leg 3, to the finish: Cy", "16.3"),
+    (left, "Leg 3, to the finish: Ada", "17.2"),
+    (left, "Leg 3, to the finish: Eli", "18.4"),
+  ] {
+    game.type_keys(keys)
+    expect game.subject() == subject and game.cells("Time") == "retired {time}"
+    if subject.ends_with("Cy") { expect game.cells("Penalties") == "retired 3.0" }
+  }
+
+  game.type_keys("v" + right + down)
+  expect game.screen() == results
+  game.type_keys("v")
+  expect game.subject() == "Whole race: Ada" and game.app.race.entries == before.race.entries
+  game.type_keys(enter + "v")
+  expect game.screen().contains("Race 2 of 3: The Triangle")
+  expect game.app.series == before.series and game.app.series.outcomes.size == 1
+}
+
+test "a, d, w and s wrap around the finishing order, and the five legs of Second Chance" {
+  var game = Game.at_briefing((min_columns, min_rows))
+  for keys in [enter, enter, "v"] {
+    game.sit_out_race()
+    game.type_keys(keys)
+  }
+
+  rivals = game.app.race.order()[..5].map(id => crew.sailors[id].name)
+  legs = [
+    "Whole race",
+    "Leg 1, to mark 1",
+    "Leg 2, to mark 2",
+    "Leg 3, to mark 3",
+    "Leg 4, to mark 1",
+    "Leg 5, to the finish",
+  ]
+  for (keys, direction) in [("ds", 1), ("aw", -1)] {
+    for count in 1..=30 {
+      game.type_keys(keys)
+      steps = count * direction
+      expect game.subject() == "{legs[steps.floor_mod(6)]}: {rivals[steps.floor_mod(5)]}"
+      expect game.rows()[0].ends_with("Race 3: Second Chance")
+    }
   }
 }
