@@ -43,6 +43,7 @@
 - Losing a rounding reopens its leg, which takes all the causes and track since. If I then retire, that leg isn't one that I completed.
 - Rivals in a dead heat come in the debrief in the order of their names.
 - Tracks begin at the gun, so I have none if I retire before it.
+- Where the two tracks run together, their colors take turns. The line and the marks are drawn over both.
 - The debrief has its chart on any terminal of 24 rows or more, and the rest of it is whole at 60 by 16.
 - An hour adrift neither slows the game nor spoils the debrief's table.
 - Nothing is saved between runs.

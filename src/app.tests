@@ -1,5 +1,6 @@
 import extra/term_ui as ui
-import ./geometry
+import extra/tui { Color }
+import ./geometry { Point, lake_height, lake_width }
 import ./rival { Habits }
 import ./view
 import ./wind
@@ -149,5 +150,106 @@ test "in each race, every rival gets one turn a tick, and nobody presses the pla
 
     expect app.race.entries == model.entries
     app.proceed()
+  }
+}
+
+// The debrief's chart, as it's read back from the screen.
+data Drawn { rows: List<List<(Char, Color)>> }
+
+fn App.chart(edit self, size: (Int, Int)) -> Drawn {
+  var session = ui.Session.new(size)
+  frame = session.render((edit provider) => with ui.View = edit provider { view.show(edit self) })
+  rows = frame.runs().map(runs => {
+    water = runs.filter(run => run.style.background == :rgb(24, 106, 180))
+    water.flat_map(run => run.text.char_list().map(glyph => (glyph, run.style.color)))
+  })
+
+  Drawn { rows: rows.filter(row => not row.is_empty()) }
+}
+
+// Its row and column.
+fn Drawn.cell_of(self, place: Point) -> (Int, Int) {
+  (
+    (lake_height - place.y) * @rows.size / (lake_height + 1),
+    place.x * @rows[0].size / (lake_width + 1),
+  )
+}
+
+// Every cell has to show the line, a mark, a boat that sailed there, or else nothing.
+fn Drawn.expect_to_show(self, laid: course.Course, tracks: [(Color, List<Point>)]) {
+  (top, bottom) = (@cell_of(laid.start.right), @cell_of(laid.start.left))
+  sailed = tracks.map(((color, places)) => (color, Set.of(places.map(place => @cell_of(place)))))
+  for row, cells in @rows {
+    for column, (glyph, color) in cells {
+      colors = sailed.filter(track => track.1.has((row, column))).map(track => track.0)
+      if laid.marks.first_where(mark => @cell_of(mark.place) == (row, column)) is some(buoy) {
+        expect "{glyph}" == "{buoy.number}"
+      } else if column == top.1 and top.0 <= row <= bottom.0 {
+        expect if row == top.0 or row == bottom.0 { glyph == '▲' } else { glyph is '⠁'..='⣿' }
+      } else if colors.is_empty() {
+        expect glyph == ' '
+      } else {
+        expect glyph is '⠁'..='⣿' and colors.has(color)
+      }
+    }
+  }
+}
+
+test "a player who rounds two marks and retires has two legs, and a track that ends there" {
+  set_time_limit(120s)
+  var app = App.new(1)
+  for _ in 0..2 {
+    app.proceed()
+    app.rivals.push(Rival.new(player, autopilot))
+    while app.phase is :sailing { app.advance() }
+    app.proceed()
+  }
+
+  // The same race is sailed beside the game, to see which leg each boat was on at each place.
+  app.proceed()
+  app.rivals.push(Rival.new(player, autopilot))
+  var model = copy app.race, helms = copy app.rivals, sailed = List<(Int, Int, Point)>()
+  while not model.is_over() {
+    if model.entries[player].boat.place.x > 110 * geometry.meter
+        and model.entries[player].progress.marks_rounded == 2 {
+      model.retire(player)
+    } else {
+      app.advance()
+    }
+
+    (before, counts) = (model.entries, model.gun_has_fired())
+    for edit helm in helms { helm.sail(edit model) }
+    model.advance()
+    for id, was in before {
+      if counts and was.status is :racing {
+        sailed.push((id, was.progress.marks_rounded + 1, model.entries[id].boat.place))
+      }
+    }
+  }
+
+  app.sit_out_race()
+  app.toggle_debrief()
+  for leg in 0..=5 {
+    (screen, was_completed) = (app.screen(), leg is 1 | 2)
+    time_row = screen.lines().first_where(line => line.starts_with("Time")) else panic("no table")
+    expect screen.count("retired") == if was_completed { 0 } else { 8 }
+    expect time_row.words().count() == if was_completed { 4 } else { 3 }
+    expect screen.contains(" lost to ") == was_completed
+
+    tracks = [player, model.order()[0]].map(id => {
+      spots = sailed.filter(spot => spot.0 == id and (leg == 0 or spot.1 == leg))
+      (crew.sailors[id].color, spots.map(spot => spot.2))
+    })
+
+    for size in [(80, 24), (81, 25), (80, 60), (200, 24), (200, 60)] {
+      drawn = app.chart(size)
+      drawn.expect_to_show(courses[2], tracks)
+      (row, column) = drawn.cell_of(model.entries[player].boat.place)
+      if leg is 0 | 3 {
+        expect drawn.rows[row][column].1 == crew.sailors[player].color
+      }
+    }
+
+    app.browse_debrief(:next_leg)
   }
 }

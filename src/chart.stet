@@ -3,7 +3,7 @@ import random
 import extra/tui { Color, Frame, Style }
 import ./boat { Boat }
 import ./condition { noticeable_gust, noticeable_shadow }
-import ./course { Mark }
+import ./course { Course, Mark }
 import ./crew { player, sailors }
 import ./geometry { Bearing, Point, lake_height, lake_width, meter, turned }
 import ./plot { Cell, Plot }
@@ -13,6 +13,7 @@ import ./wind { Air }
 
 const shore = Style { background: :rgb(58, 84, 48) }
 const buoy_color: Color = :rgb(255, 135, 0)
+const plain_line_color: Color = :rgb(90, 150, 200)
 const ink: Color = :rgb(0, 0, 0)
 
 // From the usual wind to the strongest gust.
@@ -45,6 +46,31 @@ pub fn draw(edit frame: Frame, race: Race, wakes: Wakes) {
   draw_course(edit plot, race)
   draw_countdown(edit plot, race)
   draw_fleet(edit plot, race)
+  plot.paint(edit frame, shore)
+}
+
+// The debrief's chart, of where the player and one rival sailed.
+pub fn draw_tracks(
+  edit frame: Frame,
+  course: Course,
+  mine: [Point],
+  rival: BoatId,
+  theirs: [Point],
+) {
+  if frame.columns == 0 or frame.rows == 0 { return }
+
+  calm = Cell { glyph: ' ', style: Style { background: water_colors[0] } }
+  var plot = Plot.new(frame.columns, frame.rows, _ => calm)
+  for place in theirs { plot.dot(place, sailors[rival].color) }
+  for place in mine { plot.dot(place, sailors[player].color) }
+
+  // A cell has only one color, so tracks that run together take turns, or one could hide the other.
+  for place in theirs {
+    if plot.is_on_dark_square(place) { plot.dot(place, sailors[rival].color) }
+  }
+
+  if mine.last() is some(end) { plot.dot(end, sailors[player].color) }
+  draw_line_and_marks(edit plot, course, plain_line_color)
   plot.paint(edit frame, shore)
 }
 
@@ -96,13 +122,17 @@ fn draw_countdown(edit plot: Plot, race: Race) {
 // What the player has to sail to next is bright, and the rest is plain.
 fn draw_course(edit plot: Plot, race: Race) {
   goal = race.goal(player)
-  line = race.course.start
-  line_color: Color = if goal is :start | :finish {
-    :rgb(255, 255, 255)
-  } else {
-    :rgb(90, 150, 200)
-  }
+  line_color: Color = if goal is :start | :finish { :rgb(255, 255, 255) } else { plain_line_color }
 
+  draw_line_and_marks(edit plot, race.course, line_color)
+  if goal is :round(mark) {
+    draw_way_around(edit plot, mark)
+    plot.glyph(mark.place, numeral(mark), Style { color: ink, background: buoy_color, bold: true })
+  }
+}
+
+fn draw_line_and_marks(edit plot: Plot, course: Course, line_color: Color) {
+  line = course.start
   plot.dotted_line(
     line.left,
     line.left.bearing_to(line.right),
@@ -112,13 +142,8 @@ fn draw_course(edit plot: Plot, race: Race) {
   )
   for end in [line.left, line.right] { plot.glyph(end, '▲', Style { color: buoy_color }) }
 
-  for mark in race.course.marks {
+  for mark in course.marks {
     plot.glyph(mark.place, numeral(mark), Style { color: buoy_color, bold: true })
-  }
-
-  if goal is :round(mark) {
-    draw_way_around(edit plot, mark)
-    plot.glyph(mark.place, numeral(mark), Style { color: ink, background: buoy_color, bold: true })
   }
 }
 

@@ -175,3 +175,12 @@ test "the arc's arrowhead passes the buoy on the correct side, on a terminal of 
     }
   }
 }
+
+test "of two boats that sailed the same track, neither hides the other" {
+  (start, bearing) = (geometry.at_meters(100, 55), each(0, 45, 90, 135))
+  track = List.filled_by(30, meters => start.moved(bearing, meters * meter))
+  var frame = Frame.new((80, 11))
+  draw_tracks(edit frame, courses[0], track, 1, track)
+  colors = frame.runs().flat_map(runs => runs.map(run => run.style.color))
+  expect colors.has(sailors[player].color) and colors.has(sailors[1].color)
+}

@@ -2,6 +2,7 @@
 import extra/term_ui as ui
 import extra/tui { Run, Style }
 import ./causes { Cause, Figures }
+import ./chart
 import ./course { Course }
 import ./crew { player, sailors }
 import ./debrief { Debrief }
@@ -12,15 +13,31 @@ import ./words
 const label_columns = 12
 const figure_columns = 10
 
+// On a shorter terminal, the table would leave too little room for a chart.
+const min_rows_for_chart = 24
+
 const faint = Style { dim: true }
 const strong = Style { bold: true }
 
-pub fn show(debrief: Debrief, race: Race, race_number: Int, logbook: Logbook) {
+pub fn show(debrief: Debrief, race: Race, race_number: Int, logbook: Logbook, rows: Int) {
   (rival, stretch) = (debrief.rival(race), debrief.stretch(race.course))
-  mine = logbook.logs[player].figures(stretch)
-  theirs = logbook.logs[rival].figures(stretch) else panic("every rival finishes")
+  (my_log, their_log) = (logbook.logs[player], logbook.logs[rival])
+  mine = my_log.figures(stretch)
+  theirs = their_log.figures(stretch) else panic("every rival finishes")
 
   ui.styled_text(header(debrief, race.course, race_number), wraps: false)
+  if rows >= min_rows_for_chart {
+    ui.canvas((edit frame) => {
+      chart.draw_tracks(
+        edit frame,
+        race.course,
+        my_log.places(stretch),
+        rival,
+        their_log.places(stretch),
+      )
+    })
+  }
+
   ui.styled_text(headings(rival), wraps: false)
   for index, line in table_rows(mine, theirs) {
     ui.label(line, style: Style { bold: index == Cause.all.size })
@@ -28,7 +45,7 @@ pub fn show(debrief: Debrief, race: Race, race_number: Int, logbook: Logbook) {
 
   ui.label(verdict(mine, theirs, sailors[rival].name), style: strong)
   ui.label("Route covers distance, angles and shifts.", style: faint)
-  ui.spacer()
+  if rows < min_rows_for_chart { ui.spacer() }
 }
 
 fn header(debrief: Debrief, course: Course, race_number: Int) -> List<Run> {

@@ -1,13 +1,15 @@
 // What each boat did on each leg of a race. It only watches the race, and doesn't know which boat
 // is the player's.
 import ./causes { Figures, Sailing, Tally }
+import ./geometry { Point }
 import ./race { BoatId, Race, fleet_size }
+import ./track { Track }
 
 // The legs from `first` up to `end`, which isn't included. They're counted from 0.
 pub data Stretch { first: Size, end: Size } where first <= end
 
 // `until` is the clock at its end, or as far as the boat has sailed it.
-data Leg { tally: Tally = Tally.new(), until: Duration = 0s }
+data Leg { tally: Tally = Tally.new(), track: Track = Track.new(), until: Duration = 0s }
 
 pub type Log { completed: List<Leg> = [], current: Leg = Leg {} }
 
@@ -35,6 +37,7 @@ fn Log.follow(edit self, before: Race, after: Race, id: BoatId) {
 
   @current.until = if now.status is :finished(time) { time } else { after.clock }
   @current.tally.add(sailing, @current.until - before.clock)
+  @current.track.add(now.boat.place)
 
   if now.progress.legs_completed() > @completed.size {
     @completed.push(replace(edit @current, Leg {}))
@@ -47,6 +50,7 @@ fn Log.follow(edit self, before: Race, after: Race, id: BoatId) {
 fn Log.reopen_last_leg(edit self) {
   var leg = @completed.pop() else panic("a boat can only lose a rounding that it had")
   leg.tally.absorb(@current.tally)
+  leg.track.absorb(@current.track)
   leg.until = @current.until
   @current = leg
 }
@@ -62,6 +66,16 @@ pub fn Log.figures(self, stretch: Stretch) -> Figures? {
   }
 
   total
+}
+
+// Where the boat sailed on those legs, as far as it got.
+pub fn Log.places(self, stretch: Stretch) -> List<Point> {
+  var places = List<Point>()
+  for index, leg in @completed + [@current] {
+    if stretch.first <= index < stretch.end { places.append(leg.track.places()) }
+  }
+
+  places
 }
 
 // The clock at the end of this many legs, cut to tenths of a second.

@@ -54,6 +54,11 @@ pub fn Plot.dot(edit self, place: Point, color: Color) {
   cell.style.color = color
 }
 
+// Whether a place would be on a dark square, if the cells were a checkerboard.
+pub fn Plot.is_on_dark_square(self, place: Point) -> Bool {
+  @dot_at(place) is some((across, down)) and (across / 2 + down / 4) % 2 == 0
+}
+
 pub fn Plot.dotted_line(
   edit self,
   from: Point,

@@ -504,6 +504,9 @@ test "losing a rounding reopens its leg, which takes all the causes since" {
 
   // It lay head to wind from its start on, but for three ticks at mark 1 and one at mark 2.
   expect logged.column(0, 1)[..3] == [10, 0, 689] and logged.column(1, 2)[..3] == [0, 0, 399]
+
+  // The track has a place for each tick.
+  expect logged.logbook.logs[0].places(Stretch { first: 0, end: 1 }).size == 70s / tick
 }
 
 test "a boat that retires keeps the legs whose roundings stood" {

@@ -37,7 +37,7 @@ pub fn show(edit app: App) {
 
     if app.phase is :sailing { keep_time(edit app) }
     if app.debrief is some(debrief) {
-      debrief_screen.show(debrief, app.race, app.race_index + 1, app.logbook)
+      debrief_screen.show(debrief, app.race, app.race_index + 1, app.logbook, rows)
     } else {
       show_race(app)
       cards.show(app)
