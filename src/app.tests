@@ -1,5 +1,6 @@
 import extra/term_ui as ui
 import extra/tui { Color }
+import ./diary { Diary }
 import ./geometry { Point, lake_height, lake_width }
 import ./rival { Habits }
 import ./view
@@ -15,8 +16,8 @@ const autopilot = Habits {
   caution: 1s,
 }
 
-fn App.screen(edit self) -> Text {
-  var session = ui.Session.new((80, 24))
+fn App.screen(edit self, size: (Int, Int) = (80, 24)) -> Text {
+  var session = ui.Session.new(size)
   session.render((edit provider) => with ui.View = edit provider { view.show(edit self) }).text()
 }
 
@@ -199,9 +200,7 @@ test "a player who rounds two marks and retires has two legs, and a track that e
   set_time_limit(120s)
   var app = App.new(1)
   for _ in 0..2 {
-    app.proceed()
-    app.rivals.push(Rival.new(player, autopilot))
-    while app.phase is :sailing { app.advance() }
+    app.sail_race()
     app.proceed()
   }
 
@@ -251,5 +250,114 @@ test "a player who rounds two marks and retires has two legs, and a track that e
     }
 
     app.browse_debrief(:next_leg)
+  }
+}
+
+// Sails a race with the autopilot at the helm, which retires if it's still racing at `give_up_at`.
+fn App.sail_race(edit self, give_up_at: Duration = 10m) {
+  @proceed()
+  @rivals.push(Rival.new(player, autopilot))
+  while @phase is :sailing {
+    if @race.clock == give_up_at { @sit_out_race() } else { @advance() }
+  }
+}
+
+type GivingUp = Int where -15 <= it <= 240  // seconds
+
+test "every boat's log agrees with a diary of the same race, sailed a tick at a time" (
+  seed: Int,
+  give_up_at: GivingUp,
+) {
+  set_time_limit(120s)
+  var app = App.new(seed)
+  for laid in courses {
+    var model = copy app.race, helms = crew.rivals + [Rival.new(player, autopilot)]
+    var diaries = race.boat_ids().map(id => Diary.new(id))
+    while not model.is_over() {
+      if model.clock == 1s * give_up_at { model.retire(player) }
+      for edit helm in helms { helm.sail(edit model) }
+      before = copy model
+      model.advance()
+      for edit kept in diaries { kept.write(before, model) }
+    }
+
+    app.sail_race(1s * give_up_at)
+    expect app.race.entries == model.entries
+    for id, kept in diaries {
+      kept.expect_to_match(app.logbook.logs[id], laid.marks.size + 1)
+    }
+
+    // Looking at the debrief makes no difference to the next race.
+    var unseen = copy app
+    unseen.proceed()
+    app.toggle_debrief()
+    app.browse_debrief(:next_leg)
+    app.proceed()
+    expect app.race.entries == unseen.race.entries and app.series == unseen.series
+    expect app.screen() == unseen.screen()
+  }
+}
+
+// The eight rows of the debrief's table as they're printed, each with its three figures in tenths.
+fn App.printed_table(edit self, size: (Int, Int)) -> List<List<Int>> {
+  lines = @screen(size).lines().map(line => copy line)
+  top = lines.find_where(line => line.starts_with("Start ")) else panic("there's no table")
+  lines[top..top + 8].map(line => {
+    line.words()
+      .list()
+      .last_items(3)
+      .map(word => word.replace(".", "").to_int() else panic("{line}"))
+  })
+}
+
+// Goes once through the whole race and each leg, against the rival that the debrief is on.
+fn App.expect_to_add_up(edit self, rival_id: Int, size: (Int, Int)) {
+  var tables = List<List<List<Int>>>()
+  for _ in 0..=@race.course.leg_count() {
+    tables.push(@printed_table(size))
+    @browse_debrief(:next_leg)
+  }
+
+  for rows in tables {
+    for row in rows { expect row[2] == row[0] - row[1] }
+    for column in 0..3 { expect rows[..7].sum(row => row[column]) == rows[7][column] }
+  }
+
+  for index, row in tables[0] {
+    for column, figure in row { expect tables[1..].sum(leg => leg[index][column]) == figure }
+  }
+
+  for column, id in [player, rival_id] {
+    tenths = tables[0][7][column]
+    expect @race.entries[id].status is :finished(time)
+      and words.finish_time(time) == "{tenths / 600}:{(tenths / 10 % 60).zero_pad(2)}.{tenths % 10}"
+  }
+}
+
+test "the debrief adds up as it's printed, against every rival" (seed: Int) {
+  set_time_limit(120s)
+  var app = App.new(seed)
+  for _ in courses {
+    app.sail_race()
+    app.toggle_debrief()
+    for id in app.race.order().filter(id => id != player) {
+      app.expect_to_add_up(id, (60, 16))
+      app.browse_debrief(:next_rival)
+    }
+
+    app.proceed()
+  }
+}
+
+test "an hour adrift doesn't spoil the table" {
+  set_time_limit(120s)
+  var app = App.new(7)
+  app.proceed()
+  while app.race.clock < 1h { app.advance() }
+  app.sail_race(give_up_at: 2h)
+  app.toggle_debrief()
+  for size in [(60, 16), (80, 24)] {
+    app.expect_to_add_up(app.race.order()[0], size)
+    expect app.printed_table(size)[7][0] > 36_000 and not app.screen(size).contains("…")
   }
 }

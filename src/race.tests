@@ -2,6 +2,7 @@ import ./boat { Side, tack_of }
 import ./causes { Cause }
 import ./course { courses }
 import ./crew
+import ./diary { Diary }
 import ./geometry { turn_between }
 import ./instruments
 import ./logbook { Logbook, Stretch }
@@ -409,7 +410,7 @@ test "a rival with a boat on its hip isn't carried far past the mark" (
 }
 
 // A race of one boat, and its logbook. Only this module's tests can put a boat where they like.
-data Logged { race: Race, logbook: Logbook = Logbook.new() }
+data Logged { race: Race, logbook: Logbook = Logbook.new(), diary: Diary = Diary.new(0) }
 
 // The boat lies still behind the line, with its sail right out.
 fn Logged.new(course: Course) -> Logged {
@@ -422,6 +423,7 @@ fn Logged.run_until(edit self, clock: Duration) {
     before = copy @race
     @race.advance()
     @logbook.follow(before, @race)
+    @diary.write(before, @race)
   }
 }
 
@@ -523,4 +525,31 @@ test "a boat that retires keeps the legs whose roundings stood" {
   }
 
   expect logged.column(0, 5).is_empty()
+}
+
+type Maneuver = go_on | lap | go_back | wrong_way
+type Maneuvers = List<(Maneuver, Seconds)> where it.size <= 20
+
+test "the log agrees with a diary, whatever roundings are made, lapped and lost" (
+  maneuvers: Maneuvers,
+) {
+  set_time_limit(120s)
+  course = courses[each(0..courses.size)]
+  gates = course.marks.map(mark => mark.gate()) + [course.finish]
+  var logged = Logged.new(course)
+  for index, gate in [course.start, gates[0], gates[1]] { logged.pass(gate, 1s + 1s * index) }
+  for (maneuver, seconds) in maneuvers {
+    rounded = logged.race.entries[0].progress.marks_rounded
+    (last, next) = (gates.get(rounded - 1) else course.start, gates[rounded])
+    gate = match maneuver {
+      :go_on => next
+      :lap => last
+      :go_back => backward(last)
+      :wrong_way => backward(next)
+    }
+
+    logged.pass(gate, logged.race.clock + 1s * seconds + tick)
+  }
+
+  logged.diary.expect_to_match(logged.logbook.logs[0], gates.size)
 }

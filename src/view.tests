@@ -268,12 +268,17 @@ test "the race waits while the terminal is too small" {
   expect game.app.race.clock == 100ms - race.countdown
 }
 
-type Input = left | right | up | down | tack | pause | retire | proceed | resize(u8, u8)
+type Input = left | right | up | down | tack | pause | retire | proceed | debrief | resize(u8, u8)
 type Inputs = List<Input> where it.size <= 12
 
 test "any keys at any size leave a screen that can be drawn" (inputs: Inputs) {
   set_time_limit(120s)
   var game = Game.new()
+  if each(false, true) {
+    game.sit_out_race()
+    game.type_keys("v")
+  }
+
   for input in inputs {
     match input {
       :left => game.type_keys(left)
@@ -284,6 +289,7 @@ test "any keys at any size leave a screen that can be drawn" (inputs: Inputs) {
       :pause => game.type_keys("p")
       :retire => game.type_keys("r")
       :proceed => game.type_keys(enter)
+      :debrief => game.type_keys("v")
       :resize(columns, rows) => game.session.resize((Int(columns) / 2, Int(rows) / 6))
     }
 

@@ -1,6 +1,7 @@
 // Types into the built program, PROGRAM, on a terminal of its own, and checks what it draws.
 //
-// It starts a race, tacks, retires and quits. src/view.tests has the tests of whole screens.
+// It starts a race, tacks, retires, opens the debrief and quits. src/view.tests has the tests of
+// whole screens.
 import exec
 import net
 import settings
@@ -36,6 +37,8 @@ fn main() {
   // The rivals finish the race without the player.
   terminal.add("pr".bytes)
   wait_for(terminal, edit screen, "After race 1 of 3")
+  terminal.add("vw".bytes)
+  wait_for(terminal, edit screen, "Leg 3, to the finish")
   terminal.add("q".bytes)
 
   // Read to the end, since it can't end while the terminal's buffer is full.
