@@ -38,6 +38,9 @@ pub type App {
       @series.outcomes[@race_index][id] == @race.entries[id].status
     }
   }
+  // The debrief is open only at the results, and its log keeps step with the race.
+  claim @debrief is none or @phase is :results
+  claim @logbook.is_true_to(@race)
 
 pub fn App.new(seed: Int) -> App {
   var rng = random.new(seed)
@@ -74,10 +77,14 @@ pub fn App.retire(edit self) {
 }
 
 pub fn App.toggle_debrief(edit self) {
+  claim identical(self, App { ..old self, debrief: @debrief })
+
   @debrief = if @phase is :results and @debrief is none { Debrief.new() } else { none }
 }
 
 pub fn App.browse_debrief(edit self, step: Step) {
+  claim identical(self, App { ..old self, debrief: @debrief })
+
   if edit @debrief is some(open) { open.browse(step, @race.course) }
 }
 

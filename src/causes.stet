@@ -23,6 +23,13 @@ const all_parts = base_speed * 100 * 100
 
 // The parts of the moment that go to each cause before Route, which gets whatever is left.
 fn Sailing.shares(self) -> [Int; 6] {
+  // No boat is blamed for a sail that's set right, or for a shadow that it isn't in.
+  claim if @boat.notches_too_far_out(@air) == 0 { result[Int(Cause.trim)] == 0 }
+  claim if @air.shadow == 0 { result[Int(Cause.bad_air)] == 0 }
+
+  // No more is shared out than the moment has.
+  claim result.sum() <= all_parts
+
   if not @has_started { return [all_parts, 0, 0, 0, 0, 0] }
   if @is_penalized { return [0, all_parts, 0, 0, 0, 0] }
   if wind_angle(@boat.heading, @air.from) <= no_go_angle { return [0, 0, all_parts, 0, 0, 0] }
@@ -49,6 +56,8 @@ pub fn Tally.absorb(edit self, other: Tally) {
 
 // The figures of a leg that took this many tenths of a second.
 pub fn Tally.figures(self, time: Int) -> Figures {
+  claim result.time == time
+
   var tenths = [0; 7]
   for index, parts in @parts { tenths[index] = nearest_tenth(parts) }
   tenths[Int(Cause.route)] = time - tenths.sum()
@@ -61,18 +70,30 @@ fn nearest_tenth(parts: i128) -> Int {
 
 // A column of the debrief's table, in tenths of a second.
 pub type Figures { tenths: [Int; 7], pub readonly time: Int }
+  // The causes add up to the time, in a column of gaps too.
+  claim @tenths.sum() == @time
 
 pub fn Figures.new(tenths: [Int; 7]) -> Figures { Figures { tenths, time: tenths.sum() } }
 
 pub fn Figures.spent_on(self, cause: Cause) -> Int { @tenths[Int(cause)] }
 
 pub fn Figures.plus(self, other: Figures) -> Figures {
+  claim result.time == @time + other.time
+  claim every cause: Cause {
+    result.spent_on(cause) == @spent_on(cause) + other.spent_on(cause)
+  }
+
   var tenths = copy @tenths
   for index, more in other.tenths { tenths[index] += more }
   Figures { tenths, time: @time + other.time }
 }
 
 pub fn Figures.minus(self, other: Figures) -> Figures {
+  claim result.time == @time - other.time
+  claim every cause: Cause {
+    result.spent_on(cause) == @spent_on(cause) - other.spent_on(cause)
+  }
+
   var tenths = copy @tenths
   for index, less in other.tenths { tenths[index] -= less }
   Figures { tenths, time: @time - other.time }
@@ -80,6 +101,21 @@ pub fn Figures.minus(self, other: Figures) -> Figures {
 
 // The cause with the largest figure, if that's positive. A tie goes to the earlier one.
 pub fn Figures.worst_cause(self) -> Cause? {
+  claim if result is some(named) {
+    @spent_on(named) > 0 and every other: Cause {
+      if Int(other) < Int(named) {
+        @spent_on(other) < @spent_on(named)
+      } else {
+        @spent_on(other) <= @spent_on(named)
+      }
+    }
+  } else {
+    every other: Cause { @spent_on(other) <= 0 }
+  }
+
+  // A boat that lost time is never told that it lost nothing.
+  claim if @time > 0 { result is not none }
+
   var worst: Cause? = none, most = 0
   for cause in Cause.all {
     if @spent_on(cause) > most { (worst, most) = (cause, @spent_on(cause)) }

@@ -2,7 +2,7 @@
 // is the player's.
 import ./causes { Figures, Sailing, Tally }
 import ./geometry { Point }
-import ./race { BoatId, Race, fleet_size }
+import ./race { BoatId, Entry, Race, fleet_size, is_within_a_leg }
 import ./track { Track }
 
 // The legs from `first` up to `end`, which isn't included. They're counted from 0.
@@ -18,12 +18,45 @@ pub type Logbook { pub readonly logs: List<Log> } where logs.size == fleet_size
 
 pub fn Logbook.new() -> Logbook { Logbook { logs: List.filled(fleet_size, Log {}) } }
 
+// Whether the log has the legs that the boat has completed, and ends at any finishing time.
+spec fn Log.is_true_to(self, entry: Entry) -> Bool {
+  @completed.size == entry.progress.legs_completed()
+    and if entry.status is :finished(time) {
+      @completed.last() is some(last) and last.until == time
+    }
+}
+
+pub spec fn Logbook.is_true_to(self, race: Race) -> Bool {
+  every id in 0..fleet_size { @logs[id].is_true_to(race.entries[id]) }
+}
+
+// A boat has figures for the whole race exactly if it finished, and their time is its result's.
+pub proof fn legs_add_up_to_the_result(logbook: Logbook, race: Race, id: BoatId, whole: Stretch) {
+  require logbook.is_true_to(race), whole.first == 0, whole.end == race.course.marks.size + 1
+
+  claim if race.entries[id].status is :finished(time) {
+    logbook.logs[id].figures(whole) is some(figures) and figures.time == time.ms() / 100
+  } else {
+    logbook.logs[id].figures(whole) is none
+  }
+}
+
 // Call this for each tick of the race, with the race as it was just before and just after it.
 pub fn Logbook.follow(edit self, before: Race, after: Race) {
+  claim if (old self).is_true_to(before)
+      and every id in 0..fleet_size { is_within_a_leg(before, id, after.entries[id]) } {
+    @is_true_to(after)
+  }
+
   for id, edit log in @logs { log.follow(before, after, id) }
 }
 
 fn Log.follow(edit self, before: Race, after: Race, id: BoatId) {
+  claim if (old self).is_true_to(before.entries[id])
+      and is_within_a_leg(before, id, after.entries[id]) {
+    @is_true_to(after.entries[id])
+  }
+
   (was, now) = (before.entries[id], after.entries[id])
   if not before.gun_has_fired() or was.status is not :racing { return }
 
@@ -57,10 +90,17 @@ fn Log.reopen_last_leg(edit self) {
 
 // This is none unless the boat completed all of those legs.
 pub fn Log.figures(self, stretch: Stretch) -> Figures? {
+  claim (result is none) == (stretch.end > @completed.size)
+  claim if result is some(figures) {
+    figures.time == @tenths_after(stretch.end) - @tenths_after(stretch.first)
+  }
+
   if stretch.end > @completed.size { return none }
 
   var total = Figures.new([0; 7])
   for index in stretch.first..stretch.end {
+    invariant total.time == @tenths_after(index) - @tenths_after(stretch.first)
+
     time = @tenths_after(index + 1) - @tenths_after(index)
     total = total.plus(@completed[index].tally.figures(time))
   }

@@ -169,6 +169,17 @@ spec fn has_sailed(before: Race, id: BoatId, entry: Entry) -> Bool {
     and entry.status is not :retired
 }
 
+// Whether one tick took this boat of the race `before` at most one leg on or back. None is sailed
+// before the gun, and finishing completes one.
+pub spec fn is_within_a_leg(before: Race, id: BoatId, entry: Entry) -> Bool {
+  was = before.entries[id]
+  if was.status is not :racing { return entry == was }
+
+  gained = entry.progress.legs_completed() - was.progress.legs_completed()
+  gained.abs() <= (if before.clock >= 0s { 1 } else { 0 })
+    and if entry.status is :finished(_) { gained == 1 }
+}
+
 // Whether a boat can foul or be fouled at the end of the tick that led from `before` to `after`.
 spec fn is_liable(before: Race, after: Race, id: BoatId) -> Bool {
   after.entries[id].status is :racing
@@ -249,12 +260,14 @@ pub fn Race.advance(edit self) {
     }
   }
 
+  claim every id in 0..fleet_size { is_within_a_leg(before, id, @entries[id]) }
   claim every id in 0..fleet_size { is_fairly_judged(before, self, id) }
 
   // Shadows are cast from where the boats were, so it doesn't matter which of them moves first.
   sails = @sails()
   for id, edit entry in @entries {
     invariant every done in 0..id { has_sailed(before, done, @entries[done]) }
+    invariant every done in 0..id { is_within_a_leg(before, done, @entries[done]) }
     invariant every each_entry in @entries { has_earned_status(each_entry, @course) }
     invariant every other in 0..fleet_size {
       @entries[other].last_foul == before.entries[other].last_foul
