@@ -99,6 +99,7 @@ pub fn Log.figures(self, stretch: Stretch) -> Figures? {
 
   var total = Figures.new([0; 7])
   for index in stretch.first..stretch.end {
+    // Each leg begins at the tenth where the last one ended, so cutting the clock loses nothing.
     invariant total.time == @tenths_after(index) - @tenths_after(stretch.first)
 
     time = @tenths_after(index + 1) - @tenths_after(index)
