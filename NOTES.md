@@ -7,17 +7,20 @@
 4. The gauge is honest. The right trim in clean air reaches its best speed, and no trim beats that.
 5. When two boats meet, exactly one has to give way, and only that one is penalized.
 6. Nothing moves while the game is paused.
-7. The series adds up. Each race is scored once, and a better finish never costs me points.
+7. The series adds up. Each race is scored once, on its last try, and a better finish never costs me points.
 8. The header never tells me to go on, or to stay, when I have to go back to start.
 9. The debrief adds up as printed: causes to their time, gaps to the gap in time, and legs to the time in the results.
 10. Every boat is measured by one rule, on what it really sailed, however fast the clock ran.
 11. The debrief changes no race and no score.
+12. Going again puts the race back as it was at its first briefing. With the same keys at the same moments, another try is the very same race.
+13. Going again never changes the weather or the starting places of a later race.
 
 ## Other rules that a player would notice
 - At 80 by 24 or more, every briefing leaves the whole line, both ▲s and my boat in view, and the first leaves marks 1 and 2 as well. Each is whole at 60 by 16.
 - The countdown is 15 seconds, and the boats draw lots for their places behind the line.
 - A boat that's over the line at the gun, or misses its ends, has to go back behind it and cross again.
 - The header says "Go back behind the line" whenever I'm racing, haven't started and am on the course side of the line, before the gun or after it.
+- For 2 seconds after the gun, the chart shows "BACK", white on red, whenever the header says to go back, and "GO" otherwise, even if I've retired. Boats are drawn over either word.
 - A rounding may be as wide as you like. Going around the wrong way has to be unwound before the mark can count.
 - An extra lap of the last mark costs nothing, needn't be undone, and never counts as another mark.
 - Going back around the last mark undoes one extra lap of it. The rounding goes only when there's no lap left to undo.
@@ -33,6 +36,9 @@
 - Only the deepest shadow on a boat counts. It takes away up to 40% of the wind.
 - The gauge reads over 100% while a boat coasts out of a gust or from a faster angle.
 - A boat scores its place, a dead heat shares the better place, and retiring scores 7. The fewest points win. The latest race that parts two boats breaks their tie, and if none does, the player comes first and then the rivals by name.
+- g works in any pause, even one while the rivals finish, and at the results and in the debrief. Elsewhere it does nothing. There's no limit on tries.
+- Going again from the results or the debrief takes back every boat's score for that race at once, even if it had decided the series. The next try counts, better or worse.
+- The pause line and the bottom row are whole at 60 columns, with all of their keys.
 - A race has no time limit, and no rival is ever retired for being slow. Once the player has finished or retired, the rivals sail on at a faster clock.
 - A boat leaves the water when it finishes.
 - A terminal that's slow to draw skips frames, and the race keeps real time. It makes up at most 0.3 seconds in a frame, so it waits while the program is suspended.
