@@ -15,6 +15,7 @@ const shore = Style { background: :rgb(58, 84, 48) }
 const buoy_color: Color = :rgb(255, 135, 0)
 const plain_line_color: Color = :rgb(90, 150, 200)
 const ink: Color = :rgb(0, 0, 0)
+const white: Color = :rgb(255, 255, 255)
 
 // From the usual wind to the strongest gust.
 const water_colors: [Color; 6] = [
@@ -107,22 +108,25 @@ fn draw_streaks(edit plot: Plot, race: Race) {
 // It's beside the line, where the player is looking.
 fn draw_countdown(edit plot: Plot, race: Race) {
   if race.clock >= 2s { return }
-  text: Text = if race.gun_has_fired() { " GO " } else { " {race.seconds_to_gun().zero_pad(2)} " }
-  style = Style {
-    color: ink,
-    background: if race.gun_has_fired() { :rgb(130, 255, 130) } else { :rgb(255, 255, 255) },
-    bold: true,
+  (word, color, background): (Text, Color, Color) = if not race.gun_has_fired() {
+    (race.seconds_to_gun().zero_pad(2), ink, white)
+  } else if race.entries[player].status is :racing and race.has_to_go_back(player) {
+    ("BACK", white, :rgb(215, 0, 0))
+  } else {
+    ("GO", ink, :rgb(130, 255, 130))
   }
 
-  for index, glyph in text.char_list() {
-    plot.glyph(race.course.start.right, glyph, style, columns_right: index - 5)
+  // It ends just short of the line's end, however long the word is.
+  (glyphs, style) = (" {word} ".char_list(), Style { color, background, bold: true })
+  for index, glyph in glyphs {
+    plot.glyph(race.course.start.right, glyph, style, columns_right: index - glyphs.size - 1)
   }
 }
 
 // What the player has to sail to next is bright, and the rest is plain.
 fn draw_course(edit plot: Plot, race: Race) {
   goal = race.goal(player)
-  line_color: Color = if goal is :start | :finish { :rgb(255, 255, 255) } else { plain_line_color }
+  line_color: Color = if goal is :start | :finish { white } else { plain_line_color }
 
   draw_line_and_marks(edit plot, race.course, line_color)
   if goal is :round(mark) {

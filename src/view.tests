@@ -255,6 +255,76 @@ test "the header sends a player who is over the line early back behind it" {
   expect game.screen().starts_with(" 0:05   Go back behind the line ")
 }
 
+// What the chart has in white on red, and in black on green.
+fn Game.signals(edit self) -> (Text, Text) {
+  frame = @session.render((edit provider) => with ui.View = edit provider { show(edit @app) })
+  runs = frame.runs().flat_map(row => row)
+  red = runs.filter(run => run.style.background == :rgb(215, 0, 0))
+  green = runs.filter(run => run.style.background == :rgb(130, 255, 130) and run.style.bold)
+  expect red.all(run => run.style.color == :rgb(255, 255, 255))
+  expect green.all(run => run.style.color == :rgb(0, 0, 0))
+  (red.map(run => run.text).join(""), green.map(run => run.text).join(""))
+}
+
+test "for 2 seconds after the gun, the chart says BACK to a player who is over, or else GO" {
+  (keys, red, green) = each((up + up + up, " BACK ", ""), ("", "", " GO "))
+  var game = Game.at_briefing(each((80, 24), (60, 16), (120, 40)), seed: 7)
+  game.type_keys(enter + keys)
+  while game.app.race.clock < 0s - tick { game.app.advance() }
+  expect game.signals() == ("", "")
+
+  for ticks in 0..40 {
+    game.wait(tick)
+    expect game.screen().starts_with(" 0:0{ticks / 20} ")
+    expect game.signals() == (red, green)
+  }
+
+  game.wait(tick)
+  expect game.screen().starts_with(" 0:02 ") and game.signals() == ("", "")
+}
+
+// Presses keys at these moments of the countdown. Returns the header's orders in the 2 seconds
+// after the gun, each with the chart's word, as they change.
+fn calls_after_gun(seed: Int, presses: [(Duration, Text)]) -> List<Text> {
+  var game = Game.at_briefing(seed: seed), calls = List<Text>()
+  game.type_keys(enter)
+  while game.app.race.clock < 2s {
+    for (moment, keys) in presses {
+      if game.app.race.clock + race.countdown == moment { game.type_keys(keys) }
+    }
+
+    if game.app.race.gun_has_fired() {
+      (red, green) = game.signals()
+      calls.push("{game.screen().split_text("   ").list()[1]}:{red}{green}")
+    }
+
+    game.app.advance()
+  }
+
+  calls.dedup()
+  calls
+}
+
+test "the chart's word follows the header, as a boat starts, misses the line or dips back" {
+  (go, back) = ("Go! Cross the line: GO ", "Go back behind the line: BACK ")
+  trim = up + up + up
+  expect calls_after_gun(7, [(6s, trim)]) == [go, "Leave mark 1 to port (left): GO "]
+  expect calls_after_gun(3, [(0s, left + left), (6s, trim)]) == [go, back]
+
+  turning_back = List.filled_by(4, step => (13500ms + 250ms * step, left.repeat(6)))
+  expect calls_after_gun(7, [(0s, trim)] + turning_back) == [back, go]
+}
+
+test "BACK stays during a pause, and goes when the player retires" {
+  var game = Game.at_briefing(seed: 7)
+  game.type_keys(enter + up + up + up)
+  while not game.app.race.gun_has_fired() { game.app.advance() }
+  game.type_keys("p")
+  expect game.signals() == (" BACK ", "")
+  game.type_keys("r")
+  expect game.screen().starts_with(" 0:00   Retired ") and game.signals() == ("", " GO ")
+}
+
 test "the race waits while the terminal is too small" {
   var game = Game.new()
   game.session.resize(each((59, 24), (80, 15), (1, 1)))
