@@ -26,6 +26,8 @@ pub type App {
   pub readonly logbook: Logbook = Logbook.new(),
   pub readonly debrief: Debrief? = none,
   rivals: List<Rival> = crew.rivals,
+  // Gives this race its weather and its places behind the line, at every try.
+  race_seed: Int,
   // Gives each race its seed.
   rng: random.Rng,
 }
@@ -42,14 +44,23 @@ pub type App {
   claim @debrief is none or @phase is :results
   claim @logbook.is_true_to(@race)
 
-pub fn App.new(seed: Int) -> App {
-  var rng = random.new(seed)
-  race = lay_race(0, edit rng)
-  App { race, rng }
+pub fn App.new(seed: Int) -> App { new_race(Series.new(), random.new(seed)) }
+
+// Draws a seed for the race that comes next in `series`.
+fn new_race(series: Series, rng: random.Rng) -> App {
+  require not series.is_over()
+
+  var next_rng = rng
+  race_seed = next_rng.below(Int.max_value())
+  at_briefing(series, race_seed, next_rng)
 }
 
-fn lay_race(index: Size, edit rng: random.Rng) -> Race {
-  Race.new(courses[index], rng.below(Int.max_value()))
+// Every try begins here, so nothing but these three is ever left over from an earlier one.
+fn at_briefing(series: Series, race_seed: Int, rng: random.Rng) -> App {
+  require not series.is_over()
+
+  race_index = series.outcomes.size
+  App { race: Race.new(courses[race_index], race_seed), race_index, series, race_seed, rng }
 }
 
 pub fn App.command(edit self, command: Command) {
@@ -99,11 +110,15 @@ pub fn App.proceed(edit self) {
     return
   }
 
-  index = if @series.is_over() { 0 } else { @race_index + 1 }
-  @race = lay_race(index, edit @rng)
-  (@logbook, @debrief) = (Logbook.new(), none)
-  if index == 0 { @series = Series.new() }
-  (@race_index, @rivals, @wakes, @phase) = (index, crew.rivals, Wakes.new(), :briefing)
+  self = new_race(if @series.is_over() { Series.new() } else { @series }, @rng)
+}
+
+// Returns to this race's briefing, and takes back its scores if it has any. This works only during
+// a pause, at the results and in their debrief, so that a stray key can't end a race.
+pub fn App.go_again(edit self) {
+  if @phase is :paused | :results {
+    self = at_briefing(@series.before_race(@race_index), @race_seed, @rng)
+  }
 }
 
 // Lets one tick of real time pass.

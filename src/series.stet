@@ -21,6 +21,13 @@ pub fn Series.record(edit self, take outcome: Outcome) {
   @outcomes.push(outcome)
 }
 
+// The series as it stood when this race, counted from 0, was still to be sailed.
+pub fn Series.before_race(self, index: Size) -> Series {
+  require index <= @outcomes.size
+
+  Series { outcomes: copy @outcomes[..index] }
+}
+
 pub fn Series.is_over(self) -> Bool { @outcomes.size >= race_count }
 
 // A boat scores its place. A dead heat shares the better one.

@@ -119,6 +119,7 @@ fn press(edit app: App, typed: Key) -> Bool {
     :char('q') => ui.quit()
     :char('p') => app.toggle_pause()
     :char('r') => app.retire()
+    :char('g') => app.go_again()
     :char('v') => app.toggle_debrief()
     :enter => app.proceed()
     _ if app.debrief is not none => app.browse_debrief(step_for(key) else return false)

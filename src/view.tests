@@ -1,4 +1,5 @@
 // A Session runs the view with no terminal.
+import extra/tui
 import ./condition { condition_of }
 import ./crew { player }
 import ./geometry { turned }
@@ -338,7 +339,19 @@ test "the race waits while the terminal is too small" {
   expect game.app.race.clock == 100ms - race.countdown
 }
 
-type Input = left | right | up | down | tack | pause | retire | proceed | debrief | resize(u8, u8)
+type Input =
+  | left
+  | right
+  | up
+  | down
+  | tack
+  | pause
+  | retire
+  | again
+  | proceed
+  | debrief
+  | resize(u8, u8)
+
 type Inputs = List<Input> where it.size <= 12
 
 test "any keys at any size leave a screen that can be drawn" (inputs: Inputs) {
@@ -358,6 +371,7 @@ test "any keys at any size leave a screen that can be drawn" (inputs: Inputs) {
       :tack => game.type_keys(" ")
       :pause => game.type_keys("p")
       :retire => game.type_keys("r")
+      :again => game.type_keys("g")
       :proceed => game.type_keys(enter)
       :debrief => game.type_keys("v")
       :resize(columns, rows) => game.session.resize((Int(columns) / 2, Int(rows) / 6))
@@ -604,4 +618,128 @@ test "a, d, w and s wrap around the finishing order, and the five legs of Second
       expect game.rows()[0].ends_with("Race 3: Second Chance")
     }
   }
+}
+
+// The whole screen, with its colors.
+fn Game.picture(edit self) -> List<List<tui.Run>> {
+  @session.render((edit provider) => with ui.View = edit provider { show(edit @app) }).runs()
+}
+
+// Begins the race that's being briefed, and steers and tacks until the clock says `until`.
+fn Game.sail_about(edit self, until: Duration) {
+  @type_keys(enter + up + up)
+  while @app.race.clock < until {
+    for keys in [left, " ", right + right] {
+      for _ in 0..100 { @app.advance() }
+      @type_keys(keys)
+    }
+  }
+}
+
+fn Game.expect_results(edit self, rows: [Str]) {
+  card = words_on_card(@screen())
+  for row in rows { expect card.contains(row) }
+}
+
+test "g returns to the briefing, and the series goes on as if the try had never been" {
+  set_time_limit(120s)
+  var game = Game.at_briefing(seed: 7), direct = Game.at_briefing(seed: 7)
+  first = game.picture()
+  game.sail_about(until: 30s)
+  game.type_keys("pg")
+  expect game.picture() == first
+
+  game.sit_out_race()
+  game.expect_results(["Ada 2:09.9", "Cy 2:11.9", "Bo 2:13.7", "Dee 2:23.5", "Eli 2:32.6"])
+  game.type_keys("v")
+  labels = ["Start", "Penalties", "Head to wind", "Trim", "Bad air", "Gusts", "Route", "Time"]
+  expect labels.map(label => game.cells(label).trim_prefix("retired ") + " ").join("")
+    == "2.1 0.0 3.1 2.6 6.0 -8.2 124.3 129.9 "
+  expect game.picture().all(row => row.all(run => run.style.color != crew.sailors[player].color))
+
+  direct.sit_out_race()
+  direct.type_keys("v")
+  expect game.picture() == direct.picture()
+
+  game.type_keys(enter)
+  second = game.picture()
+  expect game.screen().contains("Race 2 of 3: The Triangle")
+  for until in [0s, 15s, 45s] {
+    game.sail_about(until)
+    game.type_keys("pg")
+    expect game.picture() == second
+  }
+
+  game.sit_out_race()
+  game.expect_results([
+    "1 Cy 2:13.4 2 1 3 ",
+    "2 Bo 2:21.3 3 2 5 ",
+    "3 Ada 2:26.3 1 4 5 ",
+    "4 Dee 2:24.0 4 3 7 ",
+    "5 Eli 2:31.0 5 5 10 ",
+    "6 You retired 7 7 14 ",
+  ])
+
+  game.type_keys(enter)
+  game.sit_out_race()
+  game.expect_results(["Dee 2:57.1", "Bo 3:00.5", "Ada 3:06.0", "Cy 3:11.9", "Eli 3:17.4"])
+}
+
+test "g does nothing at a briefing, in the countdown, in a race or while the rivals finish" {
+  var game = Game.at_briefing(), untouched = Game.at_briefing()
+  for (keys, ticks) in [("", 0), (enter, 20), (" ", 400), ("pr", 2)] {
+    game.type_keys(keys)
+    untouched.type_keys(keys)
+    for _ in 0..ticks {
+      game.app.advance()
+      untouched.app.advance()
+    }
+
+    game.type_keys("gG")
+    expect game.picture() == untouched.picture()
+    expect game.app.race.entries == untouched.app.race.entries
+  }
+
+  expect game.screen().contains("The others are finishing")
+}
+
+test "g works in any pause, at the results and in the debrief, with or without Caps Lock" {
+  (keys, ticks, then) = each(
+    (enter, 0, "p"),
+    (enter, 400, "p"),
+    (enter + "pr", 2, "p"),
+    (enter + "pr", 100, ""),
+    (enter + "pr", 100, "v" + down + right),
+  )
+  var game = Game.at_briefing()
+  briefing = game.picture()
+  game.type_keys(keys)
+  for _ in 0..ticks { game.app.advance() }
+  game.type_keys(then + each("g", "G"))
+  expect game.picture() == briefing and game.app.series.outcomes.is_empty()
+}
+
+test "g after the last race takes back only that race, and the next series is the same" (
+  seed: Int,
+) {
+  set_time_limit(120s)
+  var game = Game.at_briefing(seed: seed)
+  for _ in 0..2 {
+    game.sit_out_race()
+    game.type_keys(enter)
+  }
+
+  (briefing, standing) = (game.picture(), game.app.series)
+  game.sit_out_race()
+  results = game.picture()
+  var direct = Game { app: game.app, session: ui.Session.new((80, 24)) }
+  game.type_keys("vg")
+  expect game.screen().contains("Race 3 of 3: Second Chance")
+  expect game.picture() == briefing and game.app.series == standing
+
+  game.sit_out_race()
+  expect game.picture() == results
+  game.type_keys(enter)
+  direct.type_keys(enter)
+  expect game.screen().contains("Race 1 of 3") and game.picture() == direct.picture()
 }
