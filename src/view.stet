@@ -12,7 +12,7 @@ import ./debrief_screen
 import ./instruments { panel_rows }
 
 const sailing_help = "←→ steer  ↑ trim in  ↓ ease  space tack  p pause  q quit"
-const pause_help = " Paused.  p sail on  r retire from this race  q quit "
+const pause_help = " Paused.  p sail on  r retire  g again  q quit "
 
 // The gauges and the cards need this much room.
 pub const min_columns = 60
@@ -77,9 +77,9 @@ fn show_race(app: App) {
 fn key_help(app: App) -> Text {
   if app.phase is not :results { return sailing_help }
 
-  debrief_keys = if app.debrief is none { "v debrief" } else { "←→ rival  ↑↓ leg  v results" }
+  debrief_keys = if app.debrief is none { "v debrief" } else { "←→ rival  ↑↓ leg  v back" }
   next = if app.series.is_over() { "new series" } else { "next race" }
-  "{debrief_keys}  Enter {next}  q quit"
+  "{debrief_keys}  g again  Enter {next}  q quit"
 }
 
 // A pause covers none of the water, so that the player can study it.

@@ -499,7 +499,7 @@ test "v shows a player who retired how the best rival sailed, and then the resul
     expect words_on_card(results).contains(finish)
   }
 
-  expect results.lines()[size.1 - 1] == "v debrief  Enter next race  q quit"
+  expect results.lines()[size.1 - 1] == "v debrief  g again  Enter next race  q quit"
 
   game.type_keys("v")
   rows = game.rows()
@@ -517,7 +517,7 @@ test "v shows a player who retired how the best rival sailed, and then the resul
     "",
     "Route covers distance, angles and shifts.",
   ]
-  expect rows[size.1 - 1] == "←→ rival ↑↓ leg v results Enter next race q quit"
+  expect rows[size.1 - 1] == "←→ rival ↑↓ leg v back g again Enter next race q quit"
 
   game.type_keys("V")
   expect game.screen() == results
@@ -742,4 +742,18 @@ test "g after the last race takes back only that race, and the next series is th
   game.type_keys(enter)
   direct.type_keys(enter)
   expect game.screen().contains("Race 1 of 3") and game.picture() == direct.picture()
+}
+
+test "the pause line and the bottom row give all of their keys on the smallest terminal" {
+  var game = Game.at_briefing((min_columns, min_rows))
+  for next in ["next race", "next race", "new series"] {
+    game.type_keys(enter + "p")
+    expect game.screen().lines().has(" Paused.  p sail on  r retire  g again  q quit")
+    game.type_keys("g")
+    game.sit_out_race()
+    expect game.bottom_row() == "v debrief  g again  Enter {next}  q quit"
+    game.type_keys("v")
+    expect game.bottom_row() == "←→ rival  ↑↓ leg  v back  g again  Enter {next}  q quit"
+    game.type_keys(enter)
+  }
 }
