@@ -361,3 +361,67 @@ test "an hour adrift doesn't spoil the table" {
     expect app.printed_table(size)[7][0] > 36_000 and not app.screen(size).contains("…")
   }
 }
+
+fn App.type_keys(edit self, edit session: ui.Session, keys: Str) -> Text {
+  session.send_keys(keys)
+  session.render((edit provider) => with ui.View = edit provider { view.show(edit self) }).text()
+}
+
+// Rounds mark 1 on the autopilot, and then steers for the nearest rival until that costs a penalty.
+fn App.foul_after_first_mark(edit self) {
+  @proceed()
+  @rivals.push(Rival.new(player, autopilot))
+  while @race.entries[player].progress.marks_rounded == 0 { @advance() }
+
+  // Any sooner, the chase would lead back around the mark, and lose the rounding.
+  for _ in 0..200 { @advance() }
+  _ = @rivals.pop()
+  while not @race.entries[player].is_penalized(@race.clock) {
+    expect @race.clock < 2m
+    boat = @race.entries[player].boat
+    others = @race.entries[1..].map(entry => entry.boat.place)
+    target = others.min_by(place => boat.place.distance_to(place)) else panic("there are rivals")
+    turn = geometry.turn_between(boat.aim(), boat.place.bearing_to(target))
+    @command(if turn < 0 { :steer_left } else { :steer_right })
+    @advance()
+  }
+}
+
+test "no rounding or penalty is left over when the player goes again" {
+  var app = App.new(7), session = ui.Session.new((80, 24))
+  app.foul_after_first_mark()
+  expect app.type_keys(edit session, "").contains("Penalty for touching ")
+  expect app.race.entries[player].progress.marks_rounded == 1
+
+  screen = app.type_keys(edit session, "pG\r")
+  expect screen.starts_with(" Gun in 15   Stay behind the line ")
+  expect not screen.lower_ascii().contains("penalty") and app.wakes.ripples.is_empty()
+  expect app.race.entries.all(entry => entry.last_foul is none)
+
+  for _ in 0..20 {
+    session.advance(tick)
+    _ = app.type_keys(edit session, "")
+  }
+
+  expect app.race.clock == 1s - race.countdown
+
+  app.rivals.push(Rival.new(player, autopilot))
+  while not app.race.entries[player].progress.has_started { app.advance() }
+  expect app.screen().contains("Leave mark 1 to port")
+}
+
+test "a player who has finished can go again, and only the new try is scored and debriefed" {
+  set_time_limit(120s)
+  var app = App.new(7), direct = App.new(7)
+  app.proceed()
+  app.rivals.push(Rival.new(player, autopilot))
+  while app.race.entries[player].status is :racing { app.advance() }
+  expect app.phase is :sailing
+  if each(false, true) { app.toggle_pause() } else { app.sit_out_race() }
+  app.go_again()
+  expect app.phase is :briefing
+
+  app.sail_race(give_up_at: 70s)
+  direct.sail_race(give_up_at: 70s)
+  expect app.series == direct.series and app.logbook == direct.logbook
+}

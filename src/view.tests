@@ -621,7 +621,9 @@ test "a, d, w and s wrap around the finishing order, and the five legs of Second
 }
 
 // The whole screen, with its colors.
-fn Game.picture(edit self) -> List<List<tui.Run>> {
+type Picture = List<List<tui.Run>>
+
+fn Game.picture(edit self) -> Picture {
   @session.render((edit provider) => with ui.View = edit provider { show(edit @app) }).runs()
 }
 
@@ -755,5 +757,64 @@ test "the pause line and the bottom row give all of their keys on the smallest t
     game.type_keys("v")
     expect game.bottom_row() == "←→ rival  ↑↓ leg  v back  g again  Enter {next}  q quit"
     game.type_keys(enter)
+  }
+}
+
+test "another try keeps its own time, even if p, g and Enter all come within one frame" {
+  var game = Game.new(), first_try = Game.new()
+  game.wait(1s)
+  game.session.advance(each(0ms, 30ms, 49ms, 280ms))
+  game.type_keys("pg" + enter)
+  for _ in 0..30 {
+    expect game.app.race.clock == first_try.app.race.clock
+    game.session.advance(10ms)
+    first_try.session.advance(10ms)
+    expect game.screen() == first_try.screen()
+  }
+}
+
+type Wait = Int where 0 <= it <= 400  // ticks
+type Presses = List<(Wait, Command)> where it.size <= 8
+
+table key_for(command: Command) -> Str {
+  :steer_left  => "a"
+  :steer_right => "d"
+  :trim_in     => "w"
+  :ease        => "s"
+  :tack        => " "
+}
+
+// Sails the race that's being briefed with these keys, and then retires and opens the debrief.
+// Returns what the screen showed along the way.
+fn Game.sail_try(edit self, presses: Presses) -> List<Picture> {
+  var seen: List<Picture> = [@picture()]
+  @type_keys(enter)
+  for (wait, command) in presses {
+    for _ in 0..wait { @app.advance() }
+    @type_keys(key_for(command))
+    seen.push(@picture())
+  }
+
+  @type_keys("pr")
+  while @app.phase is :sailing { @app.advance() }
+  seen.push(@picture())
+  @type_keys("v")
+  seen + [@picture()]
+}
+
+test "the same keys at the same moments give the same race, whatever was tried in between" (
+  seed: Int,
+  presses: Presses,
+  others: Presses,
+) {
+  set_time_limit(120s)
+  var game = Game.at_briefing(seed: seed), direct = Game.at_briefing(seed: seed)
+  for _ in 1..=3 {
+    _ = game.sail_try(others)
+    game.type_keys("g")
+    expect game.sail_try(presses) == direct.sail_try(presses)
+    expect game.app.race.entries == direct.app.race.entries and game.app.series == direct.app.series
+    game.type_keys(enter)
+    direct.type_keys(enter)
   }
 }

@@ -1,7 +1,7 @@
 // Types into the built program, PROGRAM, on a terminal of its own, and checks what it draws.
 //
-// It starts a race, tacks, retires, opens the debrief and quits. src/view.tests has the tests of
-// whole screens.
+// It starts a race, tacks, retires, opens the debrief, goes again and quits. src/view.tests has
+// the tests of whole screens.
 import exec
 import net
 import settings
@@ -39,6 +39,10 @@ fn main() {
   wait_for(terminal, edit screen, "After race 1 of 3")
   terminal.add("vw".bytes)
   wait_for(terminal, edit screen, "Leg 3, to the finish")
+  terminal.add("G".bytes)
+  wait_for(terminal, edit screen, "Race 1 of 3")
+  terminal.add("\r".bytes)
+  wait_for(terminal, edit screen, "Gun in 14")
   terminal.add("q".bytes)
 
   // Read to the end, since it can't end while the terminal's buffer is full.
