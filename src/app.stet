@@ -43,6 +43,49 @@ pub type App {
   // The debrief is open only at the results, and its log keeps step with the race.
   claim @debrief is none or @phase is :results
   claim @logbook.is_true_to(@race)
+  // At a briefing, nothing has happened in the race yet.
+  claim if @phase is :briefing {
+    identical(@race, Race.new(courses[@race_index], @race_seed))
+      and identical(@rivals, crew.rivals)
+      and identical(@wakes, Wakes.new())
+      and identical(@logbook, Logbook.new())
+  }
+  // Only going on from the results leads to another race.
+  claim every method except [proceed] { is_same_race(old self, self) }
+
+// Whether two moments belong to tries of one race, with the same scores before it and the same
+// seeds to come.
+spec fn is_same_race(one: App, other: App) -> Bool {
+  one.race_index == other.race_index
+    and one.race_seed == other.race_seed
+    and identical(one.rng, other.rng)
+    and one.series.outcomes[..one.race_index] == other.series.outcomes[..other.race_index]
+}
+
+// Each briefing of a race has the whole game as it was at the first.
+pub proof fn every_try_begins_alike(first: App, later: App) {
+  require first.phase is :briefing, later.phase is :briefing, is_same_race(first, later)
+
+  claim identical(later, first)
+}
+
+// However a race was sailed, and in however many tries, the races after it are laid the same.
+pub proof fn later_races_are_the_same(one: App, other: App) {
+  require one.phase is :results, other.phase is :results
+  require one.race_index == other.race_index, identical(one.rng, other.rng)
+
+  claim if one.after_proceeding() returns next and other.after_proceeding() returns other_next {
+    identical(next.race, other_next.race)
+      and next.race_index == other_next.race_index
+      and identical(next.rng, other_next.rng)
+  }
+}
+
+// The game as `proceed` would leave it.
+fn App.after_proceeding(take self) -> App {
+  @proceed()
+  self
+}
 
 pub fn App.new(seed: Int) -> App { new_race(Series.new(), random.new(seed)) }
 
@@ -102,7 +145,10 @@ pub fn App.browse_debrief(edit self, step: Step) {
 // Goes on from a briefing, a pause, the results or their debrief. A new series follows the last
 // race.
 pub fn App.proceed(edit self) {
-  claim if old @phase is not :results { identical(@race, old @race) }
+  claim if old @phase is not :results {
+    identical(@race, old @race) and is_same_race(old self, self)
+  }
+
   claim if not (old @series).is_over() { @series == old @series }
 
   if @phase is not :results {
@@ -116,6 +162,12 @@ pub fn App.proceed(edit self) {
 // Returns to this race's briefing, and takes back its scores if it has any. This works only during
 // a pause, at the results and in their debrief, so that a stray key can't end a race.
 pub fn App.go_again(edit self) {
+  claim if old @phase is :paused | :results {
+    @phase is :briefing
+  } else {
+    identical(self, old self)
+  }
+
   if @phase is :paused | :results {
     self = at_briefing(@series.before_race(@race_index), @race_seed, @rng)
   }
