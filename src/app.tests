@@ -349,7 +349,7 @@ test "the debrief adds up as it's printed, against every rival" (seed: Int) {
   }
 }
 
-test "an hour adrift doesn't spoil the table" {
+test "an hour adrift doesn't spoil the table, or the next try" {
   set_time_limit(120s)
   var app = App.new(7)
   app.proceed()
@@ -360,6 +360,10 @@ test "an hour adrift doesn't spoil the table" {
     app.expect_to_add_up(app.race.order()[0], size)
     expect app.printed_table(size)[7][0] > 36_000 and not app.screen(size).contains("…")
   }
+
+  var fresh = App.new(7)
+  app.go_again()
+  expect app.screen() == fresh.screen() and app.logbook == fresh.logbook
 }
 
 fn App.type_keys(edit self, edit session: ui.Session, keys: Str) -> Text {
