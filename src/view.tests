@@ -818,3 +818,58 @@ test "the same keys at the same moments give the same race, whatever was tried i
     direct.type_keys(enter)
   }
 }
+
+// Keys, each with the time on the header's clock at which it's pressed.
+type Script = List<(Duration, Text)>
+
+fn Game.at_countdown(seed: Int, size: (Int, Int) = (80, 24)) -> Game {
+  var game = Game.at_briefing(size, seed)
+  game.type_keys(enter)
+  game
+}
+
+// Sails on until the clock says `until`, and presses the keys that fall due before then.
+fn Game.play(edit self, script: Script, until: Duration) {
+  while @app.race.clock < until {
+    expect @app.phase is :sailing
+    for (moment, keys) in script {
+      if moment == @app.race.clock { @type_keys(keys) }
+    }
+
+    @app.advance()
+  }
+}
+
+fn Game.task(edit self) -> Text { copy @screen().split_text("   ").list()[1] }
+
+fn Game.advice(edit self) -> Text {
+  lines = @screen().lines().map(line => copy line)
+  copy lines[lines.size - panel_rows - 2]
+}
+
+fn Game.hold_course_with_no_tip(edit self, until: Duration) {
+  while @app.race.clock < until {
+    expect not @advice().contains("other tack")
+    @app.advance()
+  }
+}
+
+// With seed 1012, these keys round mark 2 a little wide, at 3:02.3.
+fn wide_rounding() -> Script {
+  [(0s - 5s, "www")]
+    + [18s, 44s, 62s, 83s].map(moment => (moment, Text(" ")))
+    + [84s, 87s, 88s, 91s, 168s, 179s, 181s, 182s].map(moment => (moment, "a".repeat(6)))
+}
+
+test "just after a mark, the coach holds its tip until a tack would keep the rounding" {
+  var game = Game.at_countdown(seed: 1012)
+  game.play(wide_rounding(), until: 182_400ms)
+  expect game.task() == "Cross the finish line"
+  game.hold_course_with_no_tip(until: 183s)
+
+  game.play([], until: 193s)
+  expect game.advice() == "You can get there on the other tack. Press space."
+  game.type_keys(" ")
+  game.hold_course_with_no_tip(until: 202s)
+  expect game.app.race.entries[player].status is :finished(time) and 200s <= time < 202s
+}
