@@ -1,7 +1,11 @@
 import extra/term_ui as ui
 import extra/tui { Color }
+import ./boat { heading_on, tack_of, wind_angle }
+import ./coach
+import ./course { Course, Mark }
 import ./diary { Diary }
-import ./geometry { Point, lake_height, lake_width }
+import ./geometry { Point, lake_height, lake_width, meter, turn_between }
+import ./pilot
 import ./rival { Habits }
 import ./view
 import ./wind
@@ -428,4 +432,92 @@ test "a player who has finished can go again, and only the new try is scored and
   app.sail_race(give_up_at: 70s)
   direct.sail_race(give_up_at: 70s)
   expect app.series == direct.series and app.logbook == direct.logbook
+}
+
+fn App.at_countdown(laid: Course, seed: Int) -> App {
+  App { ..App.new(seed), race: Race.new(laid, seed), phase: :sailing }
+}
+
+fn App.trim(edit self) {
+  slack = @race.entries[player].boat.notches_too_far_out(@race.air_for(player))
+  if slack != 0 {
+    @command(if slack > 0 { :trim_in } else { :ease })
+  }
+}
+
+// Steers around `route`. Going upwind, it holds its tack until the other one will get it there.
+fn App.steer(edit self, route: Course) {
+  (entry, wind_from) = (@race.entries[player], @race.air_for(player).from)
+  way = pilot.waypoint(entry.boat.place, entry.progress, route) else return
+  wanted = if wind_angle(way.bearing, wind_from) >= 45 {
+    way.bearing
+  } else {
+    heading_on(tack_of(entry.boat.aim(), wind_from), 45, wind_from)
+  }
+
+  turn = turn_between(entry.boat.aim(), wanted)
+  if turn.abs() >= 5 {
+    @command(if turn < 0 { :steer_left } else { :steer_right })
+  }
+}
+
+// The course that a player has in mind who passes each mark this much wider, as the shore allows.
+fn widened(laid: Course, width: Int) -> Course {
+  marks = laid.marks.map(mark => {
+    room = mark.place.distance_to_shore() - 7 * meter
+    Mark { ..mark, place: mark.place.moved(mark.outward, min(width, room)) }
+  })
+
+  Course { ..laid, marks }
+}
+
+fn App.has_tip_to_tack(self) -> Bool { coach.advice(@race).text.contains("other tack") }
+
+// Tacks, and holds the new course for 5 seconds. The sail is left alone for the first `trim_delay`.
+fn App.obey_tip(edit self, trim_delay: Duration) {
+  @command(:tack)
+  tacked_at = @race.clock
+  while @race.clock < tacked_at + 5s and @race.entries[player].status is :racing {
+    if @race.clock >= tacked_at + trim_delay { @trim() }
+    rounded = @race.entries[player].progress.marks_rounded
+    @advance()
+    expect @race.entries[player].progress.marks_rounded >= rounded
+  }
+}
+
+// Races among the rivals and obeys every tip to tack. Returns how many there were.
+fn obey_tips(laid: Course, seed: Int, width: Int, trim_delay: Duration) -> Int {
+  route = widened(laid, width)
+  var app = App.at_countdown(laid, seed), tips = 0
+  while app.race.entries[player].status is :racing and app.race.clock < 5m {
+    if app.race.clock.ms() % 250 == 0 and app.has_tip_to_tack() {
+      app.obey_tip(trim_delay)
+      tips += 1
+    } else {
+      app.steer(route)
+      if app.race.clock >= 0s - 5s { app.trim() }
+      app.advance()
+    }
+  }
+
+  tips
+}
+
+type CourseIndex = Int where 0 <= it < 3
+type Width = Int where 0 <= it <= 40     // meters
+type TrimDelay = Int where 0 <= it <= 5  // seconds
+
+test "obeying a tip to tack never costs a rounding" (
+  seed: Int,
+  index: CourseIndex,
+  width: Width,
+  trim_delay: TrimDelay,
+) {
+  set_time_limit(120s)
+  _ = obey_tips(courses[index], seed, width * meter, 1s * trim_delay)
+}
+
+test "every course has tips to tack that are safe to obey, however wide the marks are rounded" {
+  set_time_limit(120s)
+  expect obey_tips(courses[each(0..courses.size)], 1, each(0, 5, 40) * meter, trim_delay: 0s) > 0
 }
