@@ -2,6 +2,7 @@
 // screen.
 import random
 import ./boat { Command, tick }
+import ./coach { Advice }
 import ./course { courses }
 import ./crew { player }
 import ./debrief { Debrief, Step }
@@ -105,6 +106,8 @@ fn at_briefing(series: Series, race_seed: Int, rng: random.Rng) -> App {
   race_index = series.outcomes.size
   App { race: Race.new(courses[race_index], race_seed), race_index, series, race_seed, rng }
 }
+
+pub fn App.advice(self) -> Advice { coach.advice(@race, @rivals) }
 
 pub fn App.command(edit self, command: Command) {
   claim if old @phase is not :sailing { identical(self, old self) }

@@ -1,7 +1,6 @@
 import extra/term_ui as ui
 import extra/tui { Color }
 import ./boat { heading_on, tack_of, wind_angle }
-import ./coach
 import ./course { Course, Mark }
 import ./diary { Diary }
 import ./geometry { Point, lake_height, lake_width, meter, turn_between }
@@ -471,7 +470,7 @@ fn widened(laid: Course, width: Int) -> Course {
   Course { ..laid, marks }
 }
 
-fn App.has_tip_to_tack(self) -> Bool { coach.advice(@race).text.contains("other tack") }
+fn App.has_tip_to_tack(self) -> Bool { @advice().text.contains("other tack") }
 
 // Tacks, and holds the new course for 5 seconds. The sail is left alone for the first `trim_delay`.
 fn App.obey_tip(edit self, trim_delay: Duration) {

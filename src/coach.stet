@@ -7,6 +7,7 @@ import ./geometry { Bearing, lake_width, turn_between }
 import ./pilot
 import ./race { Race }
 import ./right_of_way { closest_approach, contact_distance }
+import ./rival { Rival }
 import ./course { Gate, courses }
 
 const warning_time = 3s
@@ -14,11 +15,49 @@ const warning_time = 3s
 // A boat that points this many degrees from where it should is told which way to steer.
 const off_course = 35
 
+// A tip to tack has to be good for this long after the tack.
+const holding_time = 5s
+
+const other_tack_gets_there = "You can get there on the other tack. Press space."
 const missing_the_line = "On this heading you'll miss the line. Aim between the ▲s."
 
 pub data Advice { text: Text, is_urgent: Bool = false }
 
-pub fn advice(race: Race) -> Advice {
+fn Advice.is_tip_to_tack(self) -> Bool {
+  @text == other_tack_gets_there or @text == remedy(:headed)
+}
+
+// Nothing takes the place of a bad tip to tack, since "Steer left" or "Tack or steer clear" would
+// lead into the same turn.
+pub fn advice(race: Race, rivals: [Rival]) -> Advice {
+  first = first_thought(race)
+  is_bad_tip =
+    first.is_tip_to_tack() and [false, true].any(trims => tack_goes_wrong(race, rivals, trims))
+  if is_bad_tip { Advice { text: "" } } else { first }
+}
+
+// Tacks in a copy of the race, and holds the new course. How far that takes the boat depends on
+// the rivals' bad air and right of way, and on whether the player keeps the sail trimmed.
+fn tack_goes_wrong(race: Race, rivals: [Rival], trims: Bool) -> Bool {
+  var trial = copy race, helms = copy rivals
+  trial.command(player, :tack)
+  while trial.clock < race.clock + holding_time {
+    slack = trial.entries[player].boat.notches_too_far_out(trial.air_for(player))
+    if trims and slack != 0 {
+      trial.command(player, if slack > 0 { :trim_in } else { :ease })
+    }
+
+    rounded = trial.entries[player].progress.marks_rounded
+    for edit helm in helms { helm.sail(edit trial) }
+    trial.advance()
+    if trial.entries[player].progress.marks_rounded < rounded { return true }
+  }
+
+  false
+}
+
+// What this moment calls for, with no thought of where a tack would lead.
+fn first_thought(race: Race) -> Advice {
   entry = race.entries[player]
   if entry.status is not :racing {
     return Advice { text: "The others are finishing, speeded up." }
@@ -127,7 +166,7 @@ fn directions(heading: Bearing, wanted: Bearing, wind_from: Bearing) -> Text? {
   turn = turn_between(heading, wanted)
   is_other_tack = tack_of(wanted, wind_from) != tack_of(heading, wind_from)
   if is_other_tack and angle < 90 and wind_angle(wanted, wind_from) < 70 {
-    return "You can get there on the other tack. Press space."
+    return other_tack_gets_there
   }
 
   if turn.abs() < off_course { return none }
@@ -163,11 +202,11 @@ test directions {
 test "a player who trims in too soon is told that they're over the line" {
   var race = Race.new(courses[0], 1)
   for id in 1..race.entries.size { race.retire(id) }
-  expect advice(race).text.ends_with("late. Press ↑ to speed up.")
+  expect advice(race, []).text.ends_with("late. Press ↑ to speed up.")
 
   for _ in 0..3 { race.command(player, :trim_in) }
   while not race.gun_has_fired() { race.advance() }
-  expect advice(race) == Advice { text: remedy(:no_start), is_urgent: true }
+  expect advice(race, []) == Advice { text: remedy(:no_start), is_urgent: true }
 }
 
 test "a player who tacks into the fleet is warned, and then told why they're penalized" {
@@ -176,7 +215,7 @@ test "a player who tacks into the fleet is warned, and then told why they're pen
   race.command(player, :tack)
   for _ in 0..160 {
     race.advance()
-    if advice(race).is_urgent { told.push(advice(race).text) }
+    if advice(race, []).is_urgent { told.push(advice(race, []).text) }
   }
 
   expect told[0].starts_with("Keep clear of ")

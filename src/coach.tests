@@ -12,7 +12,7 @@ test "a player is told of a penalty for as long as it lasts" {
     race.advance()
     is_penalized = race.entries[player].is_penalized(race.clock)
     expect (condition_of(race, player) == :penalty) == is_penalized
-    expect advice(race).text.starts_with("Penalty for touching ") == is_penalized
+    expect advice(race, []).text.starts_with("Penalty for touching ") == is_penalized
     if is_penalized { penalized_ticks += 1 }
   }
 
@@ -62,7 +62,7 @@ test "a player who passes the mark on the wrong side is told so" {
   expect condition_of(race, player) != :wrong_way
   hold_course(edit race, 0, place => place.y > mark.y + geometry.meter)
   expect race.entries[player].progress.marks_rounded == 0
-  expect advice(race) == Advice { text: remedy(:wrong_way), is_urgent: true }
+  expect advice(race, []) == Advice { text: remedy(:wrong_way), is_urgent: true }
 }
 
 test "a player who is sailing past the end of the line isn't promised a start, or called early" {
@@ -70,10 +70,10 @@ test "a player who is sailing past the end of the line isn't promised a start, o
   var race = Race.new(courses[0], 0), told = List<Text>()
   for id in 1..race.entries.size { race.retire(id) }
   while not race.course.start.is_behind(race.entries[player].boat.place) {
-    told.push(advice(race).text)
+    told.push(advice(race, []).text)
     if race.clock.ms() % 500 == 0 {
-      if advice(race).text.contains("↑") { race.command(player, :trim_in) }
-      if advice(race).text.contains("↓") { race.command(player, :ease) }
+      if advice(race, []).text.contains("↑") { race.command(player, :trim_in) }
+      if advice(race, []).text.contains("↓") { race.command(player, :ease) }
     }
 
     race.advance()
@@ -103,7 +103,7 @@ test "the advice in the countdown is true, whatever the player does" (seed: Int,
     for _ in 0..ticks { race.advance() }
     if race.gun_has_fired() { return }
 
-    (own, air, text) = (race.entries[player].boat, race.air_for(player), advice(race).text)
+    (own, air, text) = (race.entries[player].boat, race.air_for(player), advice(race, []).text)
     if text.starts_with("At this speed") {
       expect crossing_of(own) is some(place)
         and course.line.left.y - 100 <= place.y <= course.line.right.y + 100
@@ -148,7 +148,7 @@ test "a player who is on course to round the mark isn't told to tack away from i
     if race.goal(player) is :round(_)
         and pilot.waypoint(entry.boat.place, entry.progress, race.course) is some(way)
         and turn_between(entry.boat.aim(), way.bearing).abs() <= 3 {
-      expect not advice(race).text.contains("other tack")
+      expect not advice(race, []).text.contains("other tack")
     }
   })
 }
@@ -161,17 +161,17 @@ test "a player who is told to tack isn't told to tack straight back" (
 ) {
   set_time_limit(120s)
   for_each_second(courses[index], seed, race => {
-    if advice(race).text.contains("other tack") {
+    if advice(race, []).text.contains("other tack") {
       var tacked = copy race
       tacked.command(player, :tack)
-      expect not advice(tacked).text.contains("other tack")
+      expect not advice(tacked, []).text.contains("other tack")
     }
   })
 }
 
 test "a player who is beating to a mark is told of lifts and headers" {
   var told = Set<Text>()
-  for_each_second(courses[0], 3, race => { told.add(advice(race).text) })
+  for_each_second(courses[0], 3, race => { told.add(advice(race, []).text) })
   expect told.has(remedy(:lifted)) and told.has(remedy(:headed))
 }
 

@@ -6,7 +6,6 @@ import ./app { App }
 import ./boat { Command, tick }
 import ./cards
 import ./chart
-import ./coach
 import ./debrief { Step }
 import ./debrief_screen
 import ./instruments { panel_rows }
@@ -88,7 +87,7 @@ fn message_line(app: App) {
     :briefing | :results => ui.label("")
     :paused => ui.label(pause_help, style: Style { bold: true, reverse: true })
     :sailing => {
-      advice = coach.advice(app.race)
+      advice = app.advice()
       ui.label(advice.text, style: if advice.is_urgent { alarm } else { Style {} })
     }
   }

@@ -389,7 +389,7 @@ test "the smallest terminal shows all of the advice, and why a boat is slow" {
   var game = Game.new((min_columns, min_rows))
   game.type_keys(up + up + up)
   for _ in 0..320 { game.app.advance() }
-  expect game.screen().contains(coach.advice(game.app.race).text)
+  expect game.screen().contains(game.app.advice().text)
   expect game.screen().contains("no start") and game.screen().contains("bad air")
 }
 
@@ -414,7 +414,7 @@ test "at any width, the screen has the advice and each boat's reason or time in 
   while game.app.race.clock < 150s {
     for _ in 0..220 { game.app.advance() }
     (screen, now) = (game.screen(), game.app.race)
-    expect screen.contains(coach.advice(now).text)
+    expect screen.contains(game.app.advice().text)
 
     notes = fleet_notes(now)
     for note in notes {
@@ -848,7 +848,7 @@ fn Game.advice(edit self) -> Text {
 }
 
 fn Game.hold_course_with_no_tip(edit self, until: Duration) {
-  while @app.race.clock < until {
+  while @app.race.clock < until and @app.phase is :sailing {
     expect not @advice().contains("other tack")
     @app.advance()
   }
