@@ -873,3 +873,13 @@ test "just after a mark, the coach holds its tip until a tack would keep the rou
   game.hold_course_with_no_tip(until: 202s)
   expect game.app.race.entries[player].status is :finished(time) and 200s <= time < 202s
 }
+
+test "a player whose course takes them around the mark isn't told to tack, and then to tack back" {
+  var game = Game.at_countdown(seed: 303)
+  game.play([(0s - 5s, "www"), (13s, " "), (46s, " ")], until: 52s)
+  game.hold_course_with_no_tip(until: 57s)
+  expect game.task() == "Leave mark 1 to port (left)"
+  game.hold_course_with_no_tip(until: 59s)
+  expect game.task() == "Leave mark 2 to port (left)"
+  game.hold_course_with_no_tip(until: 65s)
+}
