@@ -475,12 +475,15 @@ fn App.has_tip_to_tack(self) -> Bool { @advice().text.contains("other tack") }
 // Tacks, and holds the new course for 5 seconds. The sail is left alone for the first `trim_delay`.
 fn App.obey_tip(edit self, trim_delay: Duration) {
   @command(:tack)
+  expect not @has_tip_to_tack()
+
   tacked_at = @race.clock
   while @race.clock < tacked_at + 5s and @race.entries[player].status is :racing {
     if @race.clock >= tacked_at + trim_delay { @trim() }
     rounded = @race.entries[player].progress.marks_rounded
     @advance()
     expect @race.entries[player].progress.marks_rounded >= rounded
+    expect not @has_tip_to_tack()
   }
 }
 
@@ -506,7 +509,7 @@ type CourseIndex = Int where 0 <= it < 3
 type Width = Int where 0 <= it <= 40     // meters
 type TrimDelay = Int where 0 <= it <= 5  // seconds
 
-test "obeying a tip to tack never costs a rounding" (
+test "obeying a tip to tack never costs a rounding, or brings another within 5 seconds" (
   seed: Int,
   index: CourseIndex,
   width: Width,

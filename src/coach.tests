@@ -169,6 +169,40 @@ test "a player who is told to tack isn't told to tack straight back" (
   })
 }
 
+// Hiding the second tip wouldn't pass this, since the player would still have been misled.
+test "no tip leads to a tack that the player has to undo within 5 seconds to get there" (
+  seed: Int,
+  index: CourseIndex,
+) {
+  set_time_limit(120s)
+  for_each_second(courses[index], seed, race => {
+    if advice(race, []).text.contains("other tack") {
+      var tacked = copy race
+      tacked.command(player, :tack)
+      for _ in 0..100 {
+        tacked.advance()
+        expect not first_thought(tacked).text.contains("You can get there")
+      }
+    }
+  })
+}
+
+test "in open water, a player who is headed with the mark dead upwind is always told to tack" (
+  seed: Int,
+  index: CourseIndex,
+) {
+  set_time_limit(120s)
+  for_each_second(courses[index], seed, race => {
+    place = race.entries[player].boat.place
+    if condition_of(race, player) == :headed
+        and race.goal(player) is :round(_)
+        and race.course.marks.all(mark => not place.is_within(60 * geometry.meter, mark.place))
+        and wind_angle(way_on(race), race.air_for(player).from) <= 15 {
+      expect advice(race, []).text == "The wind has swung against you. The other tack gains more."
+    }
+  })
+}
+
 test "a player who is beating to a mark is told of lifts and headers" {
   var told = Set<Text>()
   for_each_second(courses[0], 3, race => { told.add(advice(race, []).text) })
