@@ -14,7 +14,7 @@
 11. The debrief changes no race and no score.
 12. Going again puts the race back as it was at its first briefing. With the same keys at the same moments, another try is the very same race.
 13. Going again never changes the weather or the starting places of a later race.
-14. Obeying a tip to tack never costs me a rounding.
+14. Obeying a tip to tack never costs me a rounding, and never brings a tip to tack straight back.
 
 ## Other rules that a player would notice
 - At 80 by 24 or more, every briefing leaves the whole line, both ▲s and my boat in view, and the first leaves marks 1 and 2 as well. Each is whole at 60 by 16.
@@ -29,7 +29,10 @@
 - While I have a wrong-way turn to unwind at my next mark, nothing that I do at the last mark counts either way.
 - A rival puts off a tack that would cause a foul, but risks the foul sooner than miss a line or sail far past a mark. A crowd, or a player who hounds it, can still push it outside the line, and hounding is fair tactics.
 - A rival may very rarely have to retake a mark, so long as it gets home.
-- The two tips to tack are "The other tack gains more" and "You can get there on the other tack". Neither comes while tacking, and holding the new course for 5 seconds, would take away a rounding, whether I leave the sail alone or keep it trimmed. The coach's line is blank in its place.
+- The two tips to tack are "The other tack gains more" and "You can get there on the other tack". Neither comes while tacking, and holding the new course for 5 seconds, would take away a rounding, whether I leave the sail alone or keep it trimmed.
+- Nor does either come if those 5 seconds would call for "You can get there" or for the same tip again. A header on the tack that gets me there doesn't hold back "You can get there".
+- Once I press the tack key on a tip, neither comes for 5 seconds, however I steer or trim, unless I press that key again. A tack of my own choosing delays no tip.
+- The coach's line is blank while it holds back a tip.
 - A boat that touches two at once gets one penalty.
 - Touching a buoy costs nothing. Boats pass through each other, and slide along the shore.
 - A boat that has fouled can't foul or be fouled again for 7 seconds. The rules apply before the gun too.

@@ -27,6 +27,8 @@ pub type App {
   pub readonly logbook: Logbook = Logbook.new(),
   pub readonly debrief: Debrief? = none,
   rivals: List<Rival> = crew.rivals,
+  // The time of the player's last tack, if that was on the coach's tip.
+  tip_taken_at: Duration? = none,
   // Gives this race its weather and its places behind the line, at every try.
   race_seed: Int,
   // Gives each race its seed.
@@ -48,6 +50,7 @@ pub type App {
   claim if @phase is :briefing {
     identical(@race, Race.new(courses[@race_index], @race_seed))
       and identical(@rivals, crew.rivals)
+      and @tip_taken_at is none
       and identical(@wakes, Wakes.new())
       and identical(@logbook, Logbook.new())
   }
@@ -107,14 +110,19 @@ fn at_briefing(series: Series, race_seed: Int, rng: random.Rng) -> App {
   App { race: Race.new(courses[race_index], race_seed), race_index, series, race_seed, rng }
 }
 
-pub fn App.advice(self) -> Advice { coach.advice(@race, @rivals) }
+pub fn App.advice(self) -> Advice { coach.advice(@race, @rivals, @tip_taken_at) }
 
 pub fn App.command(edit self, command: Command) {
   claim if old @phase is not :sailing { identical(self, old self) }
   claim if old @phase is :sailing { is_after_key(old @race, @race, player, command) }
   claim @series == old @series
 
-  if @phase is :sailing { @race.command(player, command) }
+  if @phase is not :sailing { return }
+  if command is :tack {
+    @tip_taken_at = if @advice().is_tip_to_tack() { some(@race.clock) } else { none }
+  }
+
+  @race.command(player, command)
 }
 
 pub fn App.toggle_pause(edit self) {

@@ -23,22 +23,28 @@ const missing_the_line = "On this heading you'll miss the line. Aim between the 
 
 pub data Advice { text: Text, is_urgent: Bool = false }
 
-fn Advice.is_tip_to_tack(self) -> Bool {
+pub fn Advice.is_tip_to_tack(self) -> Bool {
   @text == other_tack_gets_there or @text == remedy(:headed)
 }
 
-// Nothing takes the place of a bad tip to tack, since "Steer left" or "Tack or steer clear" would
-// lead into the same turn.
-pub fn advice(race: Race, rivals: [Rival]) -> Advice {
+// `tip_taken_at` is the time of the player's last tack, if that was on a tip.
+pub fn advice(race: Race, rivals: [Rival], tip_taken_at: Duration? = none) -> Advice {
   first = first_thought(race)
-  is_bad_tip =
-    first.is_tip_to_tack() and [false, true].any(trims => tack_goes_wrong(race, rivals, trims))
-  if is_bad_tip { Advice { text: "" } } else { first }
+  if not first.is_tip_to_tack() { return first }
+
+  // Nothing takes the place of a tip that's held back, since "Steer left" or "Tack or steer clear"
+  // would lead into the same turn.
+  is_too_soon = tip_taken_at is some(time) and race.clock <= time + holding_time
+  if is_too_soon or [false, true].any(trims => tack_goes_wrong(first, race, rivals, trims)) {
+    return Advice { text: "" }
+  }
+
+  first
 }
 
-// Tacks in a copy of the race, and holds the new course. How far that takes the boat depends on
-// the rivals' bad air and right of way, and on whether the player keeps the sail trimmed.
-fn tack_goes_wrong(race: Race, rivals: [Rival], trims: Bool) -> Bool {
+// Obeys `tip` in a copy of the race, and holds the new course. How far that takes the boat depends
+// on the rivals' bad air and right of way, and on whether the player keeps the sail trimmed.
+fn tack_goes_wrong(tip: Advice, race: Race, rivals: [Rival], trims: Bool) -> Bool {
   var trial = copy race, helms = copy rivals
   trial.command(player, :tack)
   while trial.clock < race.clock + holding_time {
@@ -51,6 +57,11 @@ fn tack_goes_wrong(race: Race, rivals: [Rival], trims: Bool) -> Bool {
     for edit helm in helms { helm.sail(edit trial) }
     trial.advance()
     if trial.entries[player].progress.marks_rounded < rounded { return true }
+
+    // Getting there matters more than a shift, so a header on the tack that gets there doesn't
+    // make the tip a bad one.
+    next = first_thought(trial)
+    if next == tip or next.text == other_tack_gets_there { return true }
   }
 
   false

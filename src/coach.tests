@@ -203,6 +203,22 @@ test "in open water, a player who is headed with the mark dead upwind is always 
   })
 }
 
+test "a player who can get to mark 1 on the other tack is told so, whatever the shift" (
+  seed: Int,
+  index: CourseIndex,
+) {
+  set_time_limit(120s)
+  for_each_second(courses[index], seed, race => {
+    entry = race.entries[player]
+    if entry.progress.marks_rounded == 0
+        and race.goal(player) is :round(mark)
+        and not entry.boat.place.is_within(40 * geometry.meter, mark.place)
+        and first_thought(race).text.starts_with("You can get there") {
+      expect advice(race, []) == first_thought(race)
+    }
+  })
+}
+
 test "a player who is beating to a mark is told of lifts and headers" {
   var told = Set<Text>()
   for_each_second(courses[0], 3, race => { told.add(advice(race, []).text) })

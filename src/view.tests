@@ -883,3 +883,13 @@ test "a player whose course takes them around the mark isn't told to tack, and t
   expect game.task() == "Leave mark 2 to port (left)"
   game.hold_course_with_no_tip(until: 65s)
 }
+
+test "a player who tacks with no tip, or back against one, is told at once to get there" {
+  var unasked = Game.at_countdown(seed: 303)
+  unasked.play([(0s - 5s, "www"), (13s, " "), (46s, " "), (53_600ms, " ")], until: 54_500ms)
+  expect unasked.advice() == "You can get there on the other tack. Press space."
+
+  var contrary = Game.at_countdown(seed: 1012)
+  contrary.play(wide_rounding() + [(193s, " "), (194s, " ")], until: 195s)
+  expect contrary.advice() == "You can get there on the other tack. Press space."
+}
