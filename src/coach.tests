@@ -121,18 +121,18 @@ test "the advice in the countdown is true, whatever the player does" (seed: Int,
   }
 }
 
+const autopilot = Rival.new(player, Habits {
+  upwind_angle: 47,
+  downwind_angle: 150,
+  patience: 60,
+  gust_hunger: 0,
+  reaction: 200ms,
+  caution: 1s,
+})
+
 // Sails the player around alone, and passes `check` the race once a second.
 fn for_each_second(course: Course, seed: Int, check: fn(Race)) {
-  var race = Race.new(course, seed)
-  var helm = Rival.new(player, Habits {
-    upwind_angle: 47,
-    downwind_angle: 150,
-    patience: 60,
-    gust_hunger: 0,
-    reaction: 200ms,
-    caution: 1s,
-  })
-
+  var race = Race.new(course, seed), helm = autopilot
   for id in 1..race.entries.size { race.retire(id) }
   while not race.is_over() {
     expect race.clock < 5m
@@ -203,20 +203,68 @@ test "in open water, a player who is headed with the mark dead upwind is always 
   })
 }
 
-test "a player who can get to mark 1 on the other tack is told so, whatever the shift" (
-  seed: Int,
-  index: CourseIndex,
-) {
-  set_time_limit(120s)
-  for_each_second(courses[index], seed, race => {
-    entry = race.entries[player]
-    if entry.progress.marks_rounded == 0
-        and race.goal(player) is :round(mark)
-        and not entry.boat.place.is_within(40 * geometry.meter, mark.place)
-        and first_thought(race).text.starts_with("You can get there") {
-      expect advice(race, []) == first_thought(race)
+test "a header on the tack that gets there doesn't hold back the tip to take it" {
+  var headers = 0
+  for seed in 0..20 {
+    var race = Race.new(courses[0], seed)
+    for id in 1..race.entries.size { race.retire(id) }
+    while not race.gun_has_fired() { race.advance() }
+    hold_course(edit race, 220, place => place.y < 10 * geometry.meter)
+    hold_course(edit race, 320, place => place.x < 100 * geometry.meter)
+    hold_course(edit race, 220, place => place.x < 80 * geometry.meter)
+    while first_thought(race).text != other_tack_gets_there and race.clock < 2m { race.advance() }
+    if race.clock == 2m { continue }
+
+    expect advice(race, []).text == other_tack_gets_there
+    race.command(player, :tack)
+    var is_headed = false
+    for _ in 0..100 {
+      race.advance()
+      if first_thought(race).text == remedy(:headed) { is_headed = true }
     }
-  })
+
+    if is_headed { headers += 1 }
+  }
+
+  expect headers > 0
+}
+
+test "a player whose sail flaps isn't told to make a tack that costs a rounding once it's trimmed" {
+  var race = Race.new(courses[2], 3), helm = autopilot
+  for id in 1..race.entries.size { race.retire(id) }
+  while race.entries[player].progress.marks_rounded < 3 {
+    helm.sail(edit race)
+    race.advance()
+  }
+
+  for _ in 0..max_sheet { race.command(player, :ease) }
+  for _ in 0..=80 {
+    turn = turn_between(race.entries[player].boat.aim(), 345)
+    if turn.abs() >= 5 {
+      race.command(player, if turn < 0 { :steer_left } else { :steer_right })
+    }
+
+    race.advance()
+  }
+
+  expect first_thought(race).text == other_tack_gets_there and advice(race, []).text == ""
+
+  race.command(player, :tack)
+  var flapping = copy race, was_lost = false
+  for _ in 0..100 {
+    slack = race.entries[player].boat.notches_too_far_out(race.air_for(player))
+    if slack != 0 {
+      race.command(player, if slack > 0 { :trim_in } else { :ease })
+    }
+
+    race.advance()
+    if race.entries[player].progress.marks_rounded < 3 { was_lost = true }
+
+    flapping.advance()
+    expect flapping.entries[player].progress.marks_rounded == 3
+  }
+
+  expect was_lost
 }
 
 test "a player who is beating to a mark is told of lifts and headers" {
