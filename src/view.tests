@@ -893,3 +893,18 @@ test "a player who tacks with no tip, or back against one, is told at once to ge
   contrary.play(wide_rounding() + [(193s, " "), (194s, " ")], until: 195s)
   expect contrary.advice() == "You can get there on the other tack. Press space."
 }
+
+test "the header sends a player who has missed the finish line back behind it" {
+  var game = Game.at_countdown(1012, each((80, 24), (60, 16)))
+  turning_back = [216s, 217s, 218s, 219s].map(moment => (moment, "a".repeat(6)))
+  script = wide_rounding() + [(205s, " ")] + turning_back
+  for (moment, task) in [
+    (193s, "Cross the finish line"),
+    (209s, "Go back behind the finish line"),
+    (225s, "Go back behind the finish line"),
+    (235s, "Cross the finish line"),
+  ] {
+    game.play(script, until: moment)
+    expect game.task() == task and game.app.race.entries[player].status is :racing
+  }
+}
