@@ -40,6 +40,13 @@ pub fn header(race: Race, race_number: Int) -> List<Run> {
 }
 
 fn next_task(race: Race) -> Text {
+  // It never says to cross the finish line from the side where that doesn't count.
+  spec entry = race.entries[player]
+  spec is_finishing = entry.status is not :retired and race.goal(player) is :finish
+  spec is_on_far_side = race.course.finish.is_behind(entry.boat.place)
+  claim (result == "Cross the finish line") == (is_finishing and not is_on_far_side)
+  claim (result == "Go back behind the finish line") == (is_finishing and is_on_far_side)
+
   if race.entries[player].status is :retired { return "Retired" }
   match race.goal(player) {
     :start if race.has_to_go_back(player) => "Go back behind the line"

@@ -204,6 +204,67 @@ test "the header says to go back exactly when the player has to, wherever they s
   expect race.orders() == "Retired"
 }
 
+// A race in which the player has rounded every mark, and is nearing the line.
+fn race_on_last_leg(course: Course) -> Race {
+  var race = Race.new(course, 1)
+  race.clock = 0s
+  race.follow(crew.player, [(190, 50), (180, 50)])
+  edit entry = race.entries[crew.player]
+  for mark in course.marks {
+    (outside, forward) = (mark.place.moved(mark.outward, 5 * meter), mark.gate().forward())
+    (from, to) = (outside.moved(forward, -meter), outside.moved(forward, meter))
+    entry.progress = entry.progress.after_move(course, from, to, true)
+    entry.boat = close_hauled_at(to)
+  }
+
+  // From the mark itself, a straight move to the line could lead back around the buoy.
+  race.move_player(if course.name == "Second Chance" { 170 } else { 200 }, 90)
+  race
+}
+
+test "the header sends a player back from the far side of the finish, wherever they sail" (
+  legs: List<(NearLine, Northing)>,
+) {
+  course = courses[each(0..courses.size)]
+  var race = race_on_last_leg(course)
+  for (x, y) in legs {
+    told = race.orders()
+    race.move_player(x, y)
+    if race.entries[crew.player].progress.has_finished {
+      expect told == "Cross the finish line"
+      return
+    }
+
+    is_on_far_side = if course.name == "Second Chance" { x > 186 } else { x < 186 }
+    expect race.orders()
+      == if is_on_far_side { "Go back behind the finish line" } else { "Cross the finish line" }
+  }
+}
+
+test "Second Chance finishes eastward, and its header says so in full at 60 columns" {
+  var race = race_on_last_leg(courses[2])
+  for (x, y, orders) in [
+    (180, 90, "Cross the finish line"),
+    (190, 90, "Go back behind the finish line"),
+    (190, 50, "Go back behind the finish line"),
+    (180, 50, "Cross the finish line"),
+    (190, 50, "Finished"),
+  ] {
+    race.move_player(x, y)
+    row = instruments.header(race, 3).map(part => part.text).join("")
+    expect race.orders() == orders and row.first_bytes(59).contains(orders)
+  }
+}
+
+test "the line makes no difference to the header on the run to mark 2" {
+  var race = race_between([close_hauled_at(at_meters(20, 50))])
+  race.follow(crew.player, [(190, 50), (180, 50), (20, 60), (20, 50)])
+  for x in [180, 190] {
+    race.move_player(x, 50)
+    expect race.orders() == "Leave mark 2 to port (left)"
+  }
+}
+
 // Puts a boat on the last leg of Up and Back.
 fn Race.skip_to_last_leg(edit self, id: BoatId) {
   @follow(id, [(190, 50), (180, 50), (20, 60), (20, 50), (225, 50), (225, 60)])
