@@ -15,6 +15,7 @@
 12. Going again puts the race back as it was at its first briefing. With the same keys at the same moments, another try is the very same race.
 13. Going again never changes the weather or the starting places of a later race.
 14. Obeying a tip to tack never costs me a rounding, and never brings a tip to tack straight back.
+15. The header never tells me to cross the finish line from the side where that doesn't count.
 
 ## Other rules that a player would notice
 - At 80 by 24 or more, every briefing leaves the whole line, both ▲s and my boat in view, and the first leaves marks 1 and 2 as well. Each is whole at 60 by 16.

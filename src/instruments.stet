@@ -52,6 +52,8 @@ fn next_task(race: Race) -> Text {
     :start if race.has_to_go_back(player) => "Go back behind the line"
     :start => if race.gun_has_fired() { "Go! Cross the line" } else { "Stay behind the line" }
     :round(mark) => "Leave mark {mark.number} to {words.side_name(mark.leave_to)}"
+    :finish if race.course.finish.is_behind(race.entries[player].boat.place) =>
+      "Go back behind the finish line"
     :finish => "Cross the finish line"
     :done => "Finished"
   }
