@@ -908,3 +908,39 @@ test "the header sends a player who has missed the finish line back behind it" {
     expect game.task() == task and game.app.race.entries[player].status is :racing
   }
 }
+
+test "q does nothing in the countdown, in a race or while the rivals finish, but quits in a pause" {
+  var game = Game.at_briefing(), untouched = Game.at_briefing()
+  q = each("q", "Q")
+  for (keys, ticks) in [(enter, 20), (" ", 400), ("pr", 2)] {
+    game.type_keys(keys)
+    untouched.type_keys(keys)
+    for _ in 0..ticks {
+      game.app.advance()
+      untouched.app.advance()
+    }
+
+    game.type_keys(q.repeat(6))
+    expect not game.session.has_quit()
+    game.wait(100ms)
+    untouched.wait(100ms)
+    expect game.picture() == untouched.picture()
+    expect game.bottom_row() == "←→ steer  ↑ trim in  ↓ ease  space tack  p pause"
+  }
+
+  expect game.advice() == "The others are finishing, speeded up."
+  game.type_keys("p")
+  expect game.advice().contains("q quit") and game.bottom_row().ends_with("p pause  q quit")
+  game.type_keys(q)
+  expect game.session.has_quit()
+}
+
+test "q quits a race at once on a terminal that's too small, and not once it has grown again" {
+  var game = Game.new()
+  game.session.resize(each((40, 10), (59, 24), (80, 15), (1, 1), (0, 0)))
+  if each(false, true) { _ = game.screen() }
+  grows = each(false, true)
+  if grows { game.session.resize((min_columns, min_rows)) }
+  game.type_keys("q")
+  expect game.session.has_quit() == not grows
+}
