@@ -354,6 +354,22 @@ type Input =
 
 type Inputs = List<Input> where it.size <= 12
 
+fn Game.give(edit self, input: Input) {
+  match input {
+    :left => @type_keys(left)
+    :right => @type_keys(right)
+    :up => @type_keys(up)
+    :down => @type_keys(down)
+    :tack => @type_keys(" ")
+    :pause => @type_keys("p")
+    :retire => @type_keys("r")
+    :again => @type_keys("g")
+    :proceed => @type_keys(enter)
+    :debrief => @type_keys("v")
+    :resize(columns, rows) => @session.resize((Int(columns) / 2, Int(rows) / 6))
+  }
+}
+
 test "any keys at any size leave a screen that can be drawn" (inputs: Inputs) {
   set_time_limit(120s)
   var game = Game.new()
@@ -363,20 +379,7 @@ test "any keys at any size leave a screen that can be drawn" (inputs: Inputs) {
   }
 
   for input in inputs {
-    match input {
-      :left => game.type_keys(left)
-      :right => game.type_keys(right)
-      :up => game.type_keys(up)
-      :down => game.type_keys(down)
-      :tack => game.type_keys(" ")
-      :pause => game.type_keys("p")
-      :retire => game.type_keys("r")
-      :again => game.type_keys("g")
-      :proceed => game.type_keys(enter)
-      :debrief => game.type_keys("v")
-      :resize(columns, rows) => game.session.resize((Int(columns) / 2, Int(rows) / 6))
-    }
-
+    game.give(input)
     game.wait(tick)
   }
 
@@ -943,4 +946,35 @@ test "q quits a race at once on a terminal that's too small, and not once it has
   if grows { game.session.resize((min_columns, min_rows)) }
   game.type_keys("q")
   expect game.session.has_quit() == not grows
+}
+
+test "while the boats are moving, no character that's typed ends the race or the program" {
+  set_time_limit(120s)
+  var game = Game.at_briefing((min_columns, min_rows))
+  game.type_keys(enter + each("", "pr"))
+  status = game.app.race.entries[player].status
+  for letter in 32..127 {
+    game.type_keys("{Char(u8(letter))}")
+    if game.app.phase is :paused { game.type_keys(enter) }
+    expect not game.session.has_quit()
+    expect game.app.phase is :sailing and game.app.race.entries[player].status == status
+  }
+}
+
+test "q quits wherever the boats are still, and the bottom row names it just there" (
+  inputs: Inputs,
+) {
+  set_time_limit(120s)
+  var game = Game.new()
+  if each(false, true) { game.sit_out_race() }
+  for input in inputs {
+    game.give(input)
+    game.wait(tick)
+  }
+
+  game.session.resize((80, 24))
+  is_named = game.bottom_row().ends_with("q quit")
+  game.type_keys("q")
+  expect game.session.has_quit() == is_named
+  expect is_named == (game.app.phase is :briefing | :paused | :results)
 }
