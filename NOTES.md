@@ -48,7 +48,7 @@
 - A race has no time limit, and no rival is ever retired for being slow. Once the player has finished or retired, the rivals sail on at a faster clock.
 - A boat leaves the water when it finishes.
 - A terminal that's slow to draw skips frames, and the race keeps real time. It makes up at most 0.3 seconds in a frame, so it waits while the program is suspended.
-- The race waits while the terminal is smaller than 60 by 16.
+- The race waits while the terminal is smaller than 60 by 16. q quits there at once, and the other keys still work.
 - In the debrief, a start or a rounding happens at the end of the tick (0.05 seconds) in which the boat crossed. A finish happens at the time in the results, and the rest of that tick doesn't count.
 - A tick is measured by the air that drove the boat through it, and by the heading that the boat had turned to.
 - A cause that's halfway between two tenths is rounded away from zero. Route takes up the rounding, so it can be slightly negative.

@@ -19,8 +19,17 @@ test "q quits, and the terminal is put back" {
   expect Stdout.out.contains("steer")
 }
 
-test "Ctrl-C isn't a success" {
+test "in a race, q quits only after p" {
   run_as_written()
+  Stdin.after(1s, "\rqqQ")
+  Stdin.after(2s, "p")
+  Stdin.after(3s, "q")
+  expect main() == 0 and Stdout.out.contains("Paused.")
+}
+
+test "Ctrl-C isn't a success, and works in a race too" {
+  run_as_written()
+  Stdin.after(500ms, each(" ", "\r"))
   Stdin.after(1s, "\x03")
   expect main() == 130
 }

@@ -10,7 +10,7 @@ import ./debrief { Step }
 import ./debrief_screen
 import ./instruments { panel_rows }
 
-const sailing_help = "←→ steer  ↑ trim in  ↓ ease  space tack  p pause  q quit"
+const sailing_help = "←→ steer  ↑ trim in  ↓ ease  space tack  p pause"
 const pause_help = " Paused.  p sail on  r retire  g again  q quit "
 
 // The gauges and the cards need this much room.
@@ -25,9 +25,12 @@ const alarm = Style { color: :white, background: :red, bold: true }
 
 // This runs again after every key or timer, so change the state only inside a handler.
 pub fn show(edit app: App) {
-  ui.intercept_keys(event => event is :key(key, :plain | :shift) and press(edit app, key))
   ui.with_size((columns, rows) => {
-    if columns < min_columns or rows < min_rows {
+    is_too_small = columns < min_columns or rows < min_rows
+    ui.intercept_keys(
+      event => event is :key(key, :plain | :shift) and press(edit app, key, is_too_small)
+    )
+    if is_too_small {
       ui.text(
         "The race waits for a terminal of {min_columns} by {min_rows} or more. Press q to quit."
       )
@@ -74,7 +77,8 @@ fn show_race(app: App) {
 }
 
 fn key_help(app: App) -> Text {
-  if app.phase is not :results { return sailing_help }
+  if app.phase is :sailing { return sailing_help }
+  if app.phase is not :results { return "{sailing_help}  q quit" }
 
   debrief_keys = if app.debrief is none { "v debrief" } else { "←→ rival  ↑↓ leg  v back" }
   next = if app.series.is_over() { "new series" } else { "next race" }
@@ -111,11 +115,12 @@ table step_for(key: Key) -> Step? {
 }
 
 // Returns false if the key means nothing.
-fn press(edit app: App, typed: Key) -> Bool {
+fn press(edit app: App, typed: Key, is_too_small: Bool) -> Bool {
   // Caps Lock shouldn't cost anyone a race.
   key: Key = if typed is :char(letter) { :char(letter.lower_ascii()) } else { typed }
   match key {
-    :char('q') => ui.quit()
+    // q is beside the sailing keys, so a slip of a finger mustn't end the series.
+    :char('q') => if app.phase is not :sailing or is_too_small { ui.quit() }
     :char('p') => app.toggle_pause()
     :char('r') => app.retire()
     :char('g') => app.go_again()

@@ -334,7 +334,7 @@ test "the race waits while the terminal is too small" {
   expect game.app.race.clock == 0s - race.countdown
 
   game.session.resize((60, 16))
-  expect game.screen().contains("q quit") and game.screen().contains("6@ ")
+  expect game.screen().contains("p pause") and game.screen().contains("6@ ")
   game.wait(100ms)
   expect game.app.race.clock == 100ms - race.countdown
 }
@@ -384,7 +384,7 @@ test "any keys at any size leave a screen that can be drawn" (inputs: Inputs) {
   }
 
   game.session.resize((80, 24))
-  expect game.screen().contains("q quit")
+  expect game.bottom_row().ends_with(if game.app.phase is :sailing { "p pause" } else { "q quit" })
 }
 
 test "the smallest terminal shows all of the advice, and why a boat is slow" {

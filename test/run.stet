@@ -1,7 +1,7 @@
 // Types into the built program, PROGRAM, on a terminal of its own, and checks what it draws.
 //
-// It starts a race, tacks, retires, opens the debrief, goes again and quits. src/view.tests has
-// the tests of whole screens.
+// It starts a race, tacks, retires, opens the debrief, goes again, pauses and quits.
+// src/view.tests has the tests of whole screens.
 import exec
 import net
 import settings
@@ -41,9 +41,9 @@ fn main() {
   wait_for(terminal, edit screen, "Leg 3, to the finish")
   terminal.add("G".bytes)
   wait_for(terminal, edit screen, "Race 1 of 3")
-  terminal.add("\r".bytes)
+  terminal.add("\rq".bytes)
   wait_for(terminal, edit screen, "Gun in 14")
-  terminal.add("q".bytes)
+  terminal.add("pq".bytes)
 
   // Read to the end, since it can't end while the terminal's buffer is full.
   while tasks.limit_waits(10s, () => terminal.next()) is not none {}
