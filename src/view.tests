@@ -978,3 +978,24 @@ test "q quits wherever the boats are still, and the bottom row names it just the
   expect game.session.has_quit() == is_named
   expect is_named == (game.app.phase is :briefing | :paused | :results)
 }
+
+fn Game.speed_gauge(edit self) -> Text {
+  row = @rows().first_where(row => row.starts_with("Speed ")) else panic("there's no gauge")
+  copy row.cut_text(" kn").0
+}
+
+test "the gauge shows how fast a boat slides along the shore, and nothing once it's stuck" {
+  var game = Game.at_countdown(seed: 7)
+  game.play([(0s - 9s, up.repeat(3))], until: 5s)
+  expect game.speed_gauge() == "Speed ████████████ 100% 7.4/7.4"
+  expect game.advice() == "The wind has swung against you. The other tack gains more."
+
+  game.play([], until: 25s)
+  expect game.boat().place.y == 0 and game.boat().heading == 220
+  expect game.speed_gauge() == "Speed ███████····· 64% 4.6/7.1"
+  expect game.screen().contains("You  4.6 ashore")
+
+  game.play([], until: 90s)
+  expect game.speed_gauge().starts_with("Speed ············ 0% 0.0/")
+  expect game.screen().contains("You  0.0 ashore")
+}
