@@ -1,11 +1,13 @@
+import extra/tui { Frame }
 import ./boat { Side, tack_of }
 import ./causes { Cause }
 import ./course { courses }
 import ./crew
 import ./diary { Diary }
-import ./geometry { turn_between }
+import ./geometry { Bearing, lake_height, lake_width, turn_between }
 import ./instruments
 import ./logbook { Logbook, Stretch }
+import ./words
 
 fn Race.run_for(edit self, time: Duration) {
   for _ in 0..time.ms() / tick.ms() { @advance() }
@@ -613,4 +615,65 @@ test "the log agrees with a diary, whatever roundings are made, lapped and lost"
   }
 
   logged.diary.expect_to_match(logged.logbook.logs[0], gates.size)
+}
+
+// The panel's words that follow `label`.
+fn Race.panel_after(self, label: Str) -> List<Text> {
+  var frame = Frame.new((100, instruments.panel_rows))
+  instruments.draw_panel(edit frame, self)
+  text = frame.text()
+  rest = text.cut_text(label).1 else panic("the panel has no {label}")
+  rest.words().map(word => copy word)
+}
+
+fn number_in(word: Str) -> F64 { word.to_float() else panic("{word} isn't a number") }
+
+fn shores_at(place: Point) -> [Bool; 4] {
+  [place.x == 0, place.x == lake_width, place.y == 0, place.y == lake_height]
+}
+
+type Speed = Int where 0 <= it <= 10 * knot
+
+test "every speed on the panel is how fast that boat moves across the chart" (
+  heading: Bearing,
+  speed: Speed,
+  seed: Int,
+) {
+  set_time_limit(120s)
+
+  // Each boat begins 2 meters from a shore or a corner, or in open water.
+  (x, y) = (each(2, 120, 238), each(2, 55, 108))
+  var race = race_between(
+    [
+      Boat.new(at_meters(x, y), heading, speed, sheet: 2),
+      Boat.new(at_meters(240 - x, 110 - y), geometry.turned(heading, 180), speed, sheet: 2),
+    ],
+    seed,
+  )
+
+  for _ in 0..8 {
+    race.run_for(450ms)
+    before = copy race
+    race.advance()
+    for id in 0..2 {
+      (from, to) = (before.entries[id].boat.place, race.entries[id].boat.place)
+      moved = F64(from.distance_to(to) * 20) / F64(knot)
+      listed = race.panel_after(" {crew.sailors[id].name} ")[0]
+
+      // A move is cut to whole millimeters, and a reading is rounded to tenths of a knot. In the
+      // tick that meets a shore, the reading is already what the shore leaves of the speed.
+      expect number_in(listed) < moved + 0.15
+      if shores_at(from) == shores_at(to) { expect number_in(listed) > moved - 0.15 }
+      if id != crew.player { continue }
+
+      [bar, percent, knots, ..] = race.panel_after("Speed ") else panic("the gauge is cut short")
+      best = race.entries[id].boat.best_possible_speed(race.air_for(id))
+      expect knots == "{listed}/{words.knots(best)}"
+      if best > 0 {
+        share = number_in(percent.trim_suffix("%")) / 100.0
+        expect (share * F64(best) / F64(knot) - number_in(listed)).abs() < 0.15
+        expect (F64(bar.count("█")) - 12.0 * min(share, 1.0)).abs() < 1.0
+      }
+    }
+  }
 }
