@@ -4,7 +4,7 @@
 1. A rounding counts only when I pass the mark in order and on the correct side, and nobody starts before the gun. A lap that I sail and then undo leaves me as I was.
 2. No boat is favored. Rivals have my keys, my speed curve and the same wind.
 3. Rivals choose their tacks from the wind that they meet, and always get home, without stalling or circling a buoy.
-4. The gauge is honest. The right trim in clean air reaches its best speed, and no trim beats that.
+4. The gauge is honest. The right trim in clean air reaches its best speed, and no trim beats that. It and the fleet list show how fast a boat really moves across the chart, at the shore too.
 5. When two boats meet, exactly one has to give way, and only that one is penalized.
 6. Nothing moves while the game is paused.
 7. The series adds up. Each race is scored once, on its last try, and a better finish never costs me points.

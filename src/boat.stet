@@ -78,6 +78,22 @@ pub fn Boat.best_possible_speed(self, air: Air) -> Size {
   best_speed(wind_angle(@heading, air.from), air.clean_speed)
 }
 
+// How fast it moves across the chart, which is less than its speed if it's pressed against the
+// shore.
+pub fn Boat.ground_speed(self) -> Size {
+  claim if @place.distance_to_shore() > 0 { result == @speed }
+
+  step = Point { x: 0, y: 0 }.moved(@heading, @speed)
+  is_held_in_x = (@place.x == 0 and step.x < 0) or (@place.x == lake_width and step.x > 0)
+  is_held_in_y = (@place.y == 0 and step.y < 0) or (@place.y == lake_height and step.y > 0)
+  match (is_held_in_x, is_held_in_y) {
+    (false, false) => @speed
+    (true, false) => step.y.abs()
+    (false, true) => step.x.abs()
+    (true, true) => 0
+  }
+}
+
 pub fn Boat.obey(edit self, command: Command, wind_from: Bearing) {
   // No key moves a boat or speeds it up. Only the wind does.
   claim @place == old @place and @speed == old @speed

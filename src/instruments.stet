@@ -85,11 +85,11 @@ fn percent_of_best(boat: Boat, air: Air) -> Int? {
 
   // It's right to the nearest percent.
   claim if result is some(percent) {
-    2 * (percent * possible - 100 * boat.speed).abs() <= possible
+    2 * (percent * possible - 100 * boat.ground_speed()).abs() <= possible
   }
 
   best = boat.best_possible_speed(air)
-  if best == 0 { none } else { (boat.speed * 100 + best / 2) / best }
+  if best == 0 { none } else { (boat.ground_speed() * 100 + best / 2) / best }
 }
 
 fn speed_gauge(boat: Boat, air: Air) -> List<Run> {
@@ -109,7 +109,7 @@ fn speed_gauge(boat: Boat, air: Air) -> List<Run> {
     run("█".repeat(filled), Style { color }),
     run("·".repeat(bar_columns - filled), faint),
     run(reading.pad_start(5), strong),
-    run(" {words.knots(boat.speed)}/{words.knots(boat.best_possible_speed(air))} kn"),
+    run(" {words.knots(boat.ground_speed())}/{words.knots(boat.best_possible_speed(air))} kn"),
   ]
 }
 
@@ -163,7 +163,7 @@ fn fleet_entry(race: Race, place: Int, id: BoatId, is_brief: Bool) -> List<Run> 
     :finished(time) => [name, run(" {words.finish_time(time)}", strong)]
     :retired => [name, run(" retired", faint)]
     :racing => {
-      speed = run("{words.knots(entry.boat.speed).pad_start(5)} ")
+      speed = run("{words.knots(entry.boat.ground_speed()).pad_start(5)} ")
       why = condition_of(race, id) else return [name, speed]
       reason = run(why.label, if why.is_good { good } else { bad })
       [name, if is_brief { run(" ") } else { speed }, reason]

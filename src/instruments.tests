@@ -89,7 +89,8 @@ test "the longest wind gauge stops short of the fleet list" {
 
 test "doing as the sail gauge says brings the speed gauge to 100%" {
   (heading, air) = (each(0, 45, 90, 150, 200, 225, 315), Air { from: 270, clean_speed: 14 * knot })
-  var own = Boat.new(geometry.at_meters(120, 55), heading, 0, sheet: each(0..=max_sheet))
+  clear_of_the_shore = geometry.at_meters(120, 55).moved(heading, -50 * geometry.meter)
+  var own = Boat.new(clear_of_the_shore, heading, 0, sheet: each(0..=max_sheet))
   for _ in 0..300 {
     shown = sail_gauge(own, air).map(part => part.text).join("")
     if shown.ends_with("↑ trim in") { own.obey(:trim_in, air.from) }

@@ -992,8 +992,8 @@ test "the gauge shows how fast a boat slides along the shore, and nothing once i
 
   game.play([], until: 25s)
   expect game.boat().place.y == 0 and game.boat().heading == 220
-  expect game.speed_gauge() == "Speed ███████····· 64% 4.6/7.1"
-  expect game.screen().contains("You  4.6 ashore")
+  expect game.speed_gauge() == "Speed ███████····· 64% 4.5/7.1"
+  expect game.screen().contains("You  4.5 ashore")
 
   game.play([], until: 90s)
   expect game.speed_gauge().starts_with("Speed ············ 0% 0.0/")
