@@ -999,3 +999,15 @@ test "the gauge shows how fast a boat slides along the shore, and nothing once i
   expect game.speed_gauge().starts_with("Speed ············ 0% 0.0/")
   expect game.screen().contains("You  0.0 ashore")
 }
+
+test "places go by the exact time, even when two times print alike" {
+  var game = Game.at_briefing(seed: 30)
+  game.sit_out_race()
+  game.expect_results([
+    "1 Cy 2:03.2 1 ",
+    "2 Bo 2:14.6 2 ",
+    "3 Eli 2:23.7 3 ",
+    "4 Dee 2:23.7 4 ",
+    "5 Ada 2:27.8 5 ",
+  ])
+}
