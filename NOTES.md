@@ -1,10 +1,13 @@
 # Notes
 
+## Open questions
+- Should the coach's other advice that mentions a tack also wait for a safe moment? "Tack or steer clear" in bad air, "Tack or steer away" at the shore and "or press space" in irons aren't among the two tips to tack, so they come even where a tack would lose a rounding.
+
 ## Rules that must always hold
 1. A rounding counts only when I pass the mark in order and on the correct side, and nobody starts before the gun. A lap that I sail and then undo leaves me as I was.
 2. No boat is favored. Rivals have my keys, my speed curve and the same wind.
 3. Rivals choose their tacks from the wind that they meet, and always get home, without stalling or circling a buoy.
-4. The gauge is honest. The right trim in clean air reaches its best speed, and no trim beats that. It and the fleet list show how fast a boat really moves across the chart, at the shore too.
+4. The gauge is honest. Away from the shore, the right trim in clean air reaches its best speed, and no trim beats that. The gauge and the fleet list show how fast a boat really moves across the chart, at the shore too.
 5. When two boats meet, exactly one has to give way, and only that one is penalized.
 6. Nothing moves while the game is paused.
 7. The series adds up. Each race is scored once, on its last try, and a better finish never costs me points.
@@ -37,6 +40,7 @@
 - A boat that touches two at once gets one penalty.
 - Touching a buoy costs nothing. Boats pass through each other, and slide along the shore.
 - A boat that has fouled can't foul or be fouled again for 7 seconds. The rules apply before the gun too.
+- A foul just after a gybe is explained as "you've only just tacked".
 - For right of way, a boat's tack is the one on its gauge, which goes by the wind at the boat. Which boat is to windward goes by the wind outside the gusts.
 - A sail doesn't drive within 25° of the wind, but a boat that has stopped can still steer.
 - Only the deepest shadow on a boat counts. It takes away up to 40% of the wind.
