@@ -1011,3 +1011,89 @@ test "places go by the exact time, even when two times print alike" {
     "5 Ada 2:27.8 5 ",
   ])
 }
+
+// With seed 303, these keys bring the player to mark 2 in a crowd, soon after 2:00.
+fn run_to_mark_2() -> Script {
+  [
+    (0s - 5s, "www"),
+    (13s, " "),
+    (46s, " "),
+    (58s, "aaaaaasss"),
+    (59s, "aaaaaass"),
+    (60s, "aaaaaass"),
+    (61s, "aaaaaas"),
+    (102s, "aaa"),
+  ]
+}
+
+// These go on around it, and it counts at 2:02.3.
+fn rounding_in_a_crowd() -> Script {
+  run_to_mark_2() + [(118s, "aaaaw"), (120s, "aaaaaaw"), (121s, "aaaaaaww"), (122s, "aaaaaww")]
+}
+
+fn Game.advice_is_red(edit self) -> Bool {
+  rows = @picture()
+  rows[rows.size - panel_rows - 2].any(run => run.style.background == :red)
+}
+
+// Tacks, and sees mark 2 taken away within a tenth of a second of `moment`.
+fn Game.lose_mark_2_by_tacking(edit self, moment: Duration) {
+  @type_keys(" ")
+  @play([], until: moment - 100ms)
+  expect @task() == "Cross the finish line"
+  @play([], until: moment + 100ms)
+  expect @task() == "Leave mark 2 to port (left)"
+}
+
+test "in bad air just after a mark, the coach leaves out the tack that would lose it" {
+  var game = Game.at_countdown(seed: 303)
+  game.play(rounding_in_a_crowd(), until: 124s)
+  expect game.advice() == "You're in another boat's wind shadow." and not game.advice_is_red()
+  game.lose_mark_2_by_tacking(125_800ms)
+}
+
+test "in bad air in open water, or short of a mark, the coach offers a tack" {
+  var game = Game.at_countdown(seed: 303)
+  for moment in [85s, 117s] {
+    game.play(run_to_mark_2(), until: moment)
+    expect game.advice() == "You're in another boat's wind shadow. Tack or steer clear."
+    expect not game.advice_is_red()
+  }
+}
+
+test "at the shore, the coach offers a tack except while it would lose the mark" {
+  script = run_to_mark_2() + [(127s, "aaaaaa")]
+  var game = Game.at_countdown(seed: 303)
+  for (moment, advice) in [
+    (126s, "You're scraping along the shore. Tack or steer away."),
+    (129s, "You're scraping along the shore. Steer away."),
+    (133s, "You're scraping along the shore. Tack or steer away."),
+  ] {
+    game.play(script, until: moment)
+    expect game.advice() == advice and game.advice_is_red()
+  }
+
+  var tacker = Game.at_countdown(seed: 303)
+  tacker.play(script, until: 129s)
+  tacker.lose_mark_2_by_tacking(132_200ms)
+}
+
+test "in irons just past a mark, the coach doesn't offer the space that would lose it" {
+  script = rounding_in_a_crowd() + [(123s, "aaaaaa"), (124s, "aaaaaa")]
+  var game = Game.at_countdown(seed: 303)
+  for moment in [126s, 129s] {
+    game.play(script, until: moment)
+    expect game.advice() == "You're pointing into the wind. Steer away." and game.advice_is_red()
+  }
+
+  var tacker = Game.at_countdown(seed: 303)
+  tacker.play(script, until: 126s)
+  tacker.lose_mark_2_by_tacking(127_700ms)
+}
+
+test "in irons in open water, the coach offers space" {
+  var game = Game.at_countdown(seed: 303)
+  game.play([(0s - 5s, "www"), (13s, " "), (20s, "aaaaaa")], until: 20_500ms)
+  expect game.advice() == "You're pointing into the wind. Steer away, or press space."
+  expect game.advice_is_red()
+}
