@@ -454,7 +454,11 @@ fn App.steer(edit self, route: Course) {
     heading_on(tack_of(entry.boat.aim(), wind_from), 45, wind_from)
   }
 
-  turn = turn_between(entry.boat.aim(), wanted)
+  @steer_to(wanted)
+}
+
+fn App.steer_to(edit self, heading: geometry.Bearing) {
+  turn = turn_between(@race.entries[player].boat.aim(), heading)
   if turn.abs() >= 5 {
     @command(if turn < 0 { :steer_left } else { :steer_right })
   }
@@ -522,4 +526,91 @@ test "obeying a tip to tack never costs a rounding, or brings another within 5 s
 test "every course has tips to tack that are safe to obey, however wide the marks are rounded" {
   set_time_limit(120s)
   expect obey_tips(courses[each(0..courses.size)], 1, each(0, 5, 40) * meter, trim_delay: 0s) > 0
+}
+
+// Any mention of a tack or of its key is an offer, unless it explains a rule or says not to.
+fn offers_tack(advice: Str) -> Bool {
+  (advice.lower_ascii().contains("tack") or advice.contains("space"))
+    and not ["Keep clear of ", "Penalty for ", "Don't tack"].any(other => advice.contains(other))
+}
+
+// Whether the player would lose a rounding by tacking, and holding the new course for 5 seconds.
+fn App.tack_loses_rounding(take self, trims: Bool) -> Bool {
+  was_tip = @has_tip_to_tack()
+  @command(:tack)
+  expect (@tip_taken_at is not none) == was_tip  // Only a tip begins the 5 seconds of quiet.
+
+  for _ in 0..100 {
+    if trims { @trim() }
+    rounded = @race.entries[player].progress.marks_rounded
+    @advance()
+    if @race.entries[player].progress.marks_rounded < rounded { return true }
+  }
+
+  false
+}
+
+const troubles = [
+  "You're in another boat's wind shadow.",
+  "You're scraping along the shore.",
+  "You're pointing into the wind.",
+]
+
+// Tries the tack if the coach offers one, or names a trouble that one could cure.
+fn App.checked_advice(self) -> Text {
+  text = @advice().text
+  if offers_tack(text) or troubles.any(trouble => text.starts_with(trouble)) {
+    expect offers_tack(text) == not [false, true].any(trims => @tack_loses_rounding(trims))
+  }
+
+  text
+}
+
+// Races until `marks` have counted or there are no more, and then tries each way on from there.
+// Returns what the coach said along the way.
+fn advice_around_mark(laid: Course, seed: Int, marks: Int, width: Int) -> Set<Text> {
+  route = widened(laid, width)
+  var app = App.at_countdown(laid, seed), told = Set<Text>()
+  while app.race.entries[player].progress.marks_rounded < min(marks, laid.marks.size)
+      and app.race.clock < 5m {
+    if app.race.clock.ms() % 10_000 == 0 { told.add(app.checked_advice()) }
+    app.steer(route)
+    if app.race.clock >= 0s - 5s { app.trim() }
+    app.advance()
+  }
+
+  for turn in [-90, -60, -30, 0, 30, 60, 90] {
+    var onward = copy app
+    heading = geometry.turned(app.race.entries[player].boat.heading, turn)
+    for ticks in 1..=80 {
+      onward.steer_to(heading)
+      onward.trim()
+      onward.advance()
+      if ticks % 20 == 0 { told.add(onward.checked_advice()) }
+    }
+  }
+
+  told
+}
+
+type MarkCount = Int where 1 <= it <= 4
+
+test "no tack that's offered in any words costs a rounding, and trouble has one if it's safe" (
+  seed: Int,
+  index: CourseIndex,
+  marks: MarkCount,
+  width: Width,
+) {
+  set_time_limit(120s)
+  _ = advice_around_mark(courses[index], seed, marks, width * meter)
+}
+
+test "around a crowded mark, each trouble comes both with a safe tack and without one" {
+  set_time_limit(120s)
+  var told = Set<Text>()
+  for seed in 0..4 {
+    told.add_all(advice_around_mark(courses[1], seed, 3, 8 * meter))
+  }
+
+  for trouble in troubles { expect told.count(text => text.starts_with(trouble)) == 2 }
 }

@@ -267,6 +267,38 @@ test "a player whose sail flaps isn't told to make a tack that costs a rounding 
   expect was_lost
 }
 
+// What comes before the first period.
+fn Advice.diagnosis(self) -> Text { copy @text.cut('.').0 }
+
+test "trouble is named whenever it matters most, and the quiet after a tip changes no word of it" (
+  seed: Int,
+  index: CourseIndex,
+  helming: Helming,
+) {
+  set_time_limit(120s)
+  var race = Race.new(courses[index], seed), helm = autopilot, rivals = crew.rivals
+  while race.entries[player].progress.marks_rounded < 2 {
+    helm.sail(edit race)
+    for edit other in rivals { other.sail(edit race) }
+    race.advance()
+  }
+
+  for (key, ticks) in helming {
+    for _ in 0..5 { race.command(player, key) }
+    for _ in 0..ticks {
+      for edit other in rivals { other.sail(edit race) }
+      race.advance()
+    }
+
+    first = first_thought(race)
+    if not first.text.contains("other tack") {
+      given = advice(race, rivals)
+      expect given.diagnosis() == first.diagnosis() and given.is_urgent == first.is_urgent
+      expect advice(race, rivals, tip_taken_at: race.clock) == given
+    }
+  }
+}
+
 test "a player who is beating to a mark is told of lifts and headers" {
   var told = Set<Text>()
   for_each_second(courses[0], 3, race => { told.add(advice(race, []).text) })
