@@ -1,7 +1,7 @@
 # Notes
 
 ## Open questions
-- Should the coach's other advice that mentions a tack also wait for a safe moment? "Tack or steer clear" in bad air, "Tack or steer away" at the shore and "or press space" in irons aren't among the two tips to tack, so they come even where a tack would lose a rounding.
+None.
 
 ## Rules that must always hold
 1. A rounding counts only when I pass the mark in order and on the correct side, and nobody starts before the gun. A lap that I sail and then undo leaves me as I was.
@@ -17,8 +17,9 @@
 11. The debrief changes no race and no score.
 12. Going again puts the race back as it was at its first briefing. With the same keys at the same moments, another try is the very same race.
 13. Going again never changes the weather or the starting places of a later race.
-14. Obeying a tip to tack never costs me a rounding, and never brings a tip to tack straight back.
+14. Whenever the coach offers me a tack, in any words, tacking and holding my course for 5 seconds costs me no rounding. Obeying a tip to tack never brings a tip to tack straight back.
 15. The header never tells me to cross the finish line from the side where that doesn't count.
+16. An unsafe tack never keeps the coach from telling me that I'm in bad air, at the shore or in irons.
 
 ## Other rules that a player would notice
 - At 80 by 24 or more, every briefing leaves the whole line, both ▲s and my boat in view, and the first leaves marks 1 and 2 as well. Each is whole at 60 by 16.
@@ -37,6 +38,7 @@
 - Nor does either come if those 5 seconds would call for "You can get there" or for the same tip again. A header on the tack that gets me there doesn't hold back "You can get there".
 - Once I press the tack key on a tip, neither comes for 5 seconds, however I steer or trim, unless I press that key again. A tack of my own choosing delays no tip.
 - The coach's line is blank while it holds back a tip.
+- The advice in bad air, at the shore and in irons leaves out its tack just when that would take away a rounding, by the same trial as the tips. It keeps its color. The quiet after a tip doesn't apply to it, and tacking on it begins none.
 - A boat that touches two at once gets one penalty.
 - Touching a buoy costs nothing. Boats pass through each other, and slide along the shore.
 - A boat that has fouled can't foul or be fouled again for 7 seconds. The rules apply before the gun too.

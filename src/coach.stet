@@ -15,7 +15,7 @@ const warning_time = 3s
 // A boat that points this many degrees from where it should is told which way to steer.
 const off_course = 35
 
-// A tip to tack has to be good for this long after the tack.
+// A tack that the coach offers has to be good for this long.
 const holding_time = 5s
 
 const other_tack_gets_there = "You can get there on the other tack. Press space."
@@ -30,21 +30,31 @@ pub fn Advice.is_tip_to_tack(self) -> Bool {
 // `tip_taken_at` is the time of the player's last tack, if that was on a tip.
 pub fn advice(race: Race, rivals: [Rival], tip_taken_at: Duration? = none) -> Advice {
   first = first_thought(race)
+  if condition_of(race, player) is some(trouble)
+      and first.text == remedy(trouble)
+      and remedy_without_tack(trouble) is some(text)
+      and tack_goes_wrong(first, race, rivals) {
+    return Advice { ..first, text }
+  }
+
   if not first.is_tip_to_tack() { return first }
 
   // Nothing takes the place of a tip that's held back, since "Steer left" or "Tack or steer clear"
   // would lead into the same turn.
   is_too_soon = tip_taken_at is some(time) and race.clock <= time + holding_time
-  if is_too_soon or [false, true].any(trims => tack_goes_wrong(first, race, rivals, trims)) {
-    return Advice { text: "" }
-  }
+  if is_too_soon or tack_goes_wrong(first, race, rivals) { return Advice { text: "" } }
 
   first
 }
 
-// Obeys `tip` in a copy of the race, and holds the new course. How far that takes the boat depends
-// on the rivals' bad air and right of way, and on whether the player keeps the sail trimmed.
-fn tack_goes_wrong(tip: Advice, race: Race, rivals: [Rival], trims: Bool) -> Bool {
+// Any tack goes wrong if it loses a rounding. One on a tip also does if it calls for a tack back.
+fn tack_goes_wrong(offer: Advice, race: Race, rivals: [Rival]) -> Bool {
+  [false, true].any(trims => trial_goes_wrong(offer, race, rivals, trims))
+}
+
+// Tacks in a copy of the race, and holds the new course. How far that takes the boat depends on the
+// rivals' bad air and right of way, and on whether the player keeps the sail trimmed.
+fn trial_goes_wrong(offer: Advice, race: Race, rivals: [Rival], trims: Bool) -> Bool {
   var trial = copy race, helms = copy rivals
   trial.command(player, :tack)
   while trial.clock < race.clock + holding_time {
@@ -57,11 +67,12 @@ fn tack_goes_wrong(tip: Advice, race: Race, rivals: [Rival], trims: Bool) -> Boo
     for edit helm in helms { helm.sail(edit trial) }
     trial.advance()
     if trial.entries[player].progress.marks_rounded < rounded { return true }
+    if not offer.is_tip_to_tack() { continue }
 
     // Getting there matters more than a shift, so a header on the tack that gets there doesn't
     // make the tip a bad one.
     next = first_thought(trial)
-    if next == tip or next.text == other_tack_gets_there { return true }
+    if next == offer or next.text == other_tack_gets_there { return true }
   }
 
   false
@@ -199,6 +210,14 @@ table remedy(condition: Condition) -> Str {
   :gust      => "A gust! Stay in the dark water."
   :lifted    => "The wind has swung your way. Steer up to 45°. Don't tack."
   :headed    => "The wind has swung against you. The other tack gains more."
+}
+
+// What's left of a remedy that offers a tack as just one way out.
+table remedy_without_tack(condition: Condition) -> Str? {
+  :ashore   => "You're scraping along the shore. Steer away."
+  :in_irons => "You're pointing into the wind. Steer away."
+  :bad_air  => "You're in another boat's wind shadow."
+  else      => none
 }
 
 test directions {
