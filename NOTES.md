@@ -20,6 +20,7 @@ None.
 14. Whenever the coach offers me a tack, in any words, tacking and holding my course for 5 seconds costs me no rounding. Obeying a tip to tack never brings a tip to tack straight back.
 15. The header never tells me to cross the finish line from the side where that doesn't count.
 16. An unsafe tack never keeps the coach from telling me that I'm in bad air, at the shore or in irons.
+17. Keys cost about the same whatever the coach is saying. No key is dropped, and no advice changes or comes late, for the sake of speed.
 
 ## Other rules that a player would notice
 - At 80 by 24 or more, every briefing leaves the whole line, both ▲s and my boat in view, and the first leaves marks 1 and 2 as well. Each is whole at 60 by 16.

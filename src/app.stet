@@ -1,7 +1,7 @@
 // The state of the game, and what the player and the clock can do to it. It knows nothing about the
 // screen.
 import random
-import ./boat { Command, tick }
+import ./boat { Boat, Command, tick }
 import ./coach { Advice }
 import ./course { courses }
 import ./crew { player }
@@ -29,6 +29,9 @@ pub type App {
   rivals: List<Rival> = crew.rivals,
   // The time of the player's last tack, if that was on the coach's tip.
   tip_taken_at: Duration? = none,
+  // What the coach has said since the last tick. Until the next, keys change only the player's boat
+  // and `tip_taken_at`, so a burst of them keeps asking the same few questions.
+  known_advice: Map<(Boat, Duration?), Advice> = Map(),
   // Gives this race its weather and its places behind the line, at every try.
   race_seed: Int,
   // Gives each race its seed.
@@ -46,11 +49,16 @@ pub type App {
   // The debrief is open only at the results, and its log keeps step with the race.
   claim @debrief is none or @phase is :results
   claim @logbook.is_true_to(@race)
+  // No advice that's remembered is out of date.
+  claim every (boat, taken_at), known in @known_advice {
+    known == coach.advice(@race.with_boat(player, boat), @rivals, taken_at)
+  }
   // At a briefing, nothing has happened in the race yet.
   claim if @phase is :briefing {
     identical(@race, Race.new(courses[@race_index], @race_seed))
       and identical(@rivals, crew.rivals)
       and @tip_taken_at is none
+      and identical(@known_advice, Map())
       and identical(@wakes, Wakes.new())
       and identical(@logbook, Logbook.new())
   }
@@ -110,7 +118,20 @@ fn at_briefing(series: Series, race_seed: Int, rng: random.Rng) -> App {
   App { race: Race.new(courses[race_index], race_seed), race_index, series, race_seed, rng }
 }
 
-pub fn App.advice(self) -> Advice { coach.advice(@race, @rivals, @tip_taken_at) }
+// Trying a tack costs far more than a key does, so each answer is kept until the race moves on.
+pub fn App.advice(edit self) -> Advice {
+  require @phase is not :briefing
+
+  claim result == coach.advice(@race, @rivals, @tip_taken_at)
+  claim identical(self, App { ..old self, known_advice: @known_advice })
+
+  question = (@race.entries[player].boat, @tip_taken_at)
+  if @known_advice.get(question) is some(known) { return known }
+
+  answer = coach.advice(@race, @rivals, @tip_taken_at)
+  @known_advice[question] = answer
+  answer
+}
 
 pub fn App.command(edit self, command: Command) {
   claim if old @phase is not :sailing { identical(self, old self) }
@@ -138,6 +159,7 @@ pub fn App.retire(edit self) {
 
   if @phase is not :paused { return }
   @race.retire(player)
+  @known_advice = Map()
   @phase = :sailing
 }
 
@@ -201,6 +223,7 @@ pub fn App.advance(edit self) {
     :retired => speed_after_retiring
   }
 
+  @known_advice = Map()
   for _ in 0..ticks {
     for edit rival in @rivals { rival.sail(edit @race) }
     before = copy @race

@@ -474,7 +474,7 @@ fn widened(laid: Course, width: Int) -> Course {
   Course { ..laid, marks }
 }
 
-fn App.has_tip_to_tack(self) -> Bool { @advice().text.contains("other tack") }
+fn App.has_tip_to_tack(edit self) -> Bool { @advice().text.contains("other tack") }
 
 // Tacks, and holds the new course for 5 seconds. The sail is left alone for the first `trim_delay`.
 fn App.obey_tip(edit self, trim_delay: Duration) {
@@ -557,7 +557,7 @@ const troubles = [
 ]
 
 // Tries the tack if the coach offers one, or names a trouble that one could cure.
-fn App.checked_advice(self) -> Text {
+fn App.checked_advice(edit self) -> Text {
   text = @advice().text
   if offers_tack(text) or troubles.any(trouble => text.starts_with(trouble)) {
     expect offers_tack(text) == not [false, true].any(trims => @tack_loses_rounding(trims))
@@ -613,4 +613,39 @@ test "around a crowded mark, each trouble comes both with a safe tack and withou
   }
 
   for trouble in troubles { expect told.count(text => text.starts_with(trouble)) == 2 }
+}
+
+type Burst = List<Command> where it.size <= 8
+type Bursts = List<Burst> where it.size <= 4
+type Seconds = Int where 0 <= it <= 120
+
+test "every key of a burst counts, and leaves the advice that the coach would give afresh" (
+  seed: Int,
+  seconds: Seconds,
+  bursts: Bursts,
+) {
+  set_time_limit(120s)
+  var app = App.at_countdown(courses[2], seed)
+  while app.race.clock < 1s * seconds {
+    app.steer(courses[2])
+    app.trim()
+    app.advance()
+  }
+
+  for burst in bursts {
+    var model = copy app.race
+    for key in burst + burst {
+      app.command(key)
+      model.command(player, key)
+      expect app.race.entries == model.entries
+      expect app.advice() == coach.advice(model, app.rivals, app.tip_taken_at)
+    }
+
+    app.advance()
+  }
+
+  _ = app.advice()
+  app.toggle_pause()
+  app.retire()
+  expect app.advice().text == "The others are finishing, speeded up."
 }

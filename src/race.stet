@@ -137,6 +137,11 @@ pub spec fn is_after_key(before: Race, after: Race, id: BoatId, key: Command) ->
     and identical(after.weather, before.weather)
 }
 
+// The race as it would be with another boat in this one's place.
+pub spec fn Race.with_boat(self, id: BoatId, boat: Boat) -> Race {
+  Race { ..self, entries: @entries.with_item_at(id, Entry { ..@entries[id], boat }) }
+}
+
 pub fn Race.command(edit self, id: BoatId, command: Command) {
   claim is_after_key(old self, self, id, command)
 

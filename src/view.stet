@@ -23,7 +23,8 @@ const max_ticks_per_frame = 6
 
 const alarm = Style { color: :white, background: :red, bold: true }
 
-// This runs again after every key or timer, so change the state only inside a handler.
+// This runs again after every key or timer, so change the game only inside a handler. Asking for
+// advice is safe anywhere, since it only remembers the answer.
 pub fn show(edit app: App) {
   ui.with_size((columns, rows) => {
     is_too_small = columns < min_columns or rows < min_rows
@@ -41,7 +42,7 @@ pub fn show(edit app: App) {
     if app.debrief is some(debrief) {
       debrief_screen.show(debrief, app.race, app.race_index + 1, app.logbook, rows)
     } else {
-      show_race(app)
+      show_race(edit app)
       cards.show(app)
     }
 
@@ -68,12 +69,14 @@ fn keep_time(edit app: App) {
   )
 }
 
-fn show_race(app: App) {
-  race = app.race
-  ui.styled_text(instruments.header(race, app.race_index + 1), wraps: false)
-  ui.canvas((edit frame) => chart.draw(edit frame, race, app.wakes))
-  message_line(app)
-  ui.canvas(height: :fixed(panel_rows), (edit frame) => instruments.draw_panel(edit frame, race))
+fn show_race(edit app: App) {
+  ui.styled_text(instruments.header(app.race, app.race_index + 1), wraps: false)
+  ui.canvas((edit frame) => chart.draw(edit frame, app.race, app.wakes))
+  message_line(edit app)
+  ui.canvas(
+    height: :fixed(panel_rows),
+    (edit frame) => instruments.draw_panel(edit frame, app.race),
+  )
 }
 
 fn key_help(app: App) -> Text {
@@ -86,7 +89,7 @@ fn key_help(app: App) -> Text {
 }
 
 // A pause covers none of the water, so that the player can study it.
-fn message_line(app: App) {
+fn message_line(edit app: App) {
   match app.phase {
     :briefing | :results => ui.label("")
     :paused => ui.label(pause_help, style: Style { bold: true, reverse: true })
