@@ -49,33 +49,41 @@ pub fn advice(race: Race, rivals: [Rival], tip_taken_at: Duration? = none) -> Ad
 
 // Any tack goes wrong if it loses a rounding. One on a tip also does if it calls for a tack back.
 fn tack_goes_wrong(offer: Advice, race: Race, rivals: [Rival]) -> Bool {
-  [false, true].any(trims => trial_goes_wrong(offer, race, rivals, trims))
+  match try_tack(offer, race, rivals, trims: true) {
+    :goes_wrong => true
+    :sound_with_trimming => try_tack(offer, race, rivals, trims: false) is :goes_wrong
+    :sound_without_trimming => false
+  }
 }
+
+// If a trial that keeps the sail trimmed never has to touch it, leaving it alone would go the same.
+type Verdict = goes_wrong | sound_with_trimming | sound_without_trimming
 
 // Tacks in a copy of the race, and holds the new course. How far that takes the boat depends on the
 // rivals' bad air and right of way, and on whether the player keeps the sail trimmed.
-fn trial_goes_wrong(offer: Advice, race: Race, rivals: [Rival], trims: Bool) -> Bool {
-  var trial = copy race, helms = copy rivals
+fn try_tack(offer: Advice, race: Race, rivals: [Rival], trims: Bool) -> Verdict {
+  var trial = copy race, helms = copy rivals, verdict = Verdict.sound_without_trimming
   trial.command(player, :tack)
   while trial.clock < race.clock + holding_time {
     slack = trial.entries[player].boat.notches_too_far_out(trial.air_for(player))
     if trims and slack != 0 {
       trial.command(player, if slack > 0 { :trim_in } else { :ease })
+      verdict = :sound_with_trimming
     }
 
     rounded = trial.entries[player].progress.marks_rounded
     for edit helm in helms { helm.sail(edit trial) }
     trial.advance()
-    if trial.entries[player].progress.marks_rounded < rounded { return true }
+    if trial.entries[player].progress.marks_rounded < rounded { return :goes_wrong }
     if not offer.is_tip_to_tack() { continue }
 
     // Getting there matters more than a shift, so a header on the tack that gets there doesn't
     // make the tip a bad one.
     next = first_thought(trial)
-    if next == offer or next.text == other_tack_gets_there { return true }
+    if next == offer or next.text == other_tack_gets_there { return :goes_wrong }
   }
 
-  false
+  verdict
 }
 
 // What this moment calls for, with no thought of where a tack would lead.
