@@ -615,6 +615,29 @@ test "around a crowded mark, each trouble comes both with a safe tack and withou
   for trouble in troubles { expect told.count(text => text.starts_with(trouble)) == 2 }
 }
 
+test "a tack is left out even if only one of trimming and leaving the sail alone loses the mark" {
+  (index, seed, marks, sheet, heading, ticks, loses_if_trimmed, advice) = each(
+    (0, 3, 1, 8, 255, 25, true, "You're pointing into the wind. Steer away."),
+    (2, 2, 3, 1, 240, 21, false, "You're in another boat's wind shadow."),
+  )
+  var app = App.at_countdown(courses[index], seed)
+  habits = Habits { ..autopilot, upwind_angle: 47, patience: 60, gust_hunger: 0 }
+  app.rivals.insert(0, Rival.new(player, habits))
+  while app.race.entries[player].progress.marks_rounded < marks { app.advance() }
+  _ = app.rivals.remove(0)
+
+  for _ in 0..8 { app.command(:trim_in) }
+  for _ in 0..sheet { app.command(:ease) }
+  for _ in 0..ticks {
+    app.steer_to(heading)
+    app.advance()
+  }
+
+  expect app.tack_loses_rounding(trims: true) == loses_if_trimmed
+  expect app.tack_loses_rounding(trims: false) != loses_if_trimmed
+  expect app.advice().text == advice
+}
+
 type Burst = List<Command> where it.size <= 8
 type Bursts = List<Burst> where it.size <= 4
 type Seconds = Int where 0 <= it <= 120
