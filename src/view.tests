@@ -1,66 +1,27 @@
-// A Session runs the view with no terminal.
-import extra/tui
+import /test/game { Game, Picture, Script, down, enter, left, right, smallest, up }
+import /test/races { beat_to_mark_1, rounding_in_a_crowd, run_to_mark_2, wide_rounding }
 import ./condition { condition_of }
 import ./crew { player }
 import ./geometry { turned }
 import ./race
 import ./words
 
-const left = "\x1b[D"
-const right = "\x1b[C"
-const enter = "\r"
-const up = "\x1b[A"
-const down = "\x1b[B"
-
-type Game { app: App, session: ui.Session }
-
-fn Game.at_briefing(size: (Int, Int) = (80, 24), seed: Int = 1) -> Game {
-  var game = Game { app: App.new(seed), session: ui.Session.new(size) }
-  _ = game.screen()
-  game
-}
-
-// A game whose first countdown has just begun.
-fn Game.new(size: (Int, Int) = (80, 24)) -> Game {
-  var game = Game.at_briefing(size)
-  game.type_keys(enter)
-  game
-}
-
-fn Game.screen(edit self) -> Text {
-  @session.render((edit provider) => with ui.View = edit provider { show(edit @app) }).text()
-}
-
-fn Game.type_keys(edit self, keys: Str) {
-  @session.send_keys(keys)
-  _ = @screen()
-}
-
-fn Game.wait(edit self, time: Duration) {
-  for _ in 0..time.ms() / tick.ms() {
-    @session.advance(tick)
-    _ = @screen()
-  }
-}
-
-fn Game.boat(self) -> boat.Boat { @app.race.entries[player].boat }
-
 test "the race moves in real time" {
-  var game = Game.new()
+  var game = Game.at_countdown()
   game.wait(1s)
   expect game.app.race.clock == 1s - race.countdown
 }
 
 test "single keys steer" {
   (key, turn) = each((left, -5), ("a", -5), (right, 5), ("D", 5))
-  var game = Game.new()
+  var game = Game.at_countdown()
   before = game.boat().heading
   game.type_keys(key)
   expect game.boat().aim() == turned(before, turn)
 }
 
 test "a single key tacks, to the same angle on the other side of the boat's own wind" {
-  var game = Game.new()
+  var game = Game.at_countdown()
   wind_from = game.app.race.air_for(player).from
   angle = boat.wind_angle(game.boat().heading, wind_from)
   game.type_keys(each(" ", "t"))
@@ -69,14 +30,14 @@ test "a single key tacks, to the same angle on the other side of the boat's own 
 
 test "single keys trim the sail" {
   (key, notches) = each((up, -1), ("w", -1), (down, 1), ("s", 1))
-  var game = Game.new()
+  var game = Game.at_countdown()
   before = game.boat().sheet
   game.type_keys(key)
   expect game.boat().sheet == before + notches
 }
 
 test "nothing moves during a pause, and the race goes on after it" {
-  var game = Game.new()
+  var game = Game.at_countdown()
   game.type_keys("p")
   (before, entries) = (game.screen(), game.app.race.entries)
   game.type_keys(left + up)
@@ -105,16 +66,10 @@ const first_briefing = [
   "Finish across the same line. Press Enter to begin the countdown.",
 ].join(" ")
 
-// What's between a card's sides, however it's wrapped.
-fn words_on_card(screen: Str) -> Text {
-  rows = screen.lines().filter_map(line => line.split_text("│").get(1))
-  rows.flat_map(row => row.words().list()).join(" ")
-}
-
 test "the first briefing leaves the line, the marks and the player in view at 80 by 24" {
   var game = Game.at_briefing(seed: 7)
   screen = game.screen()
-  expect words_on_card(screen) == first_briefing
+  expect game.card() == first_briefing
 
   rows = screen.lines().map(line => line.pad_end(80).char_list())
   expect rows[5][61] == '▲' and rows[15][61] == '▲'
@@ -132,7 +87,7 @@ type Landmark = line | mark | own_boat
 
 // What the countdown's first screen shows, and the briefing before it didn't.
 fn hidden_by_briefing(app: App, size: (Int, Int)) -> Set<Landmark> {
-  var game = Game { app, session: ui.Session.new(size) }
+  var game = Game.showing(app, size)
   covered = game.water()
   game.type_keys(enter)
   open = game.water()
@@ -173,39 +128,36 @@ test "at 80 by 24 or more, the first briefing is whole and hides nothing that it
 ) {
   set_time_limit(120s)
   size = (80 + columns, 24 + rows)
-  var game = Game.at_briefing(size, seed)
-  expect words_on_card(game.screen()) == first_briefing
+  var game = Game.at_briefing(seed, size)
+  expect game.card() == first_briefing
   expect hidden_by_briefing(game.app, size).keys() == []
 }
 
 test "no briefing of the series hides the line or the player" {
   set_time_limit(120s)
-  var app = App.new(1)
+  var game = Game.at_briefing()
   for _ in 0..each(0..3) {
-    app.proceed()
-    app.toggle_pause()
-    app.retire()
-    while app.phase is :sailing { app.advance() }
-    app.proceed()
+    game.sit_out_race()
+    game.type_keys(enter)
   }
 
   for columns in 80..=100 {
     for rows in [24, 25, 40] {
-      hidden = hidden_by_briefing(app, (columns, rows))
+      hidden = hidden_by_briefing(game.app, (columns, rows))
       expect not hidden.has(:line) and not hidden.has(:own_boat)
     }
   }
 }
 
 test "the first briefing is whole on a small terminal" {
-  var game = Game.at_briefing((each(60, 61, 79, 80), each(16, 17, 23)))
+  var game = Game.at_briefing(size: (each(60, 61, 79, 80), each(16, 17, 23)))
   screen = game.screen()
-  expect words_on_card(screen) == first_briefing
+  expect game.card() == first_briefing
   expect screen.contains("╭ Race 1 of 3: Up and Back ") and screen.contains("╯")
 }
 
 test "r retires only during a pause" {
-  var game = Game.new()
+  var game = Game.at_countdown()
   game.type_keys("r")
   expect game.app.race.entries[player].status is :racing
   game.type_keys("pr")
@@ -230,7 +182,7 @@ test "three races make a series, and then a new one begins" {
 }
 
 test "the instruments show the countdown, the trim and every boat" {
-  var game = Game.new()
+  var game = Game.at_countdown()
   for shown in [
     "Gun in 15",
     "Stay behind the line",
@@ -246,8 +198,8 @@ test "the instruments show the countdown, the trim and every boat" {
 }
 
 test "the header sends a player who is over the line early back behind it" {
-  var game = Game.at_briefing(each((80, 24), (60, 16)), seed: 7)
-  game.type_keys(enter + up + up + up)
+  var game = Game.at_countdown(seed: 7, size: each((80, 24), (60, 16)))
+  game.type_keys(up + up + up)
   game.wait(5s)
   expect game.screen().starts_with(" Gun in 10   Stay behind the line ")
   game.wait(8s)
@@ -258,8 +210,7 @@ test "the header sends a player who is over the line early back behind it" {
 
 // What the chart has in white on red, and in black on green.
 fn Game.signals(edit self) -> (Text, Text) {
-  frame = @session.render((edit provider) => with ui.View = edit provider { show(edit @app) })
-  runs = frame.runs().flat_map(row => row)
+  runs = @picture().flat_map(row => row)
   red = runs.filter(run => run.style.background == :rgb(215, 0, 0))
   green = runs.filter(run => run.style.background == :rgb(130, 255, 130) and run.style.bold)
   expect red.all(run => run.style.color == :rgb(255, 255, 255))
@@ -269,8 +220,8 @@ fn Game.signals(edit self) -> (Text, Text) {
 
 test "for 2 seconds after the gun, the chart says BACK to a player who is over, or else GO" {
   (keys, red, green) = each((up + up + up, " BACK ", ""), ("", "", " GO "))
-  var game = Game.at_briefing(each((80, 24), (60, 16), (120, 40)), seed: 7)
-  game.type_keys(enter + keys)
+  var game = Game.at_countdown(seed: 7, size: each((80, 24), (60, 16), (120, 40)))
+  game.type_keys(keys)
   while game.app.race.clock < 0s - tick { game.app.advance() }
   expect game.signals() == ("", "")
 
@@ -284,22 +235,13 @@ test "for 2 seconds after the gun, the chart says BACK to a player who is over, 
   expect game.screen().starts_with(" 0:02 ") and game.signals() == ("", "")
 }
 
-// Presses keys at these moments of the countdown. Returns the header's orders in the 2 seconds
-// after the gun, each with the chart's word, as they change.
-fn calls_after_gun(seed: Int, presses: [(Duration, Text)]) -> List<Text> {
-  var game = Game.at_briefing(seed: seed), calls = List<Text>()
-  game.type_keys(enter)
-  while game.app.race.clock < 2s {
-    for (moment, keys) in presses {
-      if game.app.race.clock + race.countdown == moment { game.type_keys(keys) }
-    }
-
-    if game.app.race.gun_has_fired() {
-      (red, green) = game.signals()
-      calls.push("{game.screen().split_text("   ").list()[1]}:{red}{green}")
-    }
-
-    game.app.advance()
+// The header's orders in the 2 seconds after the gun, each with the chart's word, as they change.
+fn calls_after_gun(seed: Int, script: Script) -> List<Text> {
+  var game = Game.at_countdown(seed), calls = List<Text>()
+  for ticks in 0..2s / tick {
+    game.play(script, until: tick * ticks)
+    (red, green) = game.signals()
+    calls.push("{game.title()}:{red}{green}")
   }
 
   calls.dedup()
@@ -309,16 +251,16 @@ fn calls_after_gun(seed: Int, presses: [(Duration, Text)]) -> List<Text> {
 test "the chart's word follows the header, as a boat starts, misses the line or dips back" {
   (go, back) = ("Go! Cross the line: GO ", "Go back behind the line: BACK ")
   trim = up + up + up
-  expect calls_after_gun(7, [(6s, trim)]) == [go, "Leave mark 1 to port (left): GO "]
-  expect calls_after_gun(3, [(0s, left + left), (6s, trim)]) == [go, back]
+  expect calls_after_gun(7, [(0s - 9s, trim)]) == [go, "Leave mark 1 to port (left): GO "]
+  expect calls_after_gun(3, [(0s - 15s, left + left), (0s - 9s, trim)]) == [go, back]
 
-  turning_back = List.filled_by(4, step => (13500ms + 250ms * step, left.repeat(6)))
-  expect calls_after_gun(7, [(0s, trim)] + turning_back) == [back, go]
+  turning_back = List.filled_by(4, step => (250ms * step - 1500ms, left.repeat(6)))
+  expect calls_after_gun(7, [(0s - 15s, trim)] + turning_back) == [back, go]
 }
 
 test "BACK stays during a pause, and goes when the player retires" {
-  var game = Game.at_briefing(seed: 7)
-  game.type_keys(enter + up + up + up)
+  var game = Game.at_countdown(seed: 7)
+  game.type_keys(up + up + up)
   while not game.app.race.gun_has_fired() { game.app.advance() }
   game.type_keys("p")
   expect game.signals() == (" BACK ", "")
@@ -327,7 +269,7 @@ test "BACK stays during a pause, and goes when the player retires" {
 }
 
 test "the race waits while the terminal is too small" {
-  var game = Game.new()
+  var game = Game.at_countdown()
   game.session.resize(each((59, 24), (80, 15), (1, 1)))
   _ = game.screen()
   game.wait(500ms)
@@ -372,7 +314,7 @@ fn Game.give(edit self, input: Input) {
 
 test "any keys at any size leave a screen that can be drawn" (inputs: Inputs) {
   set_time_limit(120s)
-  var game = Game.new()
+  var game = Game.at_countdown()
   if each(false, true) {
     game.sit_out_race()
     game.type_keys("v")
@@ -389,7 +331,7 @@ test "any keys at any size leave a screen that can be drawn" (inputs: Inputs) {
 
 test "the smallest terminal shows all of the advice, and why a boat is slow" {
   // The player trims in too soon, and is over the line at the gun.
-  var game = Game.new((min_columns, min_rows))
+  var game = Game.at_countdown(size: smallest)
   game.type_keys(up + up + up)
   for _ in 0..320 { game.app.advance() }
   expect game.screen().contains(game.app.advice().text)
@@ -412,8 +354,7 @@ test "at any width, the screen has the advice and each boat's reason or time in 
   columns: Columns,
 ) {
   set_time_limit(120s)
-  var game = Game { app: App.new(seed), session: ui.Session.new((columns, min_rows)) }
-  game.app.proceed()
+  var game = Game.at_countdown(seed, (columns, 16))
   while game.app.race.clock < 150s {
     for _ in 0..220 { game.app.advance() }
     (screen, now) = (game.screen(), game.app.race)
@@ -427,7 +368,7 @@ test "at any width, the screen has the advice and each boat's reason or time in 
 }
 
 test "the race keeps real time on a terminal that takes 100 ms to draw a frame" {
-  var game = Game.new()
+  var game = Game.at_countdown()
   for _ in 0..20 {
     game.session.advance(100ms)
     _ = game.screen()
@@ -442,7 +383,7 @@ type Spells = List<Spell> where it.size <= 30
 
 test "the clock counts the time spent sailing, however unevenly the frames come" (spells: Spells) {
   set_time_limit(120s)
-  var game = Game.new(), sailed = 0s, breaks = 0
+  var game = Game.at_countdown(), sailed = 0s, breaks = 0
   for spell in spells {
     match spell {
       :frame(ms) => {
@@ -473,33 +414,20 @@ test "the clock counts the time spent sailing, however unevenly the frames come"
 }
 
 test "the race doesn't leap ahead after the program has been suspended" {
-  var game = Game.new()
+  var game = Game.at_countdown()
   game.session.advance(1m)
   _ = game.screen()
   game.wait(1s)
   expect game.app.race.clock == 1300ms - race.countdown
 }
 
-// Retires from the race that's being briefed before its first tick, and waits for the results.
-fn Game.sit_out_race(edit self) {
-  @type_keys(enter + "pr")
-  while @app.phase is :sailing { @app.advance() }
-}
-
-fn Game.bottom_row(edit self) -> Text { @screen().lines().last() else panic("there's a screen") }
-
-// The screen's rows, with one space between their words.
-fn Game.rows(edit self) -> List<Text> {
-  @screen().lines().map(line => line.words().list().join(" "))
-}
-
 test "v shows a player who retired how the best rival sailed, and then the results again" {
   size = each((80, 24), (60, 16))
-  var game = Game.at_briefing(size, seed: 7)
+  var game = Game.at_briefing(seed: 7, size: size)
   game.sit_out_race()
   results = game.screen()
   for finish in ["1 Ada 2:09.9", "2 Cy 2:11.9", "3 Bo 2:13.7", "4 Dee 2:23.5", "5 Eli 2:32.6"] {
-    expect words_on_card(results).contains(finish)
+    expect game.card().contains(finish)
   }
 
   expect results.lines()[size.1 - 1] == "v debrief  g again  Enter next race  q quit"
@@ -527,7 +455,7 @@ test "v shows a player who retired how the best rival sailed, and then the resul
 }
 
 test "Enter and q work in the debrief as they do at the results" {
-  var game = Game.at_briefing((min_columns, min_rows))
+  var game = Game.at_briefing(size: smallest)
   for number in 1..=3 {
     expect game.screen().contains("Race {number} of 3")
     expect game.app.series.outcomes.size == number - 1
@@ -562,10 +490,7 @@ fn Game.cells(edit self, label: Str) -> Text {
 }
 
 // The leg and the rival that the debrief is on.
-fn Game.subject(edit self) -> Text {
-  title = copy @screen().split_text("   ").list()[1]
-  "{title}: {@cells("You").trim_suffix(" Gap")}"
-}
+fn Game.subject(edit self) -> Text { "{@title()}: {@cells("You").trim_suffix(" Gap")}" }
 
 test "the arrows go through the legs and the rivals, and a reopened debrief starts afresh" {
   var game = Game.at_briefing(seed: 7)
@@ -598,7 +523,7 @@ test "the arrows go through the legs and the rivals, and a reopened debrief star
 }
 
 test "a, d, w and s wrap around the finishing order, and the five legs of Second Chance" {
-  var game = Game.at_briefing((min_columns, min_rows))
+  var game = Game.at_briefing(size: smallest)
   for keys in [enter, enter, "v"] {
     game.sit_out_race()
     game.type_keys(keys)
@@ -623,13 +548,6 @@ test "a, d, w and s wrap around the finishing order, and the five legs of Second
   }
 }
 
-// The whole screen, with its colors.
-type Picture = List<List<tui.Run>>
-
-fn Game.picture(edit self) -> Picture {
-  @session.render((edit provider) => with ui.View = edit provider { show(edit @app) }).runs()
-}
-
 // Begins the race that's being briefed, and steers and tacks until the clock says `until`.
 fn Game.sail_about(edit self, until: Duration) {
   @type_keys(enter + up + up)
@@ -642,7 +560,7 @@ fn Game.sail_about(edit self, until: Duration) {
 }
 
 fn Game.expect_results(edit self, rows: [Str]) {
-  card = words_on_card(@screen())
+  card = @card()
   for row in rows { expect card.contains(row) }
 }
 
@@ -737,7 +655,7 @@ test "g after the last race takes back only that race, and the next series is th
   (briefing, standing) = (game.picture(), game.app.series)
   game.sit_out_race()
   results = game.picture()
-  var direct = Game { app: game.app, session: ui.Session.new((80, 24)) }
+  var direct = Game.showing(game.app)
   game.type_keys("vg")
   expect game.screen().contains("Race 3 of 3: Second Chance")
   expect game.picture() == briefing and game.app.series == standing
@@ -750,7 +668,7 @@ test "g after the last race takes back only that race, and the next series is th
 }
 
 test "the pause line and the bottom row give all of their keys on the smallest terminal" {
-  var game = Game.at_briefing((min_columns, min_rows))
+  var game = Game.at_briefing(size: smallest)
   for next in ["next race", "next race", "new series"] {
     game.type_keys(enter + "p")
     expect game.screen().lines().has(" Paused.  p sail on  r retire  g again  q quit")
@@ -764,7 +682,7 @@ test "the pause line and the bottom row give all of their keys on the smallest t
 }
 
 test "another try keeps its own time, even if p, g and Enter all come within one frame" {
-  var game = Game.new(), first_try = Game.new()
+  var game = Game.at_countdown(), first_try = Game.at_countdown()
   game.wait(1s)
   game.session.advance(each(0ms, 30ms, 49ms, 280ms))
   game.type_keys("pg" + enter)
@@ -798,8 +716,7 @@ fn Game.sail_try(edit self, presses: Presses) -> List<Picture> {
     seen.push(@picture())
   }
 
-  @type_keys("pr")
-  while @app.phase is :sailing { @app.advance() }
+  @sit_out_race()
   seen.push(@picture())
   @type_keys("v")
   seen + [@picture()]
@@ -822,34 +739,6 @@ test "the same keys at the same moments give the same race, whatever was tried i
   }
 }
 
-// Keys, each with the time on the header's clock at which it's pressed.
-type Script = List<(Duration, Text)>
-
-fn Game.at_countdown(seed: Int, size: (Int, Int) = (80, 24)) -> Game {
-  var game = Game.at_briefing(size, seed)
-  game.type_keys(enter)
-  game
-}
-
-// Sails on until the clock says `until`, and presses the keys that fall due before then.
-fn Game.play(edit self, script: Script, until: Duration) {
-  while @app.race.clock < until {
-    expect @app.phase is :sailing
-    for (moment, keys) in script {
-      if moment == @app.race.clock { @type_keys(keys) }
-    }
-
-    @app.advance()
-  }
-}
-
-fn Game.task(edit self) -> Text { copy @screen().split_text("   ").list()[1] }
-
-fn Game.advice(edit self) -> Text {
-  lines = @screen().lines().map(line => copy line)
-  copy lines[lines.size - panel_rows - 2]
-}
-
 fn Game.hold_course_with_no_tip(edit self, until: Duration) {
   while @app.race.clock < until and @app.phase is :sailing {
     expect not @advice().contains("other tack")
@@ -857,17 +746,10 @@ fn Game.hold_course_with_no_tip(edit self, until: Duration) {
   }
 }
 
-// With seed 1012, these keys round mark 2 a little wide, at 3:02.3.
-fn wide_rounding() -> Script {
-  [(0s - 5s, "www")]
-    + [18s, 44s, 62s, 83s].map(moment => (moment, Text(" ")))
-    + [84s, 87s, 88s, 91s, 168s, 179s, 181s, 182s].map(moment => (moment, "a".repeat(6)))
-}
-
 test "just after a mark, the coach holds its tip until a tack would keep the rounding" {
   var game = Game.at_countdown(seed: 1012)
-  game.play(wide_rounding(), until: 182_400ms)
-  expect game.task() == "Cross the finish line"
+  game.play(wide_rounding, until: 182_400ms)
+  expect game.title() == "Cross the finish line"
   game.hold_course_with_no_tip(until: 183s)
 
   game.play([], until: 193s)
@@ -879,28 +761,28 @@ test "just after a mark, the coach holds its tip until a tack would keep the rou
 
 test "a player whose course takes them around the mark isn't told to tack, and then to tack back" {
   var game = Game.at_countdown(seed: 303)
-  game.play([(0s - 5s, "www"), (13s, " "), (46s, " ")], until: 52s)
+  game.play(beat_to_mark_1, until: 52s)
   game.hold_course_with_no_tip(until: 57s)
-  expect game.task() == "Leave mark 1 to port (left)"
+  expect game.title() == "Leave mark 1 to port (left)"
   game.hold_course_with_no_tip(until: 59s)
-  expect game.task() == "Leave mark 2 to port (left)"
+  expect game.title() == "Leave mark 2 to port (left)"
   game.hold_course_with_no_tip(until: 65s)
 }
 
 test "a player who tacks with no tip, or back against one, is told at once to get there" {
   var unasked = Game.at_countdown(seed: 303)
-  unasked.play([(0s - 5s, "www"), (13s, " "), (46s, " "), (53_600ms, " ")], until: 54_500ms)
+  unasked.play(beat_to_mark_1 + [(53_600ms, " ")], until: 54_500ms)
   expect unasked.advice() == "You can get there on the other tack. Press space."
 
   var contrary = Game.at_countdown(seed: 1012)
-  contrary.play(wide_rounding() + [(193s, " "), (194s, " ")], until: 195s)
+  contrary.play(wide_rounding + [(193s, " "), (194s, " ")], until: 195s)
   expect contrary.advice() == "You can get there on the other tack. Press space."
 }
 
 test "the header sends a player who has missed the finish line back behind it" {
   var game = Game.at_countdown(1012, each((80, 24), (60, 16)))
   turning_back = [216s, 217s, 218s, 219s].map(moment => (moment, "a".repeat(6)))
-  script = wide_rounding() + [(205s, " ")] + turning_back
+  script = wide_rounding + [(205s, " ")] + turning_back
   for (moment, task) in [
     (193s, "Cross the finish line"),
     (209s, "Go back behind the finish line"),
@@ -908,7 +790,7 @@ test "the header sends a player who has missed the finish line back behind it" {
     (235s, "Cross the finish line"),
   ] {
     game.play(script, until: moment)
-    expect game.task() == task and game.app.race.entries[player].status is :racing
+    expect game.title() == task and game.app.race.entries[player].status is :racing
   }
 }
 
@@ -939,18 +821,18 @@ test "q does nothing in the countdown, in a race or while the rivals finish, but
 }
 
 test "q quits a race at once on a terminal that's too small, and not once it has grown again" {
-  var game = Game.new()
+  var game = Game.at_countdown()
   game.session.resize(each((40, 10), (59, 24), (80, 15), (1, 1), (0, 0)))
   if each(false, true) { _ = game.screen() }
   grows = each(false, true)
-  if grows { game.session.resize((min_columns, min_rows)) }
+  if grows { game.session.resize(smallest) }
   game.type_keys("q")
   expect game.session.has_quit() == not grows
 }
 
 test "while the boats are moving, no character that's typed ends the race or the program" {
   set_time_limit(120s)
-  var game = Game.at_briefing((min_columns, min_rows))
+  var game = Game.at_briefing(size: smallest)
   game.type_keys(enter + each("", "pr"))
   status = game.app.race.entries[player].status
   for letter in 32..127 {
@@ -965,7 +847,7 @@ test "q quits wherever the boats are still, and the bottom row names it just the
   inputs: Inputs,
 ) {
   set_time_limit(120s)
-  var game = Game.new()
+  var game = Game.at_countdown()
   if each(false, true) { game.sit_out_race() }
   for input in inputs {
     game.give(input)
@@ -1012,25 +894,6 @@ test "places go by the exact time, even when two times print alike" {
   ])
 }
 
-// With seed 303, these keys bring the player to mark 2 in a crowd, soon after 2:00.
-fn run_to_mark_2() -> Script {
-  [
-    (0s - 5s, "www"),
-    (13s, " "),
-    (46s, " "),
-    (58s, "aaaaaasss"),
-    (59s, "aaaaaass"),
-    (60s, "aaaaaass"),
-    (61s, "aaaaaas"),
-    (102s, "aaa"),
-  ]
-}
-
-// These go on around it, and it counts at 2:02.3.
-fn rounding_in_a_crowd() -> Script {
-  run_to_mark_2() + [(118s, "aaaaw"), (120s, "aaaaaaw"), (121s, "aaaaaaww"), (122s, "aaaaaww")]
-}
-
 fn Game.advice_is_red(edit self) -> Bool {
   rows = @picture()
   rows[rows.size - panel_rows - 2].any(run => run.style.background == :red)
@@ -1040,14 +903,14 @@ fn Game.advice_is_red(edit self) -> Bool {
 fn Game.lose_mark_2_by_tacking(edit self, moment: Duration) {
   @type_keys(" ")
   @play([], until: moment - 100ms)
-  expect @task() == "Cross the finish line"
+  expect @title() == "Cross the finish line"
   @play([], until: moment + 100ms)
-  expect @task() == "Leave mark 2 to port (left)"
+  expect @title() == "Leave mark 2 to port (left)"
 }
 
 test "in bad air just after a mark, the coach leaves out the tack that would lose it" {
   var game = Game.at_countdown(seed: 303)
-  game.play(rounding_in_a_crowd(), until: 124s)
+  game.play(rounding_in_a_crowd, until: 124s)
   expect game.advice() == "You're in another boat's wind shadow." and not game.advice_is_red()
   game.lose_mark_2_by_tacking(125_800ms)
 }
@@ -1055,14 +918,14 @@ test "in bad air just after a mark, the coach leaves out the tack that would los
 test "in bad air in open water, or short of a mark, the coach offers a tack" {
   var game = Game.at_countdown(seed: 303)
   for moment in [85s, 117s] {
-    game.play(run_to_mark_2(), until: moment)
+    game.play(run_to_mark_2, until: moment)
     expect game.advice() == "You're in another boat's wind shadow. Tack or steer clear."
     expect not game.advice_is_red()
   }
 }
 
 test "at the shore, the coach offers a tack except while it would lose the mark" {
-  script = run_to_mark_2() + [(127s, "aaaaaa")]
+  script = run_to_mark_2 + [(127s, "aaaaaa")]
   var game = Game.at_countdown(seed: 303)
   for (moment, advice) in [
     (126s, "You're scraping along the shore. Tack or steer away."),
@@ -1079,7 +942,7 @@ test "at the shore, the coach offers a tack except while it would lose the mark"
 }
 
 test "in irons just past a mark, the coach doesn't offer the space that would lose it" {
-  script = rounding_in_a_crowd() + [(123s, "aaaaaa"), (124s, "aaaaaa")]
+  script = rounding_in_a_crowd + [(123s, "aaaaaa"), (124s, "aaaaaa")]
   var game = Game.at_countdown(seed: 303)
   for moment in [126s, 129s] {
     game.play(script, until: moment)

@@ -4,44 +4,26 @@
 // needn't wait for a race to reach each scene.
 import random
 import unix { Process }
-import extra/term_ui as ui
-import /src/app { App }
-import /src/view
-
-type Game { app: App, session: ui.Session }
-
-// Returns the screen.
-fn Game.type_keys(edit self, keys: Str) -> Text {
-  @session.send_keys(keys)
-  @session.render((edit provider) => with ui.View = edit provider { view.show(edit @app) }).text()
-}
-
-// Keys, each with the time on the header's clock at which it's pressed.
-type Script = List<(Duration, Text)>
+import ./game { Game, Script }
+import ./races { beat_to_mark_1, run_to_mark_2 }
 
 data Scene { seed: Int, script: Script, clock: Duration, advice: Text }
 
-fn Game.at(scene: Scene) -> Game {
-  var game = Game { app: App.new(scene.seed), session: ui.Session.new((80, 24)) }
-  _ = game.type_keys("\r")
-  while game.app.race.clock < scene.clock {
-    for (time, keys) in scene.script {
-      if time == game.app.race.clock { _ = game.type_keys(keys) }
-    }
-
-    game.app.advance()
-  }
-
-  if not game.type_keys("").contains("\n{scene.advice}\n") { panic("no {scene.advice}") }
+fn game_at(scene: Scene) -> Game {
+  var game = Game.at_countdown(scene.seed)
+  game.play(scene.script, until: scene.clock)
+  if game.advice() != scene.advice { panic("no {scene.advice}") }
   game
 }
 
 // The processor's time, in microseconds for each key.
 fn cost_of(keys: Str, scene: Scene) -> Int {
-  var game = Game.at(scene)
+  var game = game_at(scene)
   start = Process.read_clock(:thread)
-  if not game.type_keys(keys + "p").contains("Paused.") { panic("p was dropped") }
-  (Process.read_clock(:thread) - start) / 1000 / keys.size
+  game.type_keys(keys + "p")
+  elapsed = Process.read_clock(:thread) - start
+  if not game.screen().contains("Paused.") { panic("p was dropped") }
+  elapsed / 1000 / keys.size
 }
 
 fn expect_to_be_cheap(keys: Str, scene: Scene) {
@@ -51,17 +33,6 @@ fn expect_to_be_cheap(keys: Str, scene: Scene) {
     panic("{keys[..6]}… took {cost} µs a key at \"{scene.advice}\", and {usual} is usual")
   }
 }
-
-const to_mark_2: Script = [
-  (0s - 5s, "www"),
-  (13s, " "),
-  (46s, " "),
-  (58s, "aaaaaasss"),
-  (59s, "aaaaaass"),
-  (60s, "aaaaaass"),
-  (61s, "aaaaaas"),
-  (102s, "aaa"),
-]
 
 // The coach has no tack to try here.
 const flapping = Scene {
@@ -80,14 +51,14 @@ const headed = Scene {
 
 const on_the_wrong_tack = Scene {
   seed: 303,
-  script: [(0s - 5s, "www"), (13s, " "), (46s, " "), (53_600ms, " ")],
+  script: beat_to_mark_1 + [(53_600ms, " ")],
   clock: 54_500ms,
   advice: "You can get there on the other tack. Press space.",
 }
 
 const in_bad_air = Scene {
   seed: 303,
-  script: to_mark_2,
+  script: run_to_mark_2,
   clock: 85s,
   advice: "You're in another boat's wind shadow. Tack or steer clear.",
 }
@@ -101,14 +72,14 @@ const in_irons = Scene {
 
 const ashore = Scene {
   seed: 303,
-  script: to_mark_2,
+  script: run_to_mark_2,
   clock: 126s,
   advice: "You're scraping along the shore. Tack or steer away.",
 }
 
 const ashore_past_a_mark = Scene {
   seed: 303,
-  script: to_mark_2 + [(127s, "aaaaaa")],
+  script: run_to_mark_2 + [(127s, "aaaaaa")],
   clock: 129s,
   advice: "You're scraping along the shore. Steer away.",
 }
