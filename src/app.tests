@@ -1,12 +1,11 @@
-import extra/term_ui as ui
 import extra/tui { Color }
+import /test/game { Game, enter, smallest }
 import ./boat { heading_on, tack_of, wind_angle }
 import ./course { Course, Mark }
 import ./diary { Diary }
 import ./geometry { Point, lake_height, lake_width, meter, turn_between }
 import ./pilot
 import ./rival { Habits }
-import ./view
 import ./wind
 import ./words
 
@@ -19,21 +18,16 @@ const autopilot = Habits {
   caution: 1s,
 }
 
-fn App.screen(edit self, size: (Int, Int) = (80, 24)) -> Text {
-  var session = ui.Session.new(size)
-  session.render((edit provider) => with ui.View = edit provider { view.show(edit self) }).text()
-}
-
 test "a player is led around each course, and told who won the series" {
   set_time_limit(120s)
-  var app = App.new(1)
+  var game = Game.at_briefing()
   for course in courses {
-    app.proceed()
-    app.rivals.push(Rival.new(player, autopilot))
+    game.app.proceed()
+    game.app.rivals.push(Rival.new(player, autopilot))
     var screens = List<Text>()
-    while app.phase is :sailing {
-      screens.push(app.screen())
-      for _ in 0..60 { app.advance() }
+    while game.app.phase is :sailing {
+      screens.push(game.screen())
+      for _ in 0..60 { game.app.advance() }
     }
 
     tasks = course.marks.map(mark => "Leave mark {mark.number} to {mark.leave_to.name}")
@@ -41,15 +35,15 @@ test "a player is led around each course, and told who won the series" {
       expect screens.any(screen => screen.contains(task))
     }
 
-    expect app.race.entries.all(entry => entry.status is :finished(_))
-    if not app.series.is_over() {
-      expect app.screen().contains("You finished ")
-      app.proceed()
+    expect game.app.race.entries.all(entry => entry.status is :finished(_))
+    if not game.app.series.is_over() {
+      expect game.screen().contains("You finished ")
+      game.app.proceed()
     }
   }
 
-  winner = crew.sailors[app.series.standings()[0]]
-  expect app.screen().contains("{winner.name} wins the series. You are ")
+  winner = crew.sailors[game.app.series.standings()[0]]
+  expect game.screen().contains("{winner.name} wins the series. You are ")
 }
 
 test "a player who wins every race wins the series" {
@@ -58,12 +52,12 @@ test "a player who wins every race wins the series" {
     series.record(race.boat_ids().map(id => race.Status.finished(2m + 1s * id)))
   }
 
-  var app = App { ..App.new(1), series, race_index: race_count - 1, phase: :results }
-  expect app.screen().contains("You win the series!")
+  var game = Game.showing(App { ..App.new(1), series, race_index: race_count - 1, phase: :results })
+  expect game.screen().contains("You win the series!")
 }
 
 // Every boat's place in each race, by number, where 0 stands for a retirement.
-fn app_after(races: [[Int; 6]]) -> App {
+fn results_after(races: [[Int; 6]]) -> Game {
   var series = Series.new()
   for places in races {
     series.record(race.boat_ids().map(id => {
@@ -71,17 +65,17 @@ fn app_after(races: [[Int; 6]]) -> App {
     }))
   }
 
-  App { ..App.new(1), series, race_index: races.size - 1, phase: :results }
+  Game.showing(App { ..App.new(1), series, race_index: races.size - 1, phase: :results })
 }
 
 test "the results give the player's place in the race that has just ended" {
-  var app = app_after([[1, 2, 3, 4, 5, 6], [3, 1, 2, 4, 5, 6]])
-  expect app.screen().contains("You finished 3rd.")
+  var game = results_after([[1, 2, 3, 4, 5, 6], [3, 1, 2, 4, 5, 6]])
+  expect game.screen().contains("You finished 3rd.")
 }
 
 test "the results give each boat's points for each race, and their total" {
-  var app = app_after([[1, 2, 3, 4, 5, 6], [3, 1, 2, 0, 4, 5], [6, 5, 1, 2, 3, 4]])
-  rows = app.screen().lines().filter(line => line.contains("retired")).map(line => {
+  var game = results_after([[1, 2, 3, 4, 5, 6], [3, 1, 2, 0, 4, 5], [6, 5, 1, 2, 3, 4]])
+  rows = game.screen().lines().filter(line => line.contains("retired")).map(line => {
     line.split_text("│").list()[1].words().filter(word => word != "retired").join(" ")
   })
 
@@ -89,23 +83,15 @@ test "the results give each boat's points for each race, and their total" {
     "1 Bo 3 2 1 6", "2 Ada 2 1 5 8", "3 You 1 3 6 10", "4 Dee 5 4 3 12", "5 Cy 4 7 2 13",
     "6 Eli 6 5 4 15",
   ]
-  expect app.screen().contains("Bo wins the series. You are 3rd.")
-}
-
-// Retires the player, and lets the rivals finish.
-fn App.sit_out_race(edit self) {
-  @proceed()
-  @toggle_pause()
-  @retire()
-  while @phase is :sailing { @advance() }
+  expect game.screen().contains("Bo wins the series. You are 3rd.")
 }
 
 test "the results give each rival's own time, in the order of the finish" {
-  var app = App.new(1)
-  app.sit_out_race()
-  screen = app.screen()
-  for index, id in app.race.order() {
-    if app.race.entries[id].status is :finished(time) {
+  var game = Game.at_briefing()
+  game.sit_out_race()
+  screen = game.screen()
+  for index, id in game.app.race.order() {
+    if game.app.race.entries[id].status is :finished(time) {
       row =
         "{index + 1}  {crew.sailors[id].name.pad_end(6)}   {words.finish_time(time)}   {index + 1} "
       expect screen.contains(row)
@@ -114,20 +100,21 @@ test "the results give each rival's own time, in the order of the finish" {
 }
 
 test "each race has its own weather, and a briefing that names its side" {
-  var app = App.new(1), winds = List<List<wind.Air>>()
+  var game = Game.at_briefing(), winds = List<List<wind.Air>>()
   for marks in [
     "1, 2 to port (left)",
     "1, 2, 3 to port (left)",
     "1, 2, 3, 1 to starboard\n(right)",
   ] {
-    screen = app.screen()
+    screen = game.screen()
     card = screen.lines().filter_map(line => line.split_text("│").get(1)).map(row => row.trim())
     expect card.join("\n").contains("Leave marks {marks}.")
-    across = List.filled_by(24, x => app.race.weather.clean_air_at(geometry.at_meters(10 * x, 55)))
+    across =
+      List.filled_by(24, x => game.app.race.weather.clean_air_at(geometry.at_meters(10 * x, 55)))
     expect not winds.has(across)
     winds.push(across)
-    app.sit_out_race()
-    app.proceed()
+    game.sit_out_race()
+    game.app.proceed()
   }
 }
 
@@ -135,35 +122,33 @@ test "each race has its own weather, and a briefing that names its side" {
 // them.
 test "in each race, every rival gets one turn a tick, and nobody presses the player's keys" {
   set_time_limit(120s)
-  var app = App.new(1)
+  var game = Game.at_briefing()
   for _ in courses {
-    app.proceed()
-    var model = copy app.race, rivals = crew.rivals
+    game.app.proceed()
+    var model = copy game.app.race, rivals = crew.rivals
     while not model.is_over() {
       expect model.clock < 5m
       if model.clock == 90s {
-        expect app.race.entries == model.entries
+        expect game.app.race.entries == model.entries
         model.retire(player)
-        app.sit_out_race()
+        game.sit_out_race()
       }
 
-      if model.clock < 90s { app.advance() }
+      if model.clock < 90s { game.app.advance() }
       for edit rival in rivals { rival.sail(edit model) }
       model.advance()
     }
 
-    expect app.race.entries == model.entries
-    app.proceed()
+    expect game.app.race.entries == model.entries
+    game.app.proceed()
   }
 }
 
 // The debrief's chart, as it's read back from the screen.
 data Drawn { rows: List<List<(Char, Color)>> }
 
-fn App.chart(edit self, size: (Int, Int)) -> Drawn {
-  var session = ui.Session.new(size)
-  frame = session.render((edit provider) => with ui.View = edit provider { view.show(edit self) })
-  rows = frame.runs().map(runs => {
+fn Game.chart(edit self) -> Drawn {
+  rows = @picture().map(runs => {
     water = runs.filter(run => run.style.background == :rgb(24, 106, 180))
     water.flat_map(run => run.text.char_list().map(glyph => (glyph, run.style.color)))
   })
@@ -201,22 +186,22 @@ fn Drawn.expect_to_show(self, laid: course.Course, tracks: [(Color, List<Point>)
 
 test "a player who rounds two marks and retires has two legs, and a track that ends there" {
   set_time_limit(120s)
-  var app = App.new(1)
+  var game = Game.at_briefing()
   for _ in 0..2 {
-    app.sail_race()
-    app.proceed()
+    game.sail_race()
+    game.app.proceed()
   }
 
   // The same race is sailed beside the game, to see which leg each boat was on at each place.
-  app.proceed()
-  app.rivals.push(Rival.new(player, autopilot))
-  var model = copy app.race, helms = copy app.rivals, sailed = List<(Int, Int, Point)>()
+  game.app.proceed()
+  game.app.rivals.push(Rival.new(player, autopilot))
+  var model = copy game.app.race, helms = copy game.app.rivals, sailed = List<(Int, Int, Point)>()
   while not model.is_over() {
     if model.entries[player].boat.place.x > 110 * geometry.meter
         and model.entries[player].progress.marks_rounded == 2 {
       model.retire(player)
     } else {
-      app.advance()
+      game.app.advance()
     }
 
     (before, counts) = (model.entries, model.gun_has_fired())
@@ -229,10 +214,11 @@ test "a player who rounds two marks and retires has two legs, and a track that e
     }
   }
 
-  app.sit_out_race()
-  app.toggle_debrief()
+  game.sit_out_race()
+  game.app.toggle_debrief()
   for leg in 0..=5 {
-    (screen, was_completed) = (app.screen(), leg is 1 | 2)
+    game.session.resize((80, 24))
+    (screen, was_completed) = (game.screen(), leg is 1 | 2)
     time_row = screen.lines().first_where(line => line.starts_with("Time")) else panic("no table")
     expect screen.count("retired") == if was_completed { 0 } else { 8 }
     expect time_row.words().count() == if was_completed { 4 } else { 3 }
@@ -244,7 +230,8 @@ test "a player who rounds two marks and retires has two legs, and a track that e
     })
 
     for size in [(80, 24), (81, 25), (80, 60), (200, 24), (200, 60)] {
-      drawn = app.chart(size)
+      game.session.resize(size)
+      drawn = game.chart()
       drawn.expect_to_show(courses[2], tracks)
       (row, column) = drawn.cell_of(model.entries[player].boat.place)
       if leg is 0 | 3 {
@@ -252,16 +239,16 @@ test "a player who rounds two marks and retires has two legs, and a track that e
       }
     }
 
-    app.browse_debrief(:next_leg)
+    game.app.browse_debrief(:next_leg)
   }
 }
 
 // Sails a race with the autopilot at the helm, which retires if it's still racing at `give_up_at`.
-fn App.sail_race(edit self, give_up_at: Duration = 10m) {
-  @proceed()
-  @rivals.push(Rival.new(player, autopilot))
-  while @phase is :sailing {
-    if @race.clock == give_up_at { @sit_out_race() } else { @advance() }
+fn Game.sail_race(edit self, give_up_at: Duration = 10m) {
+  @app.proceed()
+  @app.rivals.push(Rival.new(player, autopilot))
+  while @app.phase is :sailing {
+    if @app.race.clock == give_up_at { @sit_out_race() } else { @app.advance() }
   }
 }
 
@@ -272,9 +259,9 @@ test "every boat's log agrees with a diary of the same race, sailed a tick at a 
   give_up_at: GivingUp,
 ) {
   set_time_limit(120s)
-  var app = App.new(seed)
+  var game = Game.at_briefing(seed: seed)
   for laid in courses {
-    var model = copy app.race, helms = crew.rivals + [Rival.new(player, autopilot)]
+    var model = copy game.app.race, helms = crew.rivals + [Rival.new(player, autopilot)]
     var diaries = race.boat_ids().map(id => Diary.new(id))
     while not model.is_over() {
       if model.clock == 1s * give_up_at { model.retire(player) }
@@ -284,26 +271,26 @@ test "every boat's log agrees with a diary of the same race, sailed a tick at a 
       for edit kept in diaries { kept.write(before, model) }
     }
 
-    app.sail_race(1s * give_up_at)
-    expect app.race.entries == model.entries
+    game.sail_race(1s * give_up_at)
+    expect game.app.race.entries == model.entries
     for id, kept in diaries {
-      kept.expect_to_match(app.logbook.logs[id], laid.marks.size + 1)
+      kept.expect_to_match(game.app.logbook.logs[id], laid.marks.size + 1)
     }
 
     // Looking at the debrief makes no difference to the next race.
-    var unseen = copy app
-    unseen.proceed()
-    app.toggle_debrief()
-    app.browse_debrief(:next_leg)
-    app.proceed()
-    expect app.race.entries == unseen.race.entries and app.series == unseen.series
-    expect app.screen() == unseen.screen()
+    var unseen = Game.showing(game.app)
+    unseen.app.proceed()
+    game.app.toggle_debrief()
+    game.app.browse_debrief(:next_leg)
+    game.app.proceed()
+    expect game.app.race.entries == unseen.app.race.entries and game.app.series == unseen.app.series
+    expect game.screen() == unseen.screen()
   }
 }
 
 // The eight rows of the debrief's table as they're printed, each with its three figures in tenths.
-fn App.printed_table(edit self, size: (Int, Int)) -> List<List<Int>> {
-  lines = @screen(size).lines().map(line => copy line)
+fn Game.printed_table(edit self) -> List<List<Int>> {
+  lines = @screen().lines().map(line => copy line)
   top = lines.find_where(line => line.starts_with("Start ")) else panic("there's no table")
   lines[top..top + 8].map(line => {
     line.words()
@@ -314,11 +301,11 @@ fn App.printed_table(edit self, size: (Int, Int)) -> List<List<Int>> {
 }
 
 // Goes once through the whole race and each leg, against the rival that the debrief is on.
-fn App.expect_to_add_up(edit self, rival_id: Int, size: (Int, Int)) {
+fn Game.expect_to_add_up(edit self, rival_id: Int) {
   var tables = List<List<List<Int>>>()
-  for _ in 0..=@race.course.leg_count() {
-    tables.push(@printed_table(size))
-    @browse_debrief(:next_leg)
+  for _ in 0..=@app.race.course.leg_count() {
+    tables.push(@printed_table())
+    @app.browse_debrief(:next_leg)
   }
 
   for rows in tables {
@@ -332,46 +319,42 @@ fn App.expect_to_add_up(edit self, rival_id: Int, size: (Int, Int)) {
 
   for column, id in [player, rival_id] {
     tenths = tables[0][7][column]
-    expect @race.entries[id].status is :finished(time)
+    expect @app.race.entries[id].status is :finished(time)
       and words.finish_time(time) == "{tenths / 600}:{(tenths / 10 % 60).zero_pad(2)}.{tenths % 10}"
   }
 }
 
 test "the debrief adds up as it's printed, against every rival" (seed: Int) {
   set_time_limit(120s)
-  var app = App.new(seed)
+  var game = Game.at_briefing(seed, smallest)
   for _ in courses {
-    app.sail_race()
-    app.toggle_debrief()
-    for id in app.race.order().filter(id => id != player) {
-      app.expect_to_add_up(id, (60, 16))
-      app.browse_debrief(:next_rival)
+    game.sail_race()
+    game.app.toggle_debrief()
+    for id in game.app.race.order().filter(id => id != player) {
+      game.expect_to_add_up(id)
+      game.app.browse_debrief(:next_rival)
     }
 
-    app.proceed()
+    game.app.proceed()
   }
 }
 
 test "an hour adrift doesn't spoil the table, or the next try" {
   set_time_limit(120s)
-  var app = App.new(7)
-  app.proceed()
-  while app.race.clock < 1h { app.advance() }
-  app.sail_race(give_up_at: 2h)
-  app.toggle_debrief()
-  for size in [(60, 16), (80, 24)] {
-    app.expect_to_add_up(app.race.order()[0], size)
-    expect app.printed_table(size)[7][0] > 36_000 and not app.screen(size).contains("…")
+  var game = Game.at_briefing(seed: 7)
+  game.app.proceed()
+  while game.app.race.clock < 1h { game.app.advance() }
+  game.sail_race(give_up_at: 2h)
+  game.app.toggle_debrief()
+  for size in [smallest, (80, 24)] {
+    game.session.resize(size)
+    game.expect_to_add_up(game.app.race.order()[0])
+    expect game.printed_table()[7][0] > 36_000 and not game.screen().contains("…")
   }
 
-  var fresh = App.new(7)
-  app.go_again()
-  expect app.screen() == fresh.screen() and app.logbook == fresh.logbook
-}
-
-fn App.type_keys(edit self, edit session: ui.Session, keys: Str) -> Text {
-  session.send_keys(keys)
-  session.render((edit provider) => with ui.View = edit provider { view.show(edit self) }).text()
+  var fresh = Game.at_briefing(seed: 7)
+  game.app.go_again()
+  expect game.screen() == fresh.screen() and game.app.logbook == fresh.app.logbook
 }
 
 // Rounds mark 1 on the autopilot, and then steers for the nearest rival until that costs a penalty.
@@ -395,42 +378,39 @@ fn App.foul_after_first_mark(edit self) {
 }
 
 test "no rounding or penalty is left over when the player goes again" {
-  var app = App.new(7), session = ui.Session.new((80, 24))
-  app.foul_after_first_mark()
-  expect app.type_keys(edit session, "").contains("Penalty for touching ")
-  expect app.race.entries[player].progress.marks_rounded == 1
+  var game = Game.at_briefing(seed: 7)
+  game.app.foul_after_first_mark()
+  expect game.screen().contains("Penalty for touching ")
+  expect game.app.race.entries[player].progress.marks_rounded == 1
 
-  screen = app.type_keys(edit session, "pG\r")
+  game.type_keys("pG" + enter)
+  screen = game.screen()
   expect screen.starts_with(" Gun in 15   Stay behind the line ")
-  expect not screen.lower_ascii().contains("penalty") and app.wakes.ripples.is_empty()
-  expect app.race.entries.all(entry => entry.last_foul is none)
+  expect not screen.lower_ascii().contains("penalty") and game.app.wakes.ripples.is_empty()
+  expect game.app.race.entries.all(entry => entry.last_foul is none)
 
-  for _ in 0..20 {
-    session.advance(tick)
-    _ = app.type_keys(edit session, "")
-  }
+  game.wait(1s)
+  expect game.app.race.clock == 1s - race.countdown
 
-  expect app.race.clock == 1s - race.countdown
-
-  app.rivals.push(Rival.new(player, autopilot))
-  while not app.race.entries[player].progress.has_started { app.advance() }
-  expect app.screen().contains("Leave mark 1 to port")
+  game.app.rivals.push(Rival.new(player, autopilot))
+  while not game.app.race.entries[player].progress.has_started { game.app.advance() }
+  expect game.screen().contains("Leave mark 1 to port")
 }
 
 test "a player who has finished can go again, and only the new try is scored and debriefed" {
   set_time_limit(120s)
-  var app = App.new(7), direct = App.new(7)
-  app.proceed()
-  app.rivals.push(Rival.new(player, autopilot))
-  while app.race.entries[player].status is :racing { app.advance() }
-  expect app.phase is :sailing
-  if each(false, true) { app.toggle_pause() } else { app.sit_out_race() }
-  app.go_again()
-  expect app.phase is :briefing
+  var game = Game.at_briefing(seed: 7), direct = Game.at_briefing(seed: 7)
+  game.app.proceed()
+  game.app.rivals.push(Rival.new(player, autopilot))
+  while game.app.race.entries[player].status is :racing { game.app.advance() }
+  expect game.app.phase is :sailing
+  if each(false, true) { game.app.toggle_pause() } else { game.sit_out_race() }
+  game.app.go_again()
+  expect game.app.phase is :briefing
 
-  app.sail_race(give_up_at: 70s)
+  game.sail_race(give_up_at: 70s)
   direct.sail_race(give_up_at: 70s)
-  expect app.series == direct.series and app.logbook == direct.logbook
+  expect game.app.series == direct.app.series and game.app.logbook == direct.app.logbook
 }
 
 fn App.at_countdown(laid: Course, seed: Int) -> App {
