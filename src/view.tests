@@ -36,6 +36,18 @@ test "single keys trim the sail" {
   expect game.boat().sheet == before + notches
 }
 
+test "the sail stops at each end of its gauge, and Caps Lock makes no difference" {
+  (held, at_end, other, after) = each(
+    ("W", "●──────── out  good", "S", "○●─────── out  ↑ trim in"),
+    ("S", "○───────● out  ↑ trim in", "W", "○──────●─ out  ↑ trim in"),
+  )
+  var game = Game.at_countdown(seed: 7)
+  game.type_keys(held.repeat(20))
+  expect game.screen().contains("Sail  in {at_end}")
+  game.type_keys(other)
+  expect game.screen().contains("Sail  in {after}")
+}
+
 test "nothing moves during a pause, and the race goes on after it" {
   var game = Game.at_countdown()
   game.type_keys("p")
@@ -47,6 +59,18 @@ test "nothing moves during a pause, and the race goes on after it" {
   game.type_keys("p")
   game.wait(100ms)
   expect game.app.race.clock == 100ms - race.countdown
+}
+
+test "Enter also ends a pause" {
+  var game = Game.at_countdown(seed: 7)
+  game.type_keys("P")
+  game.wait(2s)
+  expect game.advice().starts_with(" Paused. ") and game.screen().starts_with(" Gun in 15 ")
+
+  game.type_keys(enter)
+  game.wait(1s)
+  expect game.screen().starts_with(" Gun in 14 ") and not game.screen().contains("Paused.")
+  expect game.bottom_row() == "←→ steer  ↑ trim in  ↓ ease  space tack  p pause"
 }
 
 test "the clock waits for the briefing to be read" {
@@ -181,6 +205,35 @@ test "three races make a series, and then a new one begins" {
   expect game.screen().contains("Race 1 of 3") and game.app.series.outcomes.is_empty()
 }
 
+test "the standings add up over a series that the player sits out" {
+  var game = Game.at_briefing(seed: 7)
+  for keys in [enter, ""] {
+    game.sit_out_race()
+    game.type_keys(keys)
+  }
+
+  game.expect_results([
+    "1 Cy 2:13.4 2 1 3 ",
+    "2 Bo 2:21.3 3 2 5 ",
+    "3 Ada 2:26.3 1 4 5 ",
+    "4 Dee 2:24.0 4 3 7 ",
+    "5 Eli 2:31.0 5 5 10 ",
+    "6 You retired 7 7 14 ",
+  ])
+
+  game.type_keys(enter)
+  game.sit_out_race()
+  game.expect_results([
+    "Bo wins the series. You are 6th.",
+    "1 Bo 3:00.5 3 2 2 7 ",
+    "2 Cy 3:11.9 2 1 4 7 ",
+    "3 Dee 2:57.1 4 3 1 8 ",
+    "4 Ada 3:06.0 1 4 3 8 ",
+    "5 Eli 3:17.4 5 5 5 15 ",
+    "6 You retired 7 7 7 21 ",
+  ])
+}
+
 test "the instruments show the countdown, the trim and every boat" {
   var game = Game.at_countdown()
   for shown in [
@@ -195,6 +248,17 @@ test "the instruments show the countdown, the trim and every boat" {
 
   game.type_keys(up + up + up)
   expect game.screen().contains("in ●──────── out  good")
+}
+
+test "a player who is told to speed up, and does, starts just after the gun" {
+  var game = Game.at_countdown(seed: 7)
+  expect game.advice() == "At this speed you'll be 11 s late. Press ↑ to speed up."
+
+  game.play([(0s - 9s, "www")], until: 0s - 5s)
+  expect game.advice() == "At this speed you'll reach the line just after the gun."
+
+  game.play([], until: 1s)
+  expect game.screen().starts_with(" 0:01   Leave mark 1 to port (left) ")
 }
 
 test "the header sends a player who is over the line early back behind it" {
@@ -279,6 +343,17 @@ test "the race waits while the terminal is too small" {
   expect game.screen().contains("p pause") and game.screen().contains("6@ ")
   game.wait(100ms)
   expect game.app.race.clock == 100ms - race.countdown
+}
+
+test "a terminal that's too small says what it needs, and the keys still work there" {
+  var game = Game.at_briefing(seed: 7, size: each((59, 16), (60, 15)))
+  expect game.screen().words().list().join(" ")
+    == "The race waits for a terminal of 60 by 16 or more. Press q to quit."
+
+  game.type_keys(enter + "www")
+  game.wait(3s)
+  game.session.resize(smallest)
+  expect game.screen().starts_with(" Gun in 15 ") and game.screen().contains(" out  good")
 }
 
 type Input =
@@ -520,6 +595,14 @@ test "the arrows go through the legs and the rivals, and a reopened debrief star
   game.type_keys(enter + "v")
   expect game.screen().contains("Race 2 of 3: The Triangle")
   expect game.app.series == before.series and game.app.series.outcomes.size == 1
+}
+
+test "← and ↑ go back to the last rival's last leg, on the smallest terminal" {
+  var game = Game.at_briefing(seed: 7, size: smallest)
+  game.sit_out_race()
+  game.type_keys("v" + left + up)
+  expect game.subject() == "Leg 3, to the finish: Eli"
+  expect game.cells("Route") == "retired 16.7" and game.cells("Time") == "retired 18.4"
 }
 
 test "a, d, w and s wrap around the finishing order, and the five legs of Second Chance" {
