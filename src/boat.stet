@@ -8,7 +8,7 @@ import ./wind { Air }
 
 // The race moves in steps of this length.
 pub const tick = 50ms
-const ticks_per_second = 20
+const ticks_per_second = 1s / tick
 
 pub const degrees_per_key = 5
 const degrees_per_tick = 6

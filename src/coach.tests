@@ -69,7 +69,7 @@ test "a player who is sailing past the end of the line isn't promised a start, o
   // With this seed the player is at the south end of the row, and the wind has swung to the south.
   var race = Race.new(courses[0], 0), told = List<Text>()
   for id in 1..race.entries.size { race.retire(id) }
-  while not race.course.start.is_behind(race.entries[player].boat.place) {
+  while not race.course.start.has_on_far_side(race.entries[player].boat.place) {
     told.push(advice(race, []).text)
     if race.clock.ms() % 500 == 0 {
       if advice(race, []).text.contains("↑") { race.command(player, :trim_in) }
@@ -92,7 +92,7 @@ type Helming = List<(Command, Ticks)> where it.size <= 12
 fn crossing_of(own: Boat) -> Point? {
   List
     .filled_by(3000, step => own.place.moved(own.aim(), step * 100))
-    .first_where(place => course.line.is_behind(place))
+    .first_where(place => course.line.has_on_far_side(place))
     .map(place => copy place)
 }
 

@@ -19,11 +19,12 @@ fn leftness(place: Point, from: Point, to: Point) -> Int {
   (to.x - from.x) * (place.y - from.y) - (to.y - from.y) * (place.x - from.x)
 }
 
-pub fn Gate.is_behind(self, place: Point) -> Bool { leftness(place, @left, @right) > 0 }
+// The far side is where passing forward leads, and takes in the water beyond the gate's ends.
+pub fn Gate.has_on_far_side(self, place: Point) -> Bool { leftness(place, @left, @right) > 0 }
 
 pub fn Gate.is_passed(self, from: Point, to: Point) -> Bool {
-  not @is_behind(from)
-    and @is_behind(to)
+  not @has_on_far_side(from)
+    and @has_on_far_side(to)
     and leftness(@left, from, to) > 0
     and leftness(@right, from, to) < 0
 }

@@ -43,7 +43,7 @@ fn next_task(race: Race) -> Text {
   // It never says to cross the finish line from the side where that doesn't count.
   spec entry = race.entries[player]
   spec is_finishing = entry.status is not :retired and race.goal(player) is :finish
-  spec is_on_far_side = race.course.finish.is_behind(entry.boat.place)
+  spec is_on_far_side = race.course.finish.has_on_far_side(entry.boat.place)
   claim (result == "Cross the finish line") == (is_finishing and not is_on_far_side)
   claim (result == "Go back behind the finish line") == (is_finishing and is_on_far_side)
 
@@ -52,7 +52,7 @@ fn next_task(race: Race) -> Text {
     :start if race.has_to_go_back(player) => "Go back behind the line"
     :start => if race.gun_has_fired() { "Go! Cross the line" } else { "Stay behind the line" }
     :round(mark) => "Leave mark {mark.number} to {words.side_name(mark.leave_to)}"
-    :finish if race.course.finish.is_behind(race.entries[player].boat.place) =>
+    :finish if race.course.finish.has_on_far_side(race.entries[player].boat.place) =>
       "Go back behind the finish line"
     :finish => "Cross the finish line"
     :done => "Finished"

@@ -32,8 +32,8 @@ pub fn waypoint(place: Point, progress: Progress, course: Course) -> Waypoint? {
 // A mark counts halfway through the turn around it. A boat finishes that turn before it heads for
 // `next`, since cutting back inside the buoy would undo the rounding.
 fn leaving(mark: Mark, place: Point, next: Waypoint) -> Waypoint {
-  is_turning =
-    mark.gate().is_behind(place) and mark.place.offset_to(place, facing: mark.outward).ahead > 0
+  is_turning = mark.gate().has_on_far_side(place)
+    and mark.place.offset_to(place, facing: mark.outward).ahead > 0
   circle = around(mark, place)
   if is_turning and turn_around(mark, circle.bearing, next.bearing) > 0 { circle } else { next }
 }
@@ -80,7 +80,9 @@ pub fn misses_line(line: Gate, place: Point, heading: Bearing) -> Bool {
   }
 
   ahead = place.moved(heading, line_lookahead)
-  not line.is_behind(place) and line.is_behind(ahead) and not safe_part.is_passed(place, ahead)
+  not line.has_on_far_side(place)
+    and line.has_on_far_side(ahead)
+    and not safe_part.is_passed(place, ahead)
 }
 
 // Heads for the nearest safe part of the line, or back behind it if the boat is on the wrong side.
@@ -92,6 +94,6 @@ fn across(line: Gate, place: Point) -> Waypoint {
     abreast.clamp(line_margin, line.left.distance_to(line.right) - line_margin),
   )
   target =
-    crossing.moved(line.forward(), if line.is_behind(place) { -8 * meter } else { 2 * meter })
+    crossing.moved(line.forward(), if line.has_on_far_side(place) { -8 * meter } else { 2 * meter })
   Waypoint { bearing: place.bearing_to(target), distance: place.distance_to(target) }
 }

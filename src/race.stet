@@ -88,7 +88,7 @@ pub fn Race.goal(self, id: BoatId) -> Goal { @entries[id].progress.goal(@course)
 
 // Whether a boat is on the course side of the line without having started.
 pub fn Race.has_to_go_back(self, id: BoatId) -> Bool {
-  not @entries[id].progress.has_started and @course.start.is_behind(@entries[id].boat.place)
+  not @entries[id].progress.has_started and @course.start.has_on_far_side(@entries[id].boat.place)
 }
 
 // The starting or finishing line, if that's what a boat has to cross next.
@@ -414,9 +414,10 @@ fn Race.rank(self, id: BoatId) -> (Int, Int, Int) {
   match entry.status {
     :finished(time) => (0, 0, time.micros())
     :racing => {
-      legs = if entry.progress.has_started { 1 + entry.progress.marks_rounded } else { 0 }
+      // The start counts too, though it completes no leg.
+      goals_reached = if entry.progress.has_started { 1 + entry.progress.marks_rounded } else { 0 }
       destination = @destination(id) else panic("a boat that's racing has somewhere to go")
-      (1, -legs, entry.boat.place.distance_to(destination))
+      (1, -goals_reached, entry.boat.place.distance_to(destination))
     }
     :retired => (2, 0, 0)
   }

@@ -29,7 +29,7 @@ fn close_hauled_at(place: Point) -> Boat { Boat.new(place, 225, speed: 7 * knot,
 test "the fleet starts behind the line, in clean air" (seed: Int) {
   race = Race.new(courses[0], seed)
   for id, entry in race.entries {
-    expect not race.course.start.is_behind(entry.boat.place) and race.air_for(id).shadow == 0
+    expect not race.course.start.has_on_far_side(entry.boat.place) and race.air_for(id).shadow == 0
   }
 }
 

@@ -43,7 +43,7 @@ const swerves = [0, 10, -10, 20, -20, 35, -35, 50, -50, 70, -70]
 // A rival puts off a tack only until its goal is this many degrees off its bow.
 const overstood_angle = 125
 
-data Neighbor { boat: Boat, has_right_of_way: Bool }
+data Neighbor { boat: Boat, has_right_of_way_over_me: Bool }
 
 // All that a rival knows. The only wind direction here is the one at its own boat, now.
 data Sight {
@@ -117,7 +117,7 @@ fn Rival.look(self, race: Race) -> Sight? {
     gust_on_starboard: gusts[1],
     traffic: race.neighbors(@id).map(other => Neighbor {
       boat: race.entries[other].boat,
-      has_right_of_way: race.duty(@id, other) is not none,
+      has_right_of_way_over_me: race.duty(@id, other) is not none,
     }),
   }
 }
@@ -252,7 +252,7 @@ fn Sight.room_on(self, heading: Bearing) -> Int {
   is_tacking = tack_of(heading, @air.from) != tack_of(@boat.heading, @air.from)
   var room = safe_distance
   for other in @traffic {
-    if is_tacking or other.has_right_of_way {
+    if is_tacking or other.has_right_of_way_over_me {
       room = min(room, closest_approach(@boat, heading, other.boat, traffic_lookahead))
     }
   }

@@ -61,7 +61,10 @@ test "a rival on port bears away to pass behind a boat on starboard" {
     ..beating_in(wind_from(270)),
     boat: Boat.new(at_meters(150, 50), 315, 7 * knot, 0),
     traffic: [
-      Neighbor { boat: Boat.new(at_meters(150, 60), 225, 7 * knot, 0), has_right_of_way: true },
+      Neighbor {
+        boat: Boat.new(at_meters(150, 60), 225, 7 * knot, 0),
+        has_right_of_way_over_me: true,
+      },
     ],
   }
 
@@ -72,7 +75,7 @@ test "a rival on port bears away to pass behind a boat on starboard" {
 test "a rival that's headed doesn't tack into the boat beside it" {
   beside = Neighbor {
     boat: Boat.new(at_meters(148, 63), 210, 7 * knot, 0),
-    has_right_of_way: false,
+    has_right_of_way_over_me: false,
   }
 
   expect key_when_settled(Sight { ..beating_in(wind_from(255)), traffic: [beside] }) is none
@@ -91,7 +94,7 @@ test "a rival that puts off a tack or a gybe steers the same, however far it has
     angle => Sight {
       ..beating_in(wind_from(270)),
       boat: Boat.new(place, heading_on(tack, angle, 270), 7 * knot, 0),
-      traffic: [Neighbor { boat: other, has_right_of_way: true }],
+      traffic: [Neighbor { boat: other, has_right_of_way_over_me: true }],
     }.keep_clear(wanted)
   )
 
@@ -135,7 +138,7 @@ test "a rival that would miss the line tacks, and ducks the boat on its hip" {
   on_its_hip = Boat.new(at_meters(198, 39), 225, 7 * knot, 0)
   pinned = Sight {
     ..near_the_end,
-    traffic: [Neighbor { boat: on_its_hip, has_right_of_way: false }],
+    traffic: [Neighbor { boat: on_its_hip, has_right_of_way_over_me: false }],
   }
 
   ducking = pinned.keep_clear(315)
@@ -183,7 +186,7 @@ test "a rival knows which boats it has to give way to" {
       their_tack = tack_of(other.boat.heading, race.weather.clean_air_at(other.boat.place).from)
       is_settled = not sight.boat.is_tacking() and not other.boat.is_tacking()
       if is_settled and tack != their_tack and race.entries.all(entry => entry.last_foul is none) {
-        expect other.has_right_of_way == (tack is :port)
+        expect other.has_right_of_way_over_me == (tack is :port)
         crossings += 1
       }
     }
@@ -341,7 +344,7 @@ fn lines_missed(course: Course, seed: Int) -> List<Goal> {
     for id, from in places {
       (goal, to) = (race.goal(id), race.entries[id].boat.place)
       line = if goal is :start { course.start } else { course.finish }
-      goes_past = line.is_behind(to) and not line.is_behind(from)
+      goes_past = line.has_on_far_side(to) and not line.has_on_far_side(from)
       if goal is :start | :finish and goes_past and not line.is_passed(from, to) {
         missed.push(goal)
       }
