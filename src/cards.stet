@@ -5,6 +5,7 @@ import ./app { App }
 import ./crew { player, sailors }
 import ./race { BoatId }
 import ./series { points, race_count }
+import ./styles { faint, strong }
 import ./words
 
 // With longer lines, a briefing would cover the starting line on an 80-column screen.
@@ -34,7 +35,7 @@ pub fn show(app: App) {
 fn card(title: Str, prompt: Str, body: fn()) {
   ui.overlay(:center, () => ui.panel(title, padding: (1, 0), () => {
     body()
-    ui.label(prompt, style: Style { bold: true })
+    ui.label(prompt, style: strong)
   }))
 }
 
@@ -60,10 +61,10 @@ fn results(app: App) {
   series = app.series
   next = if series.is_over() { "a new series" } else { "the next race" }
   card("After race {series.outcomes.size} of {race_count}", "Press Enter for {next}.", () => {
-    ui.label(verdict(app), style: Style { bold: true })
+    ui.label(verdict(app), style: strong)
     ui.label("")
     races = List.filled_by(race_count, index => "  R{index + 1}").join("")
-    ui.label("   Boat  Last race{races}  Total", style: Style { dim: true })
+    ui.label("   Boat  Last race{races}  Total", style: faint)
     for index, id in series.standings() {
       ui.label(score_row(app, index + 1, id), style: Style { reverse: id == player })
     }

@@ -3,11 +3,11 @@ import extra/term_ui as ui
 import extra/tui { Run, Style }
 import ./causes { Cause, Figures }
 import ./chart
-import ./course { Course }
 import ./crew { player, sailors }
 import ./debrief { Debrief }
 import ./logbook { Logbook }
 import ./race { BoatId, Race }
+import ./styles { faint, header_row, name_tag, run, strong }
 import ./words
 
 const label_columns = 12
@@ -16,16 +16,14 @@ const figure_columns = 10
 // On a shorter terminal, the table would leave too little room for a chart.
 const min_rows_for_chart = 24
 
-const faint = Style { dim: true }
-const strong = Style { bold: true }
-
 pub fn show(debrief: Debrief, race: Race, race_number: Int, logbook: Logbook, rows: Int) {
   (rival, stretch) = (debrief.rival(race), debrief.stretch(race.course))
   (my_log, their_log) = (logbook.logs[player], logbook.logs[rival])
   mine = my_log.figures(stretch)
   theirs = their_log.figures(stretch) else panic("every rival finishes")
 
-  ui.styled_text(header(debrief, race.course, race_number), wraps: false)
+  header = header_row("Debrief", debrief.title(race.course), race_number, race.course)
+  ui.styled_text(header, wraps: false)
   if rows >= min_rows_for_chart {
     ui.canvas((edit frame) => {
       chart.draw_tracks(
@@ -48,30 +46,16 @@ pub fn show(debrief: Debrief, race: Race, race_number: Int, logbook: Logbook, ro
   if rows < min_rows_for_chart { ui.spacer() }
 }
 
-fn header(debrief: Debrief, course: Course, race_number: Int) -> List<Run> {
-  [
-    Run { text: " Debrief ", style: Style { bold: true, reverse: true } },
-    Run { text: "  {debrief.title(course)}", style: strong },
-    Run { text: "   Race {race_number}: {course.name}", style: faint },
-  ]
-}
-
-// Each name is in its boat's color.
 fn headings(rival: BoatId) -> List<Run> {
-  var runs: List<Run> = [plain(" ".repeat(label_columns))]
+  var runs: List<Run> = [run(" ".repeat(label_columns))]
   for id in [player, rival] {
     sailor = sailors[id]
-    runs.push(plain(" ".repeat(figure_columns - sailor.name.size)))
-    runs.push(Run {
-      text: sailor.name,
-      style: Style { color: :rgb(0, 0, 0), background: sailor.color },
-    })
+    runs.push(run(" ".repeat(figure_columns - sailor.name.size)))
+    runs.push(name_tag(sailor.name, sailor))
   }
 
-  runs + [plain("Gap".pad_start(figure_columns))]
+  runs + [run("Gap".pad_start(figure_columns))]
 }
-
-fn plain(text: Str) -> Run { Run { text, style: Style {} } }
 
 // `mine` is none if the player retired before completing these legs.
 fn table_rows(mine: Figures?, theirs: Figures) -> List<Text> {

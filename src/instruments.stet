@@ -7,6 +7,7 @@ import ./crew { player, sailors }
 import ./curve { ideal_sheet, max_sheet }
 import ./geometry { Turn, turn_between, turned }
 import ./race { BoatId, Race }
+import ./styles { faint, header_row, name_tag, run, strong }
 import ./wind { Air, prevailing }
 import ./words
 
@@ -18,12 +19,8 @@ const bar_columns = 12
 const full_entry_columns = 19
 
 // The terminal's own colors, which suit a light background as well as a dark one.
-const faint = Style { dim: true }
-const strong = Style { bold: true }
 const good = Style { color: :green }
 const bad = Style { color: :red }
-
-fn run(text: Str, style: Style = Style {}) -> Run { Run { text, style } }
 
 pub fn header(race: Race, race_number: Int) -> List<Run> {
   clock: Text = if race.gun_has_fired() {
@@ -32,11 +29,7 @@ pub fn header(race: Race, race_number: Int) -> List<Run> {
     "Gun in {race.seconds_to_gun()}"
   }
 
-  [
-    run(" {clock} ", Style { bold: true, reverse: true }),
-    run("  {next_task(race)}", strong),
-    run("   Race {race_number}: {race.course.name}", faint),
-  ]
+  header_row(clock, next_task(race), race_number, race.course)
 }
 
 fn next_task(race: Race) -> Text {
@@ -157,7 +150,7 @@ fn shift_reading(shift: Turn) -> Text {
 fn fleet_entry(race: Race, place: Int, id: BoatId, is_brief: Bool) -> List<Run> {
   (entry, sailor) = (race.entries[id], sailors[id])
   title: Text = if is_brief { "{place}{sailor.badge}" } else { "{place} {sailor.name.pad_end(3)}" }
-  name = run(title, Style { color: :rgb(0, 0, 0), background: sailor.color })
+  name = name_tag(title, sailor)
 
   match entry.status {
     :finished(time) => [name, run(" {words.finish_time(time)}", strong)]

@@ -9,6 +9,7 @@ import ./chart
 import ./debrief { Step }
 import ./debrief_screen
 import ./instruments { panel_rows }
+import ./styles { faint, highlighted }
 
 const sailing_help = "←→ steer  ↑ trim in  ↓ ease  space tack  p pause"
 const pause_help = " Paused.  p sail on  r retire  g again  q quit "
@@ -46,7 +47,7 @@ pub fn show(edit app: App) {
       cards.show(app)
     }
 
-    ui.label(key_help(app), style: Style { dim: true })
+    ui.label(key_help(app), style: faint)
   })
 }
 
@@ -92,7 +93,7 @@ fn key_help(app: App) -> Text {
 fn message_line(edit app: App) {
   match app.phase {
     :briefing | :results => ui.label("")
-    :paused => ui.label(pause_help, style: Style { bold: true, reverse: true })
+    :paused => ui.label(pause_help, style: highlighted)
     :sailing => {
       advice = app.advice()
       ui.label(advice.text, style: if advice.is_urgent { alarm } else { Style {} })
