@@ -47,7 +47,7 @@ pub fn show(edit app: App) {
       cards.show(app)
     }
 
-    ui.label(key_help(app), style: faint)
+    ui.label(key_help(app, is_too_small), style: faint)
   })
 }
 
@@ -80,13 +80,19 @@ fn show_race(edit app: App) {
   )
 }
 
-fn key_help(app: App) -> Text {
-  if app.phase is :sailing { return sailing_help }
-  if app.phase is not :results { return "{sailing_help}  q quit" }
+// q is beside the sailing keys, so it waits until the boats are still. Otherwise a slip of a finger
+// could end the series.
+fn can_quit(app: App, is_too_small: Bool) -> Bool { app.phase is not :sailing or is_too_small }
 
+fn key_help(app: App, is_too_small: Bool) -> Text {
+  keys: Text = if app.phase is :results { results_help(app) } else { sailing_help }
+  if can_quit(app, is_too_small) { "{keys}  q quit" } else { keys }
+}
+
+fn results_help(app: App) -> Text {
   debrief_keys = if app.debrief is none { "v debrief" } else { "←→ rival  ↑↓ leg  v back" }
   next = if app.series.is_over() { "new series" } else { "next race" }
-  "{debrief_keys}  g again  Enter {next}  q quit"
+  "{debrief_keys}  g again  Enter {next}"
 }
 
 // A pause covers none of the water, so that the player can study it.
@@ -123,8 +129,7 @@ fn press(edit app: App, typed: Key, is_too_small: Bool) -> Bool {
   // Caps Lock shouldn't cost anyone a race.
   key: Key = if typed is :char(letter) { :char(letter.lower_ascii()) } else { typed }
   match key {
-    // q is beside the sailing keys, so a slip of a finger mustn't end the series.
-    :char('q') => if app.phase is not :sailing or is_too_small { ui.quit() }
+    :char('q') => if can_quit(app, is_too_small) { ui.quit() }
     :char('p') => app.toggle_pause()
     :char('r') => app.retire()
     :char('g') => app.go_again()
