@@ -8,7 +8,7 @@ import ./crew { player }
 import ./debrief { Debrief, Step }
 import ./logbook { Logbook }
 import ./race { Race, fleet_size, is_after_key }
-import ./rival { Rival }
+import ./rival { Rival, advance_with_rivals }
 import ./series { Series, race_count }
 import ./wakes { Wakes }
 
@@ -225,9 +225,8 @@ pub fn App.advance(edit self) {
 
   @known_advice = Map()
   for _ in 0..ticks {
-    for edit rival in @rivals { rival.sail(edit @race) }
     before = copy @race
-    @race.advance()
+    advance_with_rivals(edit @race, edit @rivals)
     @logbook.follow(before, @race)
     @wakes.follow(@race)
   }

@@ -7,7 +7,7 @@ import ./geometry { Bearing, lake_width, turn_between }
 import ./pilot
 import ./race { Race }
 import ./right_of_way { closest_approach, contact_distance }
-import ./rival { Rival }
+import ./rival { Rival, advance_with_rivals }
 import ./course { Gate, courses }
 
 const warning_time = 3s
@@ -72,8 +72,7 @@ fn try_tack(offer: Advice, race: Race, rivals: [Rival], trims: Bool) -> Verdict 
     }
 
     rounded = trial.entries[player].progress.marks_rounded
-    for edit helm in helms { helm.sail(edit trial) }
-    trial.advance()
+    advance_with_rivals(edit trial, edit helms)
     if trial.entries[player].progress.marks_rounded < rounded { return :goes_wrong }
     if not offer.is_tip_to_tack() { continue }
 

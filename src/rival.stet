@@ -7,7 +7,7 @@ import ./curve {
 }
 import ./geometry { Bearing, meter, nearest, turn_between, turned }
 import ./pilot { Waypoint }
-import ./race { BoatId, Race, is_after_key }
+import ./race { BoatId, Race, fleet_size, is_after_key, is_within_a_leg }
 import ./right_of_way { closest_approach }
 import ./wind { Air }
 
@@ -72,10 +72,29 @@ pub type Rival {
 
 pub fn Rival.new(id: BoatId, habits: Habits) -> Rival { Rival { id, habits } }
 
+// One whole tick: each rival has its turn, and then the boats move. The game and the coach's trials
+// both go by this, so a trial can't fall out of step with the race that it foretells.
+pub fn advance_with_rivals(edit race: Race, edit rivals: [Rival]) {
+  spec before = old race
+  claim race.clock == before.clock + tick and race.course == before.course
+  claim every id in 0..fleet_size { is_within_a_leg(before, id, race.entries[id]) }
+
+  for edit rival in rivals {
+    invariant every id, was in before.entries {
+      if was.status is not :racing { race.entries[id] == was }
+    }
+
+    rival.sail(edit race)
+  }
+
+  race.advance()
+}
+
 // Call this once in each tick.
 pub fn Rival.sail(edit self, edit race: Race) {
   // All that it can do to the race is press one of the player's keys, on its own boat.
   claim identical(race, old race) or any key: Command { is_after_key(old race, race, @id, key) }
+  claim if (old race).entries[@id].status is not :racing { identical(race, old race) }
   claim @id == old @id
 
   sight = @look(race) else return
