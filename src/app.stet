@@ -140,7 +140,7 @@ pub fn App.command(edit self, command: Command) {
 
   if @phase is not :sailing { return }
   if command is :tack {
-    @tip_taken_at = if @advice().is_tip_to_tack() { some(@race.clock) } else { none }
+    @tip_taken_at = if @advice() is :tip(_) { some(@race.clock) } else { none }
   }
 
   @race.command(player, command)

@@ -454,7 +454,7 @@ fn widened(laid: Course, width: Int) -> Course {
   Course { ..laid, marks }
 }
 
-fn App.has_tip_to_tack(edit self) -> Bool { @advice().text.contains("other tack") }
+fn App.has_tip_to_tack(edit self) -> Bool { @advice().text().contains("other tack") }
 
 // Tacks, and holds the new course for 5 seconds. The sail is left alone for the first `trim_delay`.
 fn App.obey_tip(edit self, trim_delay: Duration) {
@@ -538,7 +538,7 @@ const troubles = [
 
 // Tries the tack if the coach offers one, or names a trouble that one could cure.
 fn App.checked_advice(edit self) -> Text {
-  text = @advice().text
+  text = @advice().text()
   if offers_tack(text) or troubles.any(trouble => text.starts_with(trouble)) {
     expect offers_tack(text) == not [false, true].any(trims => @tack_loses_rounding(trims))
   }
@@ -615,7 +615,7 @@ test "a tack is left out even if only one of trimming and leaving the sail alone
 
   expect app.tack_loses_rounding(trims: true) == loses_if_trimmed
   expect app.tack_loses_rounding(trims: false) != loses_if_trimmed
-  expect app.advice().text == advice
+  expect app.advice().text() == advice
 }
 
 type Burst = List<Command> where it.size <= 8
@@ -650,5 +650,5 @@ test "every key of a burst counts, and leaves the advice that the coach would gi
   _ = app.advice()
   app.toggle_pause()
   app.retire()
-  expect app.advice().text == "The others are finishing, speeded up."
+  expect app.advice().text() == "The others are finishing, speeded up."
 }

@@ -18,33 +18,58 @@ const off_course = 35
 // A tack that the coach offers has to be good for this long.
 const holding_time = 5s
 
-const other_tack_gets_there = "You can get there on the other tack. Press space."
 const missing_the_line = "On this heading you'll miss the line. Aim between the ▲s."
 
-pub data Advice { text: Text, is_urgent: Bool = false }
+// A reason to tack, for a boat that's sailing well.
+pub type Tip = gets_there | gains_more
 
-pub fn Advice.is_tip_to_tack(self) -> Bool {
-  @text == other_tack_gets_there or @text == remedy(:headed)
+// A tack is only one of the ways out of these.
+pub type Trouble = bad_air | ashore | in_irons
+
+// Advice that offers a tack has a case of its own, so that the tack gets tried first. A remark or a
+// warning must never offer one.
+pub type Advice =
+  | silence
+  | remark(Text)
+  | warning(Text)
+  | tip(Tip)
+  | trouble_with_tack(Trouble)
+  | trouble(Trouble)
+
+pub fn Advice.text(self) -> Str {
+  match self {
+    :silence => ""
+    :remark(text) | :warning(text) => text
+    :tip(:gets_there) => "You can get there on the other tack. Press space."
+    :tip(:gains_more) => "The wind has swung against you. The other tack gains more."
+    :trouble_with_tack(:bad_air) => "You're in another boat's wind shadow. Tack or steer clear."
+    :trouble_with_tack(:ashore) => "You're scraping along the shore. Tack or steer away."
+    :trouble_with_tack(:in_irons) => "You're pointing into the wind. Steer away, or press space."
+    :trouble(:bad_air) => "You're in another boat's wind shadow."
+    :trouble(:ashore) => "You're scraping along the shore. Steer away."
+    :trouble(:in_irons) => "You're pointing into the wind. Steer away."
+  }
+}
+
+pub fn Advice.is_urgent(self) -> Bool {
+  match self {
+    :warning(_) => true
+    :trouble_with_tack(trouble) | :trouble(trouble) => trouble is :ashore | :in_irons
+    :silence | :remark(_) | :tip(_) => false
+  }
 }
 
 // `tip_taken_at` is the time of the player's last tack, if that was on a tip.
 pub fn advice(race: Race, rivals: [Rival], tip_taken_at: Duration? = none) -> Advice {
   first = first_thought(race)
-  if condition_of(race, player) is some(trouble)
-      and first.text == remedy(trouble)
-      and remedy_without_tack(trouble) is some(text)
-      and tack_goes_wrong(first, race, rivals) {
-    return Advice { ..first, text }
-  }
-
-  if not first.is_tip_to_tack() { return first }
-
-  // Nothing takes the place of a tip that's held back, since "Steer left" or "Tack or steer clear"
-  // would lead into the same turn.
   is_too_soon = tip_taken_at is some(time) and race.clock <= time + holding_time
-  if is_too_soon or tack_goes_wrong(first, race, rivals) { return Advice { text: "" } }
-
-  first
+  match first {
+    // Nothing takes the place of a tip that's held back, since "Steer left" or "Tack or steer
+    // clear" would lead into the same turn.
+    :tip(_) if is_too_soon or tack_goes_wrong(first, race, rivals) => :silence
+    :trouble_with_tack(trouble) if tack_goes_wrong(first, race, rivals) => :trouble(trouble)
+    else => first
+  }
 }
 
 // Any tack goes wrong if it loses a rounding. One on a tip also does if it calls for a tack back.
@@ -74,12 +99,12 @@ fn try_tack(offer: Advice, race: Race, rivals: [Rival], trims: Bool) -> Verdict 
     rounded = trial.entries[player].progress.marks_rounded
     advance_with_rivals(edit trial, edit helms)
     if trial.entries[player].progress.marks_rounded < rounded { return :goes_wrong }
-    if not offer.is_tip_to_tack() { continue }
+    if offer is not :tip(_) { continue }
 
     // Getting there matters more than a shift, so a header on the tack that gets there doesn't
     // make the tip a bad one.
     next = first_thought(trial)
-    if next == offer or next.text == other_tack_gets_there { return :goes_wrong }
+    if next == offer or next is :tip(:gets_there) { return :goes_wrong }
   }
 
   verdict
@@ -87,30 +112,25 @@ fn try_tack(offer: Advice, race: Race, rivals: [Rival], trims: Bool) -> Verdict 
 
 // What this moment calls for, with no thought of where a tack would lead.
 fn first_thought(race: Race) -> Advice {
-  entry = race.entries[player]
-  if entry.status is not :racing {
-    return Advice { text: "The others are finishing, speeded up." }
+  if race.entries[player].status is not :racing {
+    return :remark("The others are finishing, speeded up.")
   }
 
-  if rules_warning(race) is some(text) { return Advice { text, is_urgent: true } }
+  if rules_warning(race) is some(text) { return :warning(text) }
 
   condition = condition_of(race, player)
-  if condition is some(trouble) and trouble is :no_start | :wrong_way | :ashore | :in_irons {
-    return Advice { text: remedy(trouble), is_urgent: true }
-  }
-
-  if not race.gun_has_fired() { return Advice { text: timing(race) } }
-
-  if navigation(race) is some(text) { return Advice { text } }
+  cure: Advice = if condition is some(known) { remedy(known) } else { :silence }
+  if cure.is_urgent() { return cure }
+  if not race.gun_has_fired() { return :remark(timing(race)) }
+  if navigation(race) is some(way_to_go) { return way_to_go }
 
   // A shift is no reason to change course for a boat that can sail straight to where it's going.
-  if condition is some(shift)
-      and shift is :lifted | :headed
+  if condition is some(:lifted | :headed)
       and not lies_upwind(way_on(race), race.air_for(player).from) {
-    return Advice { text: "" }
+    return :silence
   }
 
-  Advice { text: if condition is some(known) { remedy(known) } else { "" } }
+  cure
 }
 
 fn rules_warning(race: Race) -> Text? {
@@ -157,12 +177,12 @@ fn aims_through(line: Gate, boat: Boat) -> Bool {
   line.is_passed(boat.place, boat.place.moved(boat.aim(), lake_width))
 }
 
-fn navigation(race: Race) -> Text? {
+fn navigation(race: Race) -> Advice? {
   boat = race.entries[player].boat
   if race.next_line(player) is some(line) {
     // Any part of a line will do.
     if aims_through(line, boat) { return none }
-    if pilot.misses_line(line, boat.place, boat.aim()) { return missing_the_line }
+    if pilot.misses_line(line, boat.place, boat.aim()) { return :remark(missing_the_line) }
   }
 
   directions(boat.aim(), way_on(race), race.air_for(player).from)
@@ -182,11 +202,11 @@ fn lies_upwind(way: Bearing, wind_from: Bearing) -> Bool {
 }
 
 // There are none while the boat is making fair progress toward `wanted`.
-fn directions(heading: Bearing, wanted: Bearing, wind_from: Bearing) -> Text? {
+fn directions(heading: Bearing, wanted: Bearing, wind_from: Bearing) -> Advice? {
   angle = wind_angle(heading, wind_from)
   if lies_upwind(wanted, wind_from) {
     return if angle > best_upwind_angle + 20 {
-      "Your way lies upwind. Steer up to 45° from the wind."
+      :remark("Your way lies upwind. Steer up to 45° from the wind.")
     } else {
       none
     }
@@ -195,55 +215,51 @@ fn directions(heading: Bearing, wanted: Bearing, wind_from: Bearing) -> Text? {
   turn = turn_between(heading, wanted)
   is_other_tack = tack_of(wanted, wind_from) != tack_of(heading, wind_from)
   if is_other_tack and angle < 90 and wind_angle(wanted, wind_from) < 70 {
-    return other_tack_gets_there
+    return :tip(:gets_there)
   }
 
   if turn.abs() < off_course { return none }
-  if turn < 0 { "Steer left ← to get there." } else { "Steer right → to get there." }
+  if turn < 0 {
+    :remark("Steer left ← to get there.")
+  } else {
+    :remark("Steer right → to get there.")
+  }
 }
 
-table remedy(condition: Condition) -> Str {
-  :penalty   => "Penalty! Your sail flaps for a moment."
-  :no_start  => "You haven't started. Go back behind the line, and recross."
-  :wrong_way => "Wrong side! Go back around the mark, then follow the arc."
-  :waiting   => ""
-  :ashore    => "You're scraping along the shore. Tack or steer away."
-  :tacking   => ""
-  :in_irons  => "You're pointing into the wind. Steer away, or press space."
-  :flapping  => "Your sail is flapping. Press ↑ to trim it in."
-  :stalled   => "Your sail is too tight. Press ↓ to ease it."
-  :bad_air   => "You're in another boat's wind shadow. Tack or steer clear."
-  :pinching  => "You're too close to the wind. Steer away from it, to 45°."
-  :gust      => "A gust! Stay in the dark water."
-  :lifted    => "The wind has swung your way. Steer up to 45°. Don't tack."
-  :headed    => "The wind has swung against you. The other tack gains more."
-}
-
-// What's left of a remedy that offers a tack as just one way out.
-table remedy_without_tack(condition: Condition) -> Str? {
-  :ashore   => "You're scraping along the shore. Steer away."
-  :in_irons => "You're pointing into the wind. Steer away."
-  :bad_air  => "You're in another boat's wind shadow."
-  else      => none
+table remedy(condition: Condition) -> Advice {
+  :penalty   => :silence  // `rules_warning` explains it, since that knows the foul.
+  :no_start  => :warning("You haven't started. Go back behind the line, and recross.")
+  :wrong_way => :warning("Wrong side! Go back around the mark, then follow the arc.")
+  :waiting   => :silence
+  :ashore    => :trouble_with_tack(:ashore)
+  :tacking   => :silence
+  :in_irons  => :trouble_with_tack(:in_irons)
+  :flapping  => :remark("Your sail is flapping. Press ↑ to trim it in.")
+  :stalled   => :remark("Your sail is too tight. Press ↓ to ease it.")
+  :bad_air   => :trouble_with_tack(:bad_air)
+  :pinching  => :remark("You're too close to the wind. Steer away from it, to 45°.")
+  :gust      => :remark("A gust! Stay in the dark water.")
+  :lifted    => :remark("The wind has swung your way. Steer up to 45°. Don't tack.")
+  :headed    => :tip(:gains_more)
 }
 
 test directions {
   225, 280, 270 => none
-  180, 280, 270 => "Your way lies upwind. Steer up to 45° from the wind."
-  225, 316, 270 => "You can get there on the other tack. Press space."
-  225, 100, 270 => "Steer left ← to get there."
-  20, 90, 270   => "Steer right → to get there."
+  180, 280, 270 => :remark("Your way lies upwind. Steer up to 45° from the wind.")
+  225, 316, 270 => :tip(:gets_there)
+  225, 100, 270 => :remark("Steer left ← to get there.")
+  20, 90, 270   => :remark("Steer right → to get there.")
   120, 90, 270  => none
 }
 
 test "a player who trims in too soon is told that they're over the line" {
   var race = Race.new(courses[0], 1)
   for id in 1..race.entries.size { race.retire(id) }
-  expect advice(race, []).text.ends_with("late. Press ↑ to speed up.")
+  expect advice(race, []).text().ends_with("late. Press ↑ to speed up.")
 
   for _ in 0..3 { race.command(player, :trim_in) }
   while not race.gun_has_fired() { race.advance() }
-  expect advice(race, []) == Advice { text: remedy(:no_start), is_urgent: true }
+  expect advice(race, []) == remedy(:no_start) and advice(race, []).is_urgent()
 }
 
 test "a player who tacks into the fleet is warned, and then told why they're penalized" {
@@ -252,7 +268,7 @@ test "a player who tacks into the fleet is warned, and then told why they're pen
   race.command(player, :tack)
   for _ in 0..160 {
     race.advance()
-    if advice(race, []).is_urgent { told.push(advice(race, []).text) }
+    if advice(race, []).is_urgent() { told.push(advice(race, []).text()) }
   }
 
   expect told[0].starts_with("Keep clear of ")

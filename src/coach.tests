@@ -12,7 +12,7 @@ test "a player is told of a penalty for as long as it lasts" {
     race.advance()
     is_penalized = race.entries[player].is_penalized(race.clock)
     expect (condition_of(race, player) == :penalty) == is_penalized
-    expect advice(race, []).text.starts_with("Penalty for touching ") == is_penalized
+    expect advice(race, []).text().starts_with("Penalty for touching ") == is_penalized
     if is_penalized { penalized_ticks += 1 }
   }
 
@@ -62,7 +62,7 @@ test "a player who passes the mark on the wrong side is told so" {
   expect condition_of(race, player) != :wrong_way
   hold_course(edit race, 0, place => place.y > mark.y + geometry.meter)
   expect race.entries[player].progress.marks_rounded == 0
-  expect advice(race, []) == Advice { text: remedy(:wrong_way), is_urgent: true }
+  expect advice(race, []) == remedy(:wrong_way) and advice(race, []).is_urgent()
 }
 
 test "a player who is sailing past the end of the line isn't promised a start, or called early" {
@@ -70,10 +70,10 @@ test "a player who is sailing past the end of the line isn't promised a start, o
   var race = Race.new(courses[0], 0), told = List<Text>()
   for id in 1..race.entries.size { race.retire(id) }
   while not race.course.start.has_on_far_side(race.entries[player].boat.place) {
-    told.push(advice(race, []).text)
+    told.push(advice(race, []).text())
     if race.clock.ms() % 500 == 0 {
-      if advice(race, []).text.contains("↑") { race.command(player, :trim_in) }
-      if advice(race, []).text.contains("↓") { race.command(player, :ease) }
+      if advice(race, []).text().contains("↑") { race.command(player, :trim_in) }
+      if advice(race, []).text().contains("↓") { race.command(player, :ease) }
     }
 
     race.advance()
@@ -103,7 +103,7 @@ test "the advice in the countdown is true, whatever the player does" (seed: Int,
     for _ in 0..ticks { race.advance() }
     if race.gun_has_fired() { return }
 
-    (own, air, text) = (race.entries[player].boat, race.air_for(player), advice(race, []).text)
+    (own, air, text) = (race.entries[player].boat, race.air_for(player), advice(race, []).text())
     if text.starts_with("At this speed") {
       expect crossing_of(own) is some(place)
         and course.line.left.y - 100 <= place.y <= course.line.right.y + 100
@@ -148,7 +148,7 @@ test "a player who is on course to round the mark isn't told to tack away from i
     if race.goal(player) is :round(_)
         and pilot.waypoint(entry.boat.place, entry.progress, race.course) is some(way)
         and turn_between(entry.boat.aim(), way.bearing).abs() <= 3 {
-      expect not advice(race, []).text.contains("other tack")
+      expect not advice(race, []).text().contains("other tack")
     }
   })
 }
@@ -161,10 +161,10 @@ test "a player who is told to tack isn't told to tack straight back" (
 ) {
   set_time_limit(120s)
   for_each_second(courses[index], seed, race => {
-    if advice(race, []).text.contains("other tack") {
+    if advice(race, []).text().contains("other tack") {
       var tacked = copy race
       tacked.command(player, :tack)
-      expect not advice(tacked, []).text.contains("other tack")
+      expect not advice(tacked, []).text().contains("other tack")
     }
   })
 }
@@ -176,12 +176,12 @@ test "no tip leads to a tack that the player has to undo within 5 seconds to get
 ) {
   set_time_limit(120s)
   for_each_second(courses[index], seed, race => {
-    if advice(race, []).text.contains("other tack") {
+    if advice(race, []).text().contains("other tack") {
       var tacked = copy race
       tacked.command(player, :tack)
       for _ in 0..100 {
         tacked.advance()
-        expect not first_thought(tacked).text.contains("You can get there")
+        expect not first_thought(tacked).text().contains("You can get there")
       }
     }
   })
@@ -198,7 +198,7 @@ test "in open water, a player who is headed with the mark dead upwind is always 
         and race.goal(player) is :round(_)
         and race.course.marks.all(mark => not place.is_within(60 * geometry.meter, mark.place))
         and wind_angle(way_on(race), race.air_for(player).from) <= 15 {
-      expect advice(race, []).text == "The wind has swung against you. The other tack gains more."
+      expect advice(race, []).text() == "The wind has swung against you. The other tack gains more."
     }
   })
 }
@@ -212,15 +212,15 @@ test "a header on the tack that gets there doesn't hold back the tip to take it"
     hold_course(edit race, 220, place => place.y < 10 * geometry.meter)
     hold_course(edit race, 320, place => place.x < 100 * geometry.meter)
     hold_course(edit race, 220, place => place.x < 80 * geometry.meter)
-    while first_thought(race).text != other_tack_gets_there and race.clock < 2m { race.advance() }
+    while first_thought(race) != :tip(:gets_there) and race.clock < 2m { race.advance() }
     if race.clock == 2m { continue }
 
-    expect advice(race, []).text == other_tack_gets_there
+    expect advice(race, []) == :tip(:gets_there)
     race.command(player, :tack)
     var is_headed = false
     for _ in 0..100 {
       race.advance()
-      if first_thought(race).text == remedy(:headed) { is_headed = true }
+      if first_thought(race) == :tip(:gains_more) { is_headed = true }
     }
 
     if is_headed { headers += 1 }
@@ -247,7 +247,7 @@ test "a player whose sail flaps isn't told to make a tack that costs a rounding 
     race.advance()
   }
 
-  expect first_thought(race).text == other_tack_gets_there and advice(race, []).text == ""
+  expect first_thought(race) == :tip(:gets_there) and advice(race, []).text() == ""
 
   race.command(player, :tack)
   var flapping = copy race, was_lost = false
@@ -268,7 +268,7 @@ test "a player whose sail flaps isn't told to make a tack that costs a rounding 
 }
 
 // What comes before the first period.
-fn Advice.diagnosis(self) -> Text { copy @text.cut('.').0 }
+fn Advice.diagnosis(self) -> Text { copy @text().cut('.').0 }
 
 test "trouble is named whenever it matters most, and the quiet after a tip changes no word of it" (
   seed: Int,
@@ -291,9 +291,9 @@ test "trouble is named whenever it matters most, and the quiet after a tip chang
     }
 
     first = first_thought(race)
-    if not first.text.contains("other tack") {
+    if not first.text().contains("other tack") {
       given = advice(race, rivals)
-      expect given.diagnosis() == first.diagnosis() and given.is_urgent == first.is_urgent
+      expect given.diagnosis() == first.diagnosis() and given.is_urgent() == first.is_urgent()
       expect advice(race, rivals, tip_taken_at: race.clock) == given
     }
   }
@@ -301,10 +301,10 @@ test "trouble is named whenever it matters most, and the quiet after a tip chang
 
 test "a player who is beating to a mark is told of lifts and headers" {
   var told = Set<Text>()
-  for_each_second(courses[0], 3, race => { told.add(advice(race, []).text) })
-  expect told.has(remedy(:lifted)) and told.has(remedy(:headed))
+  for_each_second(courses[0], 3, race => { told.add(advice(race, []).text()) })
+  expect told.has(remedy(:lifted).text()) and told.has(remedy(:headed).text())
 }
 
 test "every remedy fits the narrowest terminal" {
-  expect remedy(each(Condition.all)).char_count() <= view.min_columns
+  expect remedy(each(Condition.all)).text().char_count() <= view.min_columns
 }

@@ -102,7 +102,7 @@ fn message_line(edit app: App) {
     :paused => ui.label(pause_help, style: highlighted)
     :sailing => {
       advice = app.advice()
-      ui.label(advice.text, style: if advice.is_urgent { alarm } else { Style {} })
+      ui.label(advice.text(), style: if advice.is_urgent() { alarm } else { Style {} })
     }
   }
 }

@@ -409,7 +409,7 @@ test "the smallest terminal shows all of the advice, and why a boat is slow" {
   var game = Game.at_countdown(size: smallest)
   game.type_keys(up + up + up)
   for _ in 0..320 { game.app.advance() }
-  expect game.screen().contains(game.app.advice().text)
+  expect game.screen().contains(game.app.advice().text())
   expect game.screen().contains("no start") and game.screen().contains("bad air")
 }
 
@@ -433,7 +433,7 @@ test "at any width, the screen has the advice and each boat's reason or time in 
   while game.app.race.clock < 150s {
     for _ in 0..220 { game.app.advance() }
     (screen, now) = (game.screen(), game.app.race)
-    expect screen.contains(game.app.advice().text)
+    expect screen.contains(game.app.advice().text())
 
     notes = fleet_notes(now)
     for note in notes {
