@@ -1,26 +1,24 @@
 // One line of advice for the player, about whatever matters most.
 import ./boat { Boat, tack_of, wind_angle }
 import ./condition { Condition, condition_of }
+import ./course { Gate, courses }
 import ./crew { player, sailors }
 import ./curve { best_upwind_angle, max_sheet }
 import ./geometry { Bearing, lake_width, turn_between }
 import ./pilot
 import ./race { Race }
 import ./right_of_way { closest_approach, contact_distance }
-import ./rival { Rival, advance_with_rivals }
-import ./course { Gate, courses }
+import ./rival { Rival }
+import ./trial { holding_time, tack_leads_to }
 
 const warning_time = 3s
 
 // A boat that points this many degrees from where it should is told which way to steer.
 const off_course = 35
 
-// A tack that the coach offers has to be good for this long.
-const holding_time = 5s
-
 const missing_the_line = "On this heading you'll miss the line. Aim between the ▲s."
 
-// A reason to tack, for a boat that's sailing well.
+// Why the coach says to tack, when that's all of its advice.
 pub type Tip = gets_there | gains_more
 
 // A tack is only one of the ways out of these.
@@ -66,48 +64,29 @@ pub fn advice(race: Race, rivals: [Rival], tip_taken_at: Duration? = none) -> Ad
   match first {
     // Nothing takes the place of a tip that's held back, since "Steer left" or "Tack or steer
     // clear" would lead into the same turn.
-    :tip(_) if is_too_soon or tack_goes_wrong(first, race, rivals) => :silence
-    :trouble_with_tack(trouble) if tack_goes_wrong(first, race, rivals) => :trouble(trouble)
+    :tip(tip) if is_too_soon or tip_misleads(tip, race, rivals) => :silence
+    :trouble_with_tack(trouble) if tack_costs_rounding(race, rivals) => :trouble(trouble)
     else => first
   }
 }
 
-// Any tack goes wrong if it loses a rounding. One on a tip also does if it calls for a tack back.
-fn tack_goes_wrong(offer: Advice, race: Race, rivals: [Rival]) -> Bool {
-  match try_tack(offer, race, rivals, trims: true) {
-    :goes_wrong => true
-    :sound_with_trimming => try_tack(offer, race, rivals, trims: false) is :goes_wrong
-    :sound_without_trimming => false
-  }
+fn tack_costs_rounding(race: Race, rivals: [Rival]) -> Bool {
+  tack_leads_to(race, rivals, trial => trial.has_lost_rounding)
 }
 
-// If a trial that keeps the sail trimmed never has to touch it, leaving it alone would go the same.
-type Verdict = goes_wrong | sound_with_trimming | sound_without_trimming
+// One trial looks for both mishaps, since a trial is costly.
+fn tip_misleads(tip: Tip, race: Race, rivals: [Rival]) -> Bool {
+  tack_leads_to(
+    race,
+    rivals,
+    trial => trial.has_lost_rounding or calls_for_tack_back(trial.race, tip),
+  )
+}
 
-// Tacks in a copy of the race, and holds the new course. How far that takes the boat depends on the
-// rivals' bad air and right of way, and on whether the player keeps the sail trimmed.
-fn try_tack(offer: Advice, race: Race, rivals: [Rival], trims: Bool) -> Verdict {
-  var trial = copy race, helms = copy rivals, verdict = Verdict.sound_without_trimming
-  trial.command(player, :tack)
-  while trial.clock < race.clock + holding_time {
-    slack = trial.entries[player].boat.notches_too_far_out(trial.air_for(player))
-    if trims and slack != 0 {
-      trial.command(player, if slack > 0 { :trim_in } else { :ease })
-      verdict = :sound_with_trimming
-    }
-
-    rounded = trial.entries[player].progress.marks_rounded
-    advance_with_rivals(edit trial, edit helms)
-    if trial.entries[player].progress.marks_rounded < rounded { return :goes_wrong }
-    if offer is not :tip(_) { continue }
-
-    // Getting there matters more than a shift, so a header on the tack that gets there doesn't
-    // make the tip a bad one.
-    next = first_thought(trial)
-    if next == offer or next is :tip(:gets_there) { return :goes_wrong }
-  }
-
-  verdict
+// Getting there matters more than a shift, so a header on the tack that gets there doesn't make the
+// tip a bad one.
+fn calls_for_tack_back(race: Race, obeyed: Tip) -> Bool {
+  first_thought(race) is :tip(next) and (next == obeyed or next is :gets_there)
 }
 
 // What this moment calls for, with no thought of where a tack would lead.
