@@ -1,29 +1,20 @@
 import extra/tui { Color }
 import /test/game { Game, enter, smallest }
-import ./boat { heading_on, tack_of, wind_angle }
 import ./course { Course, Mark }
 import ./diary { Diary }
-import ./geometry { Point, lake_height, lake_width, meter, turn_between }
-import ./pilot
-import ./rival { Habits }
+import ./geometry { Point, lake_height, lake_width, meter }
+import ./stand_in {
+  CourseIndex, autopilot, key_to_follow, key_to_steer, key_to_trim, press, stubborn_helm,
+}
 import ./wind
 import ./words
-
-const autopilot = Habits {
-  upwind_angle: 45,
-  downwind_angle: 150,
-  patience: 30,
-  gust_hunger: 100,
-  reaction: 200ms,
-  caution: 1s,
-}
 
 test "a player is led around each course, and told who won the series" {
   set_time_limit(120s)
   var game = Game.at_briefing()
   for course in courses {
     game.app.proceed()
-    game.app.rivals.push(Rival.new(player, autopilot))
+    game.app.rivals.push(autopilot)
     var screens = List<Text>()
     while game.app.phase is :sailing {
       screens.push(game.screen())
@@ -119,7 +110,7 @@ test "each race has its own weather, and a briefing that names its side" {
 }
 
 // The claims about fair play are about one turn and one tick. This is about how the game deals
-// them.
+// them, so its model spells out the tick, and mustn't call `advance_with_rivals`.
 test "in each race, every rival gets one turn a tick, and nobody presses the player's keys" {
   set_time_limit(120s)
   var game = Game.at_briefing()
@@ -194,7 +185,7 @@ test "a player who rounds two marks and retires has two legs, and a track that e
 
   // The same race is sailed beside the game, to see which leg each boat was on at each place.
   game.app.proceed()
-  game.app.rivals.push(Rival.new(player, autopilot))
+  game.app.rivals.push(autopilot)
   var model = copy game.app.race, helms = copy game.app.rivals, sailed = List<(Int, Int, Point)>()
   while not model.is_over() {
     if model.entries[player].boat.place.x > 110 * geometry.meter
@@ -205,8 +196,7 @@ test "a player who rounds two marks and retires has two legs, and a track that e
     }
 
     (before, counts) = (model.entries, model.gun_has_fired())
-    for edit helm in helms { helm.sail(edit model) }
-    model.advance()
+    advance_with_rivals(edit model, edit helms)
     for id, was in before {
       if counts and was.status is :racing {
         sailed.push((id, was.progress.marks_rounded + 1, model.entries[id].boat.place))
@@ -246,7 +236,7 @@ test "a player who rounds two marks and retires has two legs, and a track that e
 // Sails a race with the autopilot at the helm, which retires if it's still racing at `give_up_at`.
 fn Game.sail_race(edit self, give_up_at: Duration = 10m) {
   @app.proceed()
-  @app.rivals.push(Rival.new(player, autopilot))
+  @app.rivals.push(autopilot)
   while @app.phase is :sailing {
     if @app.race.clock == give_up_at { @sit_out_race() } else { @app.advance() }
   }
@@ -261,10 +251,12 @@ test "every boat's log agrees with a diary of the same race, sailed a tick at a 
   set_time_limit(120s)
   var game = Game.at_briefing(seed: seed)
   for laid in courses {
-    var model = copy game.app.race, helms = crew.rivals + [Rival.new(player, autopilot)]
+    var model = copy game.app.race, helms = crew.rivals + [autopilot]
     var diaries = race.boat_ids().map(id => Diary.new(id))
     while not model.is_over() {
       if model.clock == 1s * give_up_at { model.retire(player) }
+
+      // The tick is spelled out, so that the model shares no slip with the game.
       for edit helm in helms { helm.sail(edit model) }
       before = copy model
       model.advance()
@@ -360,7 +352,7 @@ test "an hour adrift doesn't spoil the table, or the next try" {
 // Rounds mark 1 on the autopilot, and then steers for the nearest rival until that costs a penalty.
 fn App.foul_after_first_mark(edit self) {
   @proceed()
-  @rivals.push(Rival.new(player, autopilot))
+  @rivals.push(autopilot)
   while @race.entries[player].progress.marks_rounded == 0 { @advance() }
 
   // Any sooner, the chase would lead back around the mark, and lose the rounding.
@@ -392,7 +384,7 @@ test "no rounding or penalty is left over when the player goes again" {
   game.wait(1s)
   expect game.app.race.clock == 1s - race.countdown
 
-  game.app.rivals.push(Rival.new(player, autopilot))
+  game.app.rivals.push(autopilot)
   while not game.app.race.entries[player].progress.has_started { game.app.advance() }
   expect game.screen().contains("Leave mark 1 to port")
 }
@@ -401,7 +393,7 @@ test "a player who has finished can go again, and only the new try is scored and
   set_time_limit(120s)
   var game = Game.at_briefing(seed: 7), direct = Game.at_briefing(seed: 7)
   game.app.proceed()
-  game.app.rivals.push(Rival.new(player, autopilot))
+  game.app.rivals.push(autopilot)
   while game.app.race.entries[player].status is :racing { game.app.advance() }
   expect game.app.phase is :sailing
   if each(false, true) { game.app.toggle_pause() } else { game.sit_out_race() }
@@ -415,33 +407,6 @@ test "a player who has finished can go again, and only the new try is scored and
 
 fn App.at_countdown(laid: Course, seed: Int) -> App {
   App { ..App.new(seed), race: Race.new(laid, seed), phase: :sailing }
-}
-
-fn App.trim(edit self) {
-  slack = @race.entries[player].boat.notches_too_far_out(@race.air_for(player))
-  if slack != 0 {
-    @command(if slack > 0 { :trim_in } else { :ease })
-  }
-}
-
-// Steers around `route`. Going upwind, it holds its tack until the other one will get it there.
-fn App.steer(edit self, route: Course) {
-  (entry, wind_from) = (@race.entries[player], @race.air_for(player).from)
-  way = pilot.waypoint(entry.boat.place, entry.progress, route) else return
-  wanted = if wind_angle(way.bearing, wind_from) >= 45 {
-    way.bearing
-  } else {
-    heading_on(tack_of(entry.boat.aim(), wind_from), 45, wind_from)
-  }
-
-  @steer_to(wanted)
-}
-
-fn App.steer_to(edit self, heading: geometry.Bearing) {
-  turn = turn_between(@race.entries[player].boat.aim(), heading)
-  if turn.abs() >= 5 {
-    @command(if turn < 0 { :steer_left } else { :steer_right })
-  }
 }
 
 // The course that a player has in mind who passes each mark this much wider, as the shore allows.
@@ -463,7 +428,7 @@ fn App.obey_tip(edit self, trim_delay: Duration) {
 
   tacked_at = @race.clock
   while @race.clock < tacked_at + 5s and @race.entries[player].status is :racing {
-    if @race.clock >= tacked_at + trim_delay { @trim() }
+    if @race.clock >= tacked_at + trim_delay { press(edit self, key_to_trim(@race)) }
     rounded = @race.entries[player].progress.marks_rounded
     @advance()
     expect @race.entries[player].progress.marks_rounded >= rounded
@@ -480,8 +445,8 @@ fn obey_tips(laid: Course, seed: Int, width: Int, trim_delay: Duration) -> Int {
       app.obey_tip(trim_delay)
       tips += 1
     } else {
-      app.steer(route)
-      if app.race.clock >= 0s - 5s { app.trim() }
+      press(edit app, key_to_follow(app.race, route))
+      if app.race.clock >= 0s - 5s { press(edit app, key_to_trim(app.race)) }
       app.advance()
     }
   }
@@ -489,7 +454,6 @@ fn obey_tips(laid: Course, seed: Int, width: Int, trim_delay: Duration) -> Int {
   tips
 }
 
-type CourseIndex = Int where 0 <= it < 3
 type Width = Int where 0 <= it <= 40     // meters
 type TrimDelay = Int where 0 <= it <= 5  // seconds
 
@@ -521,7 +485,7 @@ fn App.tack_loses_rounding(take self, trims: Bool) -> Bool {
   expect (@tip_taken_at is not none) == was_tip  // Only a tip begins the 5 seconds of quiet.
 
   for _ in 0..100 {
-    if trims { @trim() }
+    if trims { press(edit self, key_to_trim(@race)) }
     rounded = @race.entries[player].progress.marks_rounded
     @advance()
     if @race.entries[player].progress.marks_rounded < rounded { return true }
@@ -554,8 +518,8 @@ fn advice_around_mark(laid: Course, seed: Int, marks: Int, width: Int) -> Set<Te
   while app.race.entries[player].progress.marks_rounded < min(marks, laid.marks.size)
       and app.race.clock < 5m {
     if app.race.clock.ms() % 10_000 == 0 { told.add(app.checked_advice()) }
-    app.steer(route)
-    if app.race.clock >= 0s - 5s { app.trim() }
+    press(edit app, key_to_follow(app.race, route))
+    if app.race.clock >= 0s - 5s { press(edit app, key_to_trim(app.race)) }
     app.advance()
   }
 
@@ -563,8 +527,8 @@ fn advice_around_mark(laid: Course, seed: Int, marks: Int, width: Int) -> Set<Te
     var onward = copy app
     heading = geometry.turned(app.race.entries[player].boat.heading, turn)
     for ticks in 1..=80 {
-      onward.steer_to(heading)
-      onward.trim()
+      press(edit onward, key_to_steer(onward.race, heading))
+      press(edit onward, key_to_trim(onward.race))
       onward.advance()
       if ticks % 20 == 0 { told.add(onward.checked_advice()) }
     }
@@ -601,15 +565,14 @@ test "a tack is left out even if only one of trimming and leaving the sail alone
     (2, 2, 3, 1, 240, 21, false, "You're in another boat's wind shadow."),
   )
   var app = App.at_countdown(courses[index], seed)
-  habits = Habits { ..autopilot, upwind_angle: 47, patience: 60, gust_hunger: 0 }
-  app.rivals.insert(0, Rival.new(player, habits))
+  app.rivals.push(stubborn_helm)
   while app.race.entries[player].progress.marks_rounded < marks { app.advance() }
-  _ = app.rivals.remove(0)
+  _ = app.rivals.pop()
 
   for _ in 0..8 { app.command(:trim_in) }
   for _ in 0..sheet { app.command(:ease) }
   for _ in 0..ticks {
-    app.steer_to(heading)
+    press(edit app, key_to_steer(app.race, heading))
     app.advance()
   }
 
@@ -630,8 +593,8 @@ test "every key of a burst counts, and leaves the advice that the coach would gi
   set_time_limit(120s)
   var app = App.at_countdown(courses[2], seed)
   while app.race.clock < 1s * seconds {
-    app.steer(courses[2])
-    app.trim()
+    press(edit app, key_to_follow(app.race, courses[2]))
+    press(edit app, key_to_trim(app.race))
     app.advance()
   }
 

@@ -2,7 +2,8 @@
 import ./course { Course, courses }
 import ./crew
 import ./geometry { turn_between }
-import ./rival { Rival }
+import ./rival { advance_with_rivals }
+import ./stand_in { autopilot, race_alone }
 
 // One cell of the screen, and the place on the lake that's at its middle.
 data Spot { column: Int, row: Int, place: Point, glyph: Char, style: Style }
@@ -34,10 +35,7 @@ fn Spot.is_dots(self) -> Bool { @glyph is '\u{2800}'..='⣿' }
 // The rivals have sailed for this long, and nobody has steered the player's boat.
 fn race_after(time: Duration, seed: Int) -> Race {
   var race = Race.new(courses[0], seed), rivals = crew.rivals
-  while race.clock < time {
-    for edit rival in rivals { rival.sail(edit race) }
-    race.advance()
-  }
+  while race.clock < time { advance_with_rivals(edit race, edit rivals) }
 
   race
 }
@@ -114,21 +112,10 @@ test "the streaks blow from left to right" {
 
 // The race as the player sets out for each mark, sailing alone.
 fn legs_of(course: Course) -> List<Race> {
-  var race = Race.new(course, 1), legs = List<Race>()
-  var helm = Rival.new(player, rival.Habits {
-    upwind_angle: 45,
-    downwind_angle: 150,
-    patience: 30,
-    gust_hunger: 0,
-    reaction: 200ms,
-    caution: 1s,
-  })
-
-  for other in crew.rivals { race.retire(other.id) }
+  var race = race_alone(course, 1), helms = [autopilot], legs = List<Race>()
   while legs.size < course.marks.size {
     expect race.clock < 5m
-    helm.sail(edit race)
-    race.advance()
+    advance_with_rivals(edit race, edit helms)
     progress = race.entries[player].progress
     if progress.has_started and progress.marks_rounded == legs.size { legs.push(race) }
   }

@@ -2,7 +2,8 @@ import ./boat { Boat, Command }
 import ./course { Course }
 import ./curve { settled_speed }
 import ./geometry { Point }
-import ./rival { Habits, Rival }
+import ./rival { advance_with_rivals }
+import ./stand_in { CourseIndex, race_alone, steer, stubborn_helm, trim }
 import ./view
 
 test "a player is told of a penalty for as long as it lasts" {
@@ -23,24 +24,14 @@ test "a player is told of a penalty for as long as it lasts" {
 fn hold_course(edit race: Race, heading: Bearing, is_there: fn(geometry.Point) -> Bool) {
   while not is_there(race.entries[player].boat.place) {
     expect race.clock < 5m
-    own = race.entries[player].boat
-    (turn, slack) =
-      (turn_between(own.aim(), heading), own.notches_too_far_out(race.air_for(player)))
-    if turn.abs() >= 5 {
-      race.command(player, if turn < 0 { :steer_left } else { :steer_right })
-    }
-
-    if slack != 0 {
-      race.command(player, if slack > 0 { :trim_in } else { :ease })
-    }
-
+    steer(edit race, heading)
+    trim(edit race)
     race.advance()
   }
 }
 
 test "a player who passes the mark on the wrong side is told so" {
-  var race = Race.new(courses[0], 1)
-  for id in 1..race.entries.size { race.retire(id) }
+  var race = race_alone(courses[0], 1)
   while not race.gun_has_fired() { race.advance() }
 
   // The player zigzags up the south of the lake, and then turns north beyond the mark.
@@ -67,8 +58,7 @@ test "a player who passes the mark on the wrong side is told so" {
 
 test "a player who is sailing past the end of the line isn't promised a start, or called early" {
   // With this seed the player is at the south end of the row, and the wind has swung to the south.
-  var race = Race.new(courses[0], 0), told = List<Text>()
-  for id in 1..race.entries.size { race.retire(id) }
+  var race = race_alone(courses[0], 0), told = List<Text>()
   while not race.course.start.has_on_far_side(race.entries[player].boat.place) {
     told.push(advice(race, []).text())
     if race.clock.ms() % 500 == 0 {
@@ -121,24 +111,13 @@ test "the advice in the countdown is true, whatever the player does" (seed: Int,
   }
 }
 
-const autopilot = Rival.new(player, Habits {
-  upwind_angle: 47,
-  downwind_angle: 150,
-  patience: 60,
-  gust_hunger: 0,
-  reaction: 200ms,
-  caution: 1s,
-})
-
 // Sails the player around alone, and passes `check` the race once a second.
 fn for_each_second(course: Course, seed: Int, check: fn(Race)) {
-  var race = Race.new(course, seed), helm = autopilot
-  for id in 1..race.entries.size { race.retire(id) }
+  var race = race_alone(course, seed), helms = [stubborn_helm]
   while not race.is_over() {
     expect race.clock < 5m
     if race.clock.ms() % 1000 == 0 { check(race) }
-    helm.sail(edit race)
-    race.advance()
+    advance_with_rivals(edit race, edit helms)
   }
 }
 
@@ -152,8 +131,6 @@ test "a player who is on course to round the mark isn't told to tack away from i
     }
   })
 }
-
-type CourseIndex = Int where 0 <= it < 3
 
 test "a player who is told to tack isn't told to tack straight back" (
   seed: Int,
@@ -206,8 +183,7 @@ test "in open water, a player who is headed with the mark dead upwind is always 
 test "a header on the tack that gets there doesn't hold back the tip to take it" {
   var headers = 0
   for seed in 0..20 {
-    var race = Race.new(courses[0], seed)
-    for id in 1..race.entries.size { race.retire(id) }
+    var race = race_alone(courses[0], seed)
     while not race.gun_has_fired() { race.advance() }
     hold_course(edit race, 220, place => place.y < 10 * geometry.meter)
     hold_course(edit race, 320, place => place.x < 100 * geometry.meter)
@@ -230,20 +206,14 @@ test "a header on the tack that gets there doesn't hold back the tip to take it"
 }
 
 test "a player whose sail flaps isn't told to make a tack that costs a rounding once it's trimmed" {
-  var race = Race.new(courses[2], 3), helm = autopilot
-  for id in 1..race.entries.size { race.retire(id) }
+  var race = race_alone(courses[2], 3), helms = [stubborn_helm]
   while race.entries[player].progress.marks_rounded < 3 {
-    helm.sail(edit race)
-    race.advance()
+    advance_with_rivals(edit race, edit helms)
   }
 
   for _ in 0..max_sheet { race.command(player, :ease) }
   for _ in 0..=80 {
-    turn = turn_between(race.entries[player].boat.aim(), 345)
-    if turn.abs() >= 5 {
-      race.command(player, if turn < 0 { :steer_left } else { :steer_right })
-    }
-
+    steer(edit race, 345)
     race.advance()
   }
 
@@ -252,11 +222,7 @@ test "a player whose sail flaps isn't told to make a tack that costs a rounding 
   race.command(player, :tack)
   var flapping = copy race, was_lost = false
   for _ in 0..100 {
-    slack = race.entries[player].boat.notches_too_far_out(race.air_for(player))
-    if slack != 0 {
-      race.command(player, if slack > 0 { :trim_in } else { :ease })
-    }
-
+    trim(edit race)
     race.advance()
     if race.entries[player].progress.marks_rounded < 3 { was_lost = true }
 
@@ -276,19 +242,15 @@ test "trouble is named whenever it matters most, and the quiet after a tip chang
   helming: Helming,
 ) {
   set_time_limit(120s)
-  var race = Race.new(courses[index], seed), helm = autopilot, rivals = crew.rivals
+  var race = Race.new(courses[index], seed), rivals = crew.rivals + [stubborn_helm]
   while race.entries[player].progress.marks_rounded < 2 {
-    helm.sail(edit race)
-    for edit other in rivals { other.sail(edit race) }
-    race.advance()
+    advance_with_rivals(edit race, edit rivals)
   }
 
+  _ = rivals.pop()
   for (key, ticks) in helming {
     for _ in 0..5 { race.command(player, key) }
-    for _ in 0..ticks {
-      for edit other in rivals { other.sail(edit race) }
-      race.advance()
-    }
+    for _ in 0..ticks { advance_with_rivals(edit race, edit rivals) }
 
     first = first_thought(race)
     if not first.text().contains("other tack") {

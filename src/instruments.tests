@@ -2,27 +2,18 @@
 import ./course { courses }
 import ./crew
 import ./curve { knot }
-import ./rival { Habits, Rival }
+import ./rival { advance_with_rivals }
+import ./stand_in { slow_helm }
 
-const helm = Rival.new(player, Habits {
-  upwind_angle: 45,
-  downwind_angle: 150,
-  patience: 60,
-  gust_hunger: 0,
-  reaction: 900ms,
-  caution: 4s,
-})
-
-// The race at each second from the gun on, with a slow helm who meets plenty of bad air.
+// The race at each second from the gun on.
 fn moments_of(course_index: Size) -> List<Race> {
   var race = Race.new(courses[course_index], 1)
-  var rivals = crew.rivals + [helm]
+  var rivals = crew.rivals + [slow_helm]
   var moments = List<Race>()
   while race.entries[player].status is :racing {
     expect race.clock < 5m
     if race.gun_has_fired() and race.clock.ms() % 1000 == 0 { moments.push(race) }
-    for edit rival in rivals { rival.sail(edit race) }
-    race.advance()
+    advance_with_rivals(edit race, edit rivals)
   }
 
   moments

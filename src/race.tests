@@ -7,6 +7,8 @@ import ./diary { Diary }
 import ./geometry { Bearing, lake_height, lake_width, turn_between }
 import ./instruments
 import ./logbook { Logbook, Stretch }
+import ./rival { advance_with_rivals }
+import ./stand_in { CourseIndex, race_alone, steer }
 import ./words
 
 fn Race.run_for(edit self, time: Duration) {
@@ -395,17 +397,12 @@ test "boats touch within 3 meters, before the gun too" {
   expect race.entries.count(entry => entry.last_foul is not none) == if touch { 1 } else { 0 }
 }
 
-type CourseIndex = Int where 0 <= it < 3
 type Berth = Int where 4 <= it <= 15  // meters
 
 // A race in which the only boat is about to round a mark, this far outside the buoy.
 fn race_at_mark(course: Course, seed: Int, id: BoatId, mark_index: Size, berth: Berth) -> Race {
-  var race = Race.new(course, seed)
+  var race = race_alone(course, seed, id)
   race.clock = 0s
-  for other in boat_ids() {
-    if other != id { race.retire(other) }
-  }
-
   edit entry = race.entries[id]
   for gate in [course.start] + course.marks[..mark_index].map(mark => mark.gate()) {
     (from, to) =
@@ -427,11 +424,10 @@ test "however wide a rival rounds a mark, it doesn't have to round it again" (
 ) {
   set_time_limit(120s)
   for mark_index in 0..courses[index].marks.size {
-    for sailor in crew.rivals {
-      var rival = sailor, race = race_at_mark(courses[index], seed, sailor.id, mark_index, berth)
+    for rival in crew.rivals {
+      var race = race_at_mark(courses[index], seed, rival.id, mark_index, berth), helms = [rival]
       while race.clock < 10s {
-        rival.sail(edit race)
-        race.advance()
+        advance_with_rivals(edit race, edit helms)
         expect race.entries[rival.id].progress.marks_rounded > mark_index
       }
     }
@@ -448,10 +444,10 @@ test "a rival with a boat on its hip isn't carried far past the mark" (
 ) {
   set_time_limit(120s)
   mark = courses[0].marks[0]
-  var rival = crew.rivals[each(0..crew.rivals.size)]
+  rival = crew.rivals[each(0..crew.rivals.size)]
   var boats = List.filled(fleet_size, close_hauled_at(at_meters(55, 40)))
   boats[crew.player] = close_hauled_at(at_meters(55 + stagger, 40 + gap))
-  var race = race_between(boats, seed)
+  var race = race_between(boats, seed), helms = [rival]
   for other in crew.rivals {
     if other.id != rival.id { race.retire(other.id) }
   }
@@ -462,13 +458,8 @@ test "a rival with a boat on its hip isn't carried far past the mark" (
 
     // The player stays close-hauled on starboard, all the way to the shore.
     close_hauled = heading_on(:starboard, best_upwind_angle, race.air_for(crew.player).from)
-    turn = turn_between(race.entries[crew.player].boat.aim(), close_hauled)
-    if turn.abs() >= 5 {
-      race.command(crew.player, if turn < 0 { :steer_left } else { :steer_right })
-    }
-
-    rival.sail(edit race)
-    race.advance()
+    steer(edit race, close_hauled)
+    advance_with_rivals(edit race, edit helms)
   }
 }
 

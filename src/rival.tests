@@ -3,6 +3,7 @@ import ./crew
 import ./curve { knot }
 import ./geometry { Point, at_meters }
 import ./progress { Goal }
+import ./stand_in { CourseIndex, challenger, race_alone, steer, usual_habits }
 
 const by_the_book = crew.rivals[0]
 
@@ -149,15 +150,13 @@ test "a rival that would miss the line tacks, and ducks the boat on its hip" {
 fn for_each_sight(course: Course, seed: Int, time: Duration, check: fn(Race, Rival, Sight)) {
   var race = Race.new(course, seed), rivals = crew.rivals
   while race.clock < time {
-    for edit rival in rivals {
+    for rival in rivals {
       if race.clock.ms() % 1000 == 0 and rival.look(race) is some(sight) {
         check(race, rival, sight)
       }
-
-      rival.sail(edit race)
     }
 
-    race.advance()
+    advance_with_rivals(edit race, edit rivals)
   }
 }
 
@@ -197,13 +196,11 @@ test "a rival knows which boats it has to give way to" {
 
 // The gusts that a rival sails through, alone, on its way to the first mark.
 fn gusts_met(gust_hunger: Int, seed: Int) -> List<Int> {
-  var race = Race.new(courses[0], seed), met = List<Int>()
-  var rival = Rival.new(0, Habits { ..by_the_book.habits, gust_hunger })
-  for id in 1..race.entries.size { race.retire(id) }
+  var race = race_alone(courses[0], seed, 0), met = List<Int>()
+  var helms = [Rival.new(0, Habits { ..by_the_book.habits, gust_hunger })]
   while race.entries[0].progress.marks_rounded == 0 {
     expect race.clock < 2m
-    rival.sail(edit race)
-    race.advance()
+    advance_with_rivals(edit race, edit helms)
     met.push(race.air_for(0).gust())
   }
 
@@ -242,8 +239,7 @@ fn sail_to_the_end(edit race: Race, take rivals: List<Rival>) -> Int {
   while rivals.any(rival => race.entries[rival.id].status is :racing) {
     expect race.clock < deadline
     places = race.entries.map(entry => entry.boat.place)
-    for edit rival in rivals { rival.sail(edit race) }
-    race.advance()
+    advance_with_rivals(edit race, edit rivals)
     for index, rival in rivals {
       entry = race.entries[rival.id]
       if entry.status is :racing { watches[index].check(race, places[rival.id], entry.boat) }
@@ -258,23 +254,11 @@ fn sail_to_the_end(edit race: Race, take rivals: List<Rival>) -> Int {
 // each up to 60 degrees off the wind. An extra lap would sweep at least 540.
 const widest_rounding = 480
 
-type CourseIndex = Int where 0 <= it < 3
-
 test "every rival finishes, without stalling or circling a buoy" (seed: Int, index: CourseIndex) {
   set_time_limit(120s)
   var race = Race.new(courses[index], seed)
   expect sail_to_the_end(edit race, crew.rivals) < widest_rounding
 }
-
-// Stands in for a player who races among the rivals, and sails nearly dead downwind.
-const challenger = Rival.new(crew.player, Habits {
-  upwind_angle: 45,
-  downwind_angle: 178,
-  patience: 30,
-  gust_hunger: 100,
-  reaction: 200ms,
-  caution: 1s,
-})
 
 test "nobody stalls or circles a buoy with the player in the thick of it" (
   seed: Int,
@@ -302,8 +286,7 @@ test "a rival that rounds wide doesn't cut back inside the buoy, and have to go 
   race.retire(crew.player)
   while race.clock < 3m {
     before = race.entries.map(entry => entry.progress.marks_rounded)
-    for edit rival in rivals { rival.sail(edit race) }
-    race.advance()
+    advance_with_rivals(edit race, edit rivals)
     for id, entry in race.entries { expect entry.progress.marks_rounded >= before[id] }
   }
 }
@@ -311,24 +294,20 @@ test "a rival that rounds wide doesn't cut back inside the buoy, and have to go 
 test "a rival that has to put off a gybe doesn't stray to the wrong side of the mark" {
   var race = Race.new(courses[2], 218), rivals = crew.rivals, has_stopped = false
   var helm =
-    Rival.new(crew.player, Habits { ..challenger.habits, upwind_angle: 44, downwind_angle: 163 })
+    Rival.new(crew.player, Habits { ..usual_habits, upwind_angle: 44, downwind_angle: 163 })
 
   // The player races as far as the first mark, and stops there.
   while race.clock < 2m {
-    for edit rival in rivals { rival.sail(edit race) }
     own = race.entries[crew.player].boat
     if own.place.is_within(16 * meter, race.course.marks[0].place) { has_stopped = true }
     if has_stopped {
       race.command(crew.player, :ease)
-      turn = turn_between(own.aim(), 225)
-      if turn.abs() >= 5 {
-        race.command(crew.player, if turn < 0 { :steer_left } else { :steer_right })
-      }
+      steer(edit race, 225)
     } else {
       helm.sail(edit race)
     }
 
-    race.advance()
+    advance_with_rivals(edit race, edit rivals)
     expect rivals.all(rival => race.entries[rival.id].progress.wrong_way_turns == 0)
   }
 }
@@ -339,8 +318,7 @@ fn lines_missed(course: Course, seed: Int) -> List<Goal> {
   while not race.is_over() {
     expect race.clock < 5m
     places = race.entries.map(entry => entry.boat.place)
-    for edit rival in rivals { rival.sail(edit race) }
-    race.advance()
+    advance_with_rivals(edit race, edit rivals)
     for id, from in places {
       (goal, to) = (race.goal(id), race.entries[id].boat.place)
       line = if goal is :start { course.start } else { course.finish }
@@ -379,20 +357,13 @@ test "a rival gets home from wherever its boat was left" (
   blunders: Blunders,
 ) {
   set_time_limit(120s)
-  var race = Race.new(courses[index], seed), rival = crew.rivals[who]
-  for id in 0..race.entries.size {
-    if id != rival.id { race.retire(id) }
-  }
-
+  id = crew.rivals[who].id
+  var race = race_alone(courses[index], seed, id), helms: List<Rival> = [crew.rivals[who]]
   for (key, ticks) in blunders {
-    for _ in 0..ticks {
-      rival.sail(edit race)
-      race.advance()
-    }
-
-    for _ in 0..5 { race.command(rival.id, key) }
+    for _ in 0..ticks { advance_with_rivals(edit race, edit helms) }
+    for _ in 0..5 { race.command(id, key) }
     for _ in 0..ticks { race.advance() }
   }
 
-  _ = sail_to_the_end(edit race, [rival])
+  _ = sail_to_the_end(edit race, helms)
 }
