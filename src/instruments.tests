@@ -6,7 +6,7 @@ import ./rival { advance_with_rivals }
 import ./stand_in { slow_helm }
 
 // The race at each second from the gun on.
-fn moments_of(course_index: Size) -> List<Race> {
+pub fn moments_of(course_index: Size) -> List<Race> {
   var race = Race.new(courses[course_index], 1)
   var rivals = crew.rivals + [slow_helm]
   var moments = List<Race>()
@@ -125,15 +125,4 @@ test "the fleet list gives each boat's own speed, and a reason that's true of it
   }
 
   expect given.has("bad air") and given.has("gust")
-}
-
-test "the header names the side that counts" {
-  index = each(0..courses.size)
-  for race in moments_of(index) {
-    if race.goal(player) is :round(mark) {
-      side = if mark.leave_to is :port { "port (left)" } else { "starboard (right)" }
-      expect header(race, index + 1)
-        .any(part => part.text.ends_with("mark {mark.number} to {side}"))
-    }
-  }
 }

@@ -16,8 +16,8 @@ fn Race.run_for(edit self, time: Duration) {
 }
 
 // A race at the gun, in which only these boats are still on the water.
-fn race_between(boats: [Boat], seed: Int = 1) -> Race {
-  var race = Race.new(courses[0], seed)
+pub fn race_between(boats: [Boat], seed: Int = 1, course: Course = courses[0]) -> Race {
+  var race = Race.new(course, seed)
   race.clock = 0s
   for id, edit entry in race.entries {
     if boats.get(id) is some(given) { entry.boat = given } else { entry.status = :retired }
@@ -26,7 +26,44 @@ fn race_between(boats: [Boat], seed: Int = 1) -> Race {
   race
 }
 
-fn close_hauled_at(place: Point) -> Boat { Boat.new(place, 225, speed: 7 * knot, sheet: 0) }
+pub fn close_hauled_at(place: Point) -> Boat { Boat.new(place, 225, speed: 7 * knot, sheet: 0) }
+
+pub fn set_clock(edit race: Race, clock: Duration) { race.clock = clock }
+
+// Credits a boat with having sailed through these places, in meters.
+pub fn credit_track(edit race: Race, id: BoatId, track: [(Int, Int)]) {
+  places = track.map(((x, y)) => at_meters(x, y))
+  edit entry = race.entries[id]
+  for index in 1..places.size {
+    entry.progress = entry.progress.after_move(race.course, places[index - 1], places[index], true)
+  }
+}
+
+// Takes the player straight to a place in meters, and judges the move by the race's clock.
+pub fn move_player(edit race: Race, x: Int, y: Int) {
+  (to, gun_has_fired) = (at_meters(x, y), race.gun_has_fired())
+  edit entry = race.entries[crew.player]
+  entry.progress = entry.progress.after_move(race.course, entry.boat.place, to, gun_has_fired)
+  entry.boat = close_hauled_at(to)
+}
+
+// A race in which the player has rounded every mark, and is nearing the line.
+pub fn race_on_last_leg(course: Course) -> Race {
+  var race = Race.new(course, 1)
+  race.clock = 0s
+  credit_track(edit race, crew.player, [(190, 50), (180, 50)])
+  edit entry = race.entries[crew.player]
+  for mark in course.marks {
+    (outside, forward) = (mark.place.moved(mark.outward, 5 * meter), mark.gate().forward())
+    (from, to) = (outside.moved(forward, -meter), outside.moved(forward, meter))
+    entry.progress = entry.progress.after_move(course, from, to, true)
+    entry.boat = close_hauled_at(to)
+  }
+
+  // From the mark itself, a straight move to the line could lead back around the buoy.
+  move_player(edit race, if course.name == "Second Chance" { 170 } else { 200 }, 90)
+  race
+}
 
 test "the fleet starts behind the line, in clean air" (seed: Int) {
   race = Race.new(courses[0], seed)
@@ -149,129 +186,9 @@ test "the weather keeps time with the race, whatever the boats do" (seed: Int, k
   }
 }
 
-// Credits a boat with having sailed through these places, in meters.
-fn Race.follow(edit self, id: BoatId, track: [(Int, Int)]) {
-  places = track.map(((x, y)) => at_meters(x, y))
-  edit entry = @entries[id]
-  for index in 1..places.size {
-    entry.progress = entry.progress.after_move(@course, places[index - 1], places[index], true)
-  }
-}
-
-// Takes the player straight to a place in meters, and judges the move by the race's clock.
-fn Race.move_player(edit self, x: Int, y: Int) {
-  (to, gun_has_fired) = (at_meters(x, y), @gun_has_fired())
-  edit entry = @entries[crew.player]
-  entry.progress = entry.progress.after_move(@course, entry.boat.place, to, gun_has_fired)
-  entry.boat = close_hauled_at(to)
-}
-
-// What the header tells the player to do.
-fn Race.orders(self) -> Text { instruments.header(self, 1)[1].text.trim() }
-
-test "the header sends a player who passed outside the line back, and then on again" {
-  var race = race_between([close_hauled_at(at_meters(190, 90))])
-  for (x, y, orders) in [
-    (180, 90, "Go back behind the line"),
-    (190, 90, "Go! Cross the line"),
-    (190, 50, "Go! Cross the line"),
-    (180, 50, "Leave mark 1 to port (left)"),
-  ] {
-    race.move_player(x, y)
-    expect race.orders() == orders
-  }
-}
-
-// In meters, on the line at x = 186 or to either side of it, and from shore to shore.
-type NearLine = Int where 183 <= it <= 189
-type Northing = Int where 0 <= it <= 110
-type Seconds = Int where 0 <= it <= 6
-
-test "the header says to go back exactly when the player has to, wherever they sail" (
-  legs: List<(NearLine, Northing, Seconds)>,
-) {
-  var race = Race.new(courses[each(0..courses.size)], 1)
-  for (x, y, seconds) in legs {
-    race.move_player(x, y)
-    race.clock += 1s * seconds
-    if race.entries[crew.player].progress.has_started {
-      expect race.orders().starts_with("Leave mark 1 to ")
-    } else if x < 186 {
-      expect race.orders() == "Go back behind the line"
-    } else {
-      expect race.orders()
-        == if race.clock < 0s { "Stay behind the line" } else { "Go! Cross the line" }
-    }
-  }
-
-  race.retire(crew.player)
-  expect race.orders() == "Retired"
-}
-
-// A race in which the player has rounded every mark, and is nearing the line.
-fn race_on_last_leg(course: Course) -> Race {
-  var race = Race.new(course, 1)
-  race.clock = 0s
-  race.follow(crew.player, [(190, 50), (180, 50)])
-  edit entry = race.entries[crew.player]
-  for mark in course.marks {
-    (outside, forward) = (mark.place.moved(mark.outward, 5 * meter), mark.gate().forward())
-    (from, to) = (outside.moved(forward, -meter), outside.moved(forward, meter))
-    entry.progress = entry.progress.after_move(course, from, to, true)
-    entry.boat = close_hauled_at(to)
-  }
-
-  // From the mark itself, a straight move to the line could lead back around the buoy.
-  race.move_player(if course.name == "Second Chance" { 170 } else { 200 }, 90)
-  race
-}
-
-test "the header sends a player back from the far side of the finish, wherever they sail" (
-  legs: List<(NearLine, Northing)>,
-) {
-  course = courses[each(0..courses.size)]
-  var race = race_on_last_leg(course)
-  for (x, y) in legs {
-    told = race.orders()
-    race.move_player(x, y)
-    if race.entries[crew.player].progress.has_finished {
-      expect told == "Cross the finish line"
-      return
-    }
-
-    is_on_far_side = if course.name == "Second Chance" { x > 186 } else { x < 186 }
-    expect race.orders()
-      == if is_on_far_side { "Go back behind the finish line" } else { "Cross the finish line" }
-  }
-}
-
-test "Second Chance finishes eastward, and its header says so in full at 60 columns" {
-  var race = race_on_last_leg(courses[2])
-  for (x, y, orders) in [
-    (180, 90, "Cross the finish line"),
-    (190, 90, "Go back behind the finish line"),
-    (190, 50, "Go back behind the finish line"),
-    (180, 50, "Cross the finish line"),
-    (190, 50, "Finished"),
-  ] {
-    race.move_player(x, y)
-    row = instruments.header(race, 3).map(part => part.text).join("")
-    expect race.orders() == orders and row.first_bytes(59).contains(orders)
-  }
-}
-
-test "the line makes no difference to the header on the run to mark 2" {
-  var race = race_between([close_hauled_at(at_meters(20, 50))])
-  race.follow(crew.player, [(190, 50), (180, 50), (20, 60), (20, 50)])
-  for x in [180, 190] {
-    race.move_player(x, 50)
-    expect race.orders() == "Leave mark 2 to port (left)"
-  }
-}
-
 // Puts a boat on the last leg of Up and Back.
 fn Race.skip_to_last_leg(edit self, id: BoatId) {
-  @follow(id, [(190, 50), (180, 50), (20, 60), (20, 50), (225, 50), (225, 60)])
+  credit_track(edit self, id, [(190, 50), (180, 50), (20, 60), (20, 50), (225, 50), (225, 60)])
 }
 
 test "of two boats that finish in one tick, the one that crossed first wins" {
@@ -306,8 +223,8 @@ test "a boat that crosses in the last tick before the gun hasn't started" {
 
 test "a boat that has rounded more marks is ahead of one that's nearer to its own" {
   var race = race_between([30, 40].map(x => close_hauled_at(at_meters(x, 50))))
-  race.follow(0, [(190, 50), (180, 50)])
-  race.follow(1, [(190, 50), (180, 50), (20, 60), (20, 50)])
+  credit_track(edit race, 0, [(190, 50), (180, 50)])
+  credit_track(edit race, 1, [(190, 50), (180, 50), (20, 60), (20, 50)])
   expect race.order()[..2] == [1, 0]
 }
 
@@ -452,7 +369,7 @@ test "a rival with a boat on its hip isn't carried far past the mark" (
     if other.id != rival.id { race.retire(other.id) }
   }
 
-  race.follow(rival.id, [(190, 50), (180, 50)])
+  credit_track(edit race, rival.id, [(190, 50), (180, 50)])
   while race.entries[rival.id].progress.marks_rounded == 0 {
     expect race.clock < 1m and race.entries[rival.id].boat.place.x > mark.place.x - 15 * meter
 
@@ -582,6 +499,7 @@ test "a boat that retires keeps the legs whose roundings stood" {
 }
 
 type Maneuver = go_on | lap | go_back | wrong_way
+type Seconds = Int where 0 <= it <= 6
 type Maneuvers = List<(Maneuver, Seconds)> where it.size <= 20
 
 test "the log agrees with a diary, whatever roundings are made, lapped and lost" (

@@ -261,77 +261,6 @@ test "a player who is told to speed up, and does, starts just after the gun" {
   expect game.screen().starts_with(" 0:01   Leave mark 1 to port (left) ")
 }
 
-test "the header sends a player who is over the line early back behind it" {
-  var game = Game.at_countdown(seed: 7, size: each((80, 24), (60, 16)))
-  game.type_keys(up + up + up)
-  game.wait(5s)
-  expect game.screen().starts_with(" Gun in 10   Stay behind the line ")
-  game.wait(8s)
-  expect game.screen().starts_with(" Gun in 2   Go back behind the line ")
-  game.wait(7s)
-  expect game.screen().starts_with(" 0:05   Go back behind the line ")
-}
-
-// What the chart has in white on red, and in black on green.
-fn Game.signals(edit self) -> (Text, Text) {
-  runs = @picture().flat_map(row => row)
-  red = runs.filter(run => run.style.background == :rgb(215, 0, 0))
-  green = runs.filter(run => run.style.background == :rgb(130, 255, 130) and run.style.bold)
-  expect red.all(run => run.style.color == :rgb(255, 255, 255))
-  expect green.all(run => run.style.color == :rgb(0, 0, 0))
-  (red.map(run => run.text).join(""), green.map(run => run.text).join(""))
-}
-
-test "for 2 seconds after the gun, the chart says BACK to a player who is over, or else GO" {
-  (keys, red, green) = each((up + up + up, " BACK ", ""), ("", "", " GO "))
-  var game = Game.at_countdown(seed: 7, size: each((80, 24), (60, 16), (120, 40)))
-  game.type_keys(keys)
-  while game.app.race.clock < 0s - tick { game.app.advance() }
-  expect game.signals() == ("", "")
-
-  for ticks in 0..40 {
-    game.wait(tick)
-    expect game.screen().starts_with(" 0:0{ticks / 20} ")
-    expect game.signals() == (red, green)
-  }
-
-  game.wait(tick)
-  expect game.screen().starts_with(" 0:02 ") and game.signals() == ("", "")
-}
-
-// The header's orders in the 2 seconds after the gun, each with the chart's word, as they change.
-fn calls_after_gun(seed: Int, script: Script) -> List<Text> {
-  var game = Game.at_countdown(seed), calls = List<Text>()
-  for ticks in 0..2s / tick {
-    game.play(script, until: tick * ticks)
-    (red, green) = game.signals()
-    calls.push("{game.title()}:{red}{green}")
-  }
-
-  calls.dedup()
-  calls
-}
-
-test "the chart's word follows the header, as a boat starts, misses the line or dips back" {
-  (go, back) = ("Go! Cross the line: GO ", "Go back behind the line: BACK ")
-  trim = up + up + up
-  expect calls_after_gun(7, [(0s - 9s, trim)]) == [go, "Leave mark 1 to port (left): GO "]
-  expect calls_after_gun(3, [(0s - 15s, left + left), (0s - 9s, trim)]) == [go, back]
-
-  turning_back = List.filled_by(4, step => (250ms * step - 1500ms, left.repeat(6)))
-  expect calls_after_gun(7, [(0s - 15s, trim)] + turning_back) == [back, go]
-}
-
-test "BACK stays during a pause, and goes when the player retires" {
-  var game = Game.at_countdown(seed: 7)
-  game.type_keys(up + up + up)
-  while not game.app.race.gun_has_fired() { game.app.advance() }
-  game.type_keys("p")
-  expect game.signals() == (" BACK ", "")
-  game.type_keys("r")
-  expect game.screen().starts_with(" 0:00   Retired ") and game.signals() == ("", " GO ")
-}
-
 test "the race waits while the terminal is too small" {
   var game = Game.at_countdown()
   game.session.resize(each((59, 24), (80, 15), (1, 1)))
@@ -860,21 +789,6 @@ test "a player who tacks with no tip, or back against one, is told at once to ge
   var contrary = Game.at_countdown(seed: 1012)
   contrary.play(wide_rounding + [(193s, " "), (194s, " ")], until: 195s)
   expect contrary.advice() == "You can get there on the other tack. Press space."
-}
-
-test "the header sends a player who has missed the finish line back behind it" {
-  var game = Game.at_countdown(1012, each((80, 24), (60, 16)))
-  turning_back = [216s, 217s, 218s, 219s].map(moment => (moment, "a".repeat(6)))
-  script = wide_rounding + [(205s, " ")] + turning_back
-  for (moment, task) in [
-    (193s, "Cross the finish line"),
-    (209s, "Go back behind the finish line"),
-    (225s, "Go back behind the finish line"),
-    (235s, "Cross the finish line"),
-  ] {
-    game.play(script, until: moment)
-    expect game.title() == task and game.app.race.entries[player].status is :racing
-  }
 }
 
 test "q does nothing in the countdown, in a race or while the rivals finish, but quits in a pause" {
