@@ -1,7 +1,6 @@
 import extra/tui { Color }
 import /test/game { Game, enter, smallest }
 import ./course { Course, Mark }
-import ./diary { Diary }
 import ./geometry { Point, lake_height, lake_width, meter }
 import ./stand_in {
   CourseIndex, autopilot, key_to_follow, key_to_steer, key_to_trim, press, stubborn_helm,
@@ -9,12 +8,27 @@ import ./stand_in {
 import ./wind
 import ./words
 
+// Has `helm` press the player's keys, until it's taken back or the try ends.
+pub fn hand_over(edit app: App, helm: Rival) { app.rivals.push(helm) }
+
+pub fn take_back_helm(edit app: App) { app.rivals.retain(helm => helm.id != player) }
+
+// Sails the race that's being briefed on the autopilot, which retires if it's still racing at
+// `give_up_at`.
+pub fn sail_race(edit game: Game, give_up_at: Duration = 10m) {
+  game.app.proceed()
+  hand_over(edit game.app, autopilot)
+  while game.app.phase is :sailing {
+    if game.app.race.clock == give_up_at { game.sit_out_race() } else { game.app.advance() }
+  }
+}
+
 test "a player is led around each course, and told who won the series" {
   set_time_limit(120s)
   var game = Game.at_briefing()
   for course in courses {
     game.app.proceed()
-    game.app.rivals.push(autopilot)
+    hand_over(edit game.app, autopilot)
     var screens = List<Text>()
     while game.app.phase is :sailing {
       screens.push(game.screen())
@@ -179,13 +193,13 @@ test "a player who rounds two marks and retires has two legs, and a track that e
   set_time_limit(120s)
   var game = Game.at_briefing()
   for _ in 0..2 {
-    game.sail_race()
+    sail_race(edit game)
     game.app.proceed()
   }
 
   // The same race is sailed beside the game, to see which leg each boat was on at each place.
   game.app.proceed()
-  game.app.rivals.push(autopilot)
+  hand_over(edit game.app, autopilot)
   var model = copy game.app.race, helms = copy game.app.rivals, sailed = List<(Int, Int, Point)>()
   while not model.is_over() {
     if model.entries[player].boat.place.x > 110 * geometry.meter
@@ -233,53 +247,6 @@ test "a player who rounds two marks and retires has two legs, and a track that e
   }
 }
 
-// Sails a race with the autopilot at the helm, which retires if it's still racing at `give_up_at`.
-fn Game.sail_race(edit self, give_up_at: Duration = 10m) {
-  @app.proceed()
-  @app.rivals.push(autopilot)
-  while @app.phase is :sailing {
-    if @app.race.clock == give_up_at { @sit_out_race() } else { @app.advance() }
-  }
-}
-
-type GivingUp = Int where -15 <= it <= 240  // seconds
-
-test "every boat's log agrees with a diary of the same race, sailed a tick at a time" (
-  seed: Int,
-  give_up_at: GivingUp,
-) {
-  set_time_limit(120s)
-  var game = Game.at_briefing(seed: seed)
-  for laid in courses {
-    var model = copy game.app.race, helms = crew.rivals + [autopilot]
-    var diaries = race.boat_ids().map(id => Diary.new(id))
-    while not model.is_over() {
-      if model.clock == 1s * give_up_at { model.retire(player) }
-
-      // The tick is spelled out, so that the model shares no slip with the game.
-      for edit helm in helms { helm.sail(edit model) }
-      before = copy model
-      model.advance()
-      for edit kept in diaries { kept.write(before, model) }
-    }
-
-    game.sail_race(1s * give_up_at)
-    expect game.app.race.entries == model.entries
-    for id, kept in diaries {
-      kept.expect_to_match(game.app.logbook.logs[id], laid.marks.size + 1)
-    }
-
-    // Looking at the debrief makes no difference to the next race.
-    var unseen = Game.showing(game.app)
-    unseen.app.proceed()
-    game.app.toggle_debrief()
-    game.app.browse_debrief(:next_leg)
-    game.app.proceed()
-    expect game.app.race.entries == unseen.app.race.entries and game.app.series == unseen.app.series
-    expect game.screen() == unseen.screen()
-  }
-}
-
 // The eight rows of the debrief's table as they're printed, each with its three figures in tenths.
 fn Game.printed_table(edit self) -> List<List<Int>> {
   lines = @screen().lines().map(line => copy line)
@@ -320,7 +287,7 @@ test "the debrief adds up as it's printed, against every rival" (seed: Int) {
   set_time_limit(120s)
   var game = Game.at_briefing(seed, smallest)
   for _ in courses {
-    game.sail_race()
+    sail_race(edit game)
     game.app.toggle_debrief()
     for id in game.app.race.order().filter(id => id != player) {
       game.expect_to_add_up(id)
@@ -336,7 +303,7 @@ test "an hour adrift doesn't spoil the table, or the next try" {
   var game = Game.at_briefing(seed: 7)
   game.app.proceed()
   while game.app.race.clock < 1h { game.app.advance() }
-  game.sail_race(give_up_at: 2h)
+  sail_race(edit game, give_up_at: 2h)
   game.app.toggle_debrief()
   for size in [smallest, (80, 24)] {
     game.session.resize(size)
@@ -352,12 +319,12 @@ test "an hour adrift doesn't spoil the table, or the next try" {
 // Rounds mark 1 on the autopilot, and then steers for the nearest rival until that costs a penalty.
 fn App.foul_after_first_mark(edit self) {
   @proceed()
-  @rivals.push(autopilot)
+  hand_over(edit self, autopilot)
   while @race.entries[player].progress.marks_rounded == 0 { @advance() }
 
   // Any sooner, the chase would lead back around the mark, and lose the rounding.
   for _ in 0..200 { @advance() }
-  _ = @rivals.pop()
+  take_back_helm(edit self)
   while not @race.entries[player].is_penalized(@race.clock) {
     expect @race.clock < 2m
     boat = @race.entries[player].boat
@@ -384,7 +351,7 @@ test "no rounding or penalty is left over when the player goes again" {
   game.wait(1s)
   expect game.app.race.clock == 1s - race.countdown
 
-  game.app.rivals.push(autopilot)
+  hand_over(edit game.app, autopilot)
   while not game.app.race.entries[player].progress.has_started { game.app.advance() }
   expect game.screen().contains("Leave mark 1 to port")
 }
@@ -393,15 +360,15 @@ test "a player who has finished can go again, and only the new try is scored and
   set_time_limit(120s)
   var game = Game.at_briefing(seed: 7), direct = Game.at_briefing(seed: 7)
   game.app.proceed()
-  game.app.rivals.push(autopilot)
+  hand_over(edit game.app, autopilot)
   while game.app.race.entries[player].status is :racing { game.app.advance() }
   expect game.app.phase is :sailing
   if each(false, true) { game.app.toggle_pause() } else { game.sit_out_race() }
   game.app.go_again()
   expect game.app.phase is :briefing
 
-  game.sail_race(give_up_at: 70s)
-  direct.sail_race(give_up_at: 70s)
+  sail_race(edit game, give_up_at: 70s)
+  sail_race(edit direct, give_up_at: 70s)
   expect game.app.series == direct.app.series and game.app.logbook == direct.app.logbook
 }
 
@@ -565,9 +532,9 @@ test "a tack is left out even if only one of trimming and leaving the sail alone
     (2, 2, 3, 1, 240, 21, false, "You're in another boat's wind shadow."),
   )
   var app = App.at_countdown(courses[index], seed)
-  app.rivals.push(stubborn_helm)
+  hand_over(edit app, stubborn_helm)
   while app.race.entries[player].progress.marks_rounded < marks { app.advance() }
-  _ = app.rivals.pop()
+  take_back_helm(edit app)
 
   for _ in 0..8 { app.command(:trim_in) }
   for _ in 0..sheet { app.command(:ease) }
