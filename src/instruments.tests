@@ -1,7 +1,10 @@
 // These tests compare the panel with what the boats of a real race go on to do.
+import /test/game { Game, smallest, up }
 import ./course { courses }
 import ./crew
 import ./curve { knot }
+import ./geometry { Bearing, Point, at_meters, lake_height, lake_width }
+import ./race { race_between, run_for }
 import ./rival { advance_with_rivals }
 import ./stand_in { slow_helm }
 
@@ -33,6 +36,50 @@ fn air_at_boat(race: Race, id: BoatId) -> Air {
 
 fn in_knots(speed: Int) -> Text { (F64(speed) / F64(knot)).to_fixed(1) }
 
+// The wind gauge of a boat at 150° on starboard, which is as long as it gets.
+fn wind_reading(from: Int) -> Text {
+  own = Boat.new(at_meters(120, 55), turned(from, -150), 0, sheet: 7)
+  wind_gauge(own, Air { from, clean_speed: 14 * knot }).map(part => part.text).join("")
+}
+
+// What the fleet list says of a boat, after its name.
+fn listing(panel: [Text], id: BoatId) -> Text {
+  for line in panel {
+    if line.cut_text(" {sailors[id].name.pad_end(3)} ") is (_, some(rest)) {
+      return copy rest.first_bytes(16).trim()
+    }
+  }
+
+  panic("every boat is listed")
+}
+
+// The panel's words that follow `label`.
+fn Race.panel_after(self, label: Str) -> List<Text> {
+  text = panel_of(self).join("\n")
+  rest = text.cut_text(label).1 else panic("the panel has no {label}")
+  rest.words().map(word => copy word)
+}
+
+fn number_in(word: Str) -> F64 { word.to_float() else panic("{word} isn't a number") }
+
+fn shores_at(place: Point) -> [Bool; 4] {
+  [place.x == 0, place.x == lake_width, place.y == 0, place.y == lake_height]
+}
+
+fn Game.speed_gauge(edit self) -> Text {
+  row = @rows().first_where(row => row.starts_with("Speed ")) else panic("there's no gauge")
+  copy row.cut_text(" kn").0
+}
+
+// What the fleet list has to say of the boats, besides their speeds.
+fn fleet_notes(now: Race) -> List<Text> {
+  race.boat_ids().filter_map(id => match now.entries[id].status {
+    :racing => condition_of(now, id).map(why => "{why.label}")
+    :finished(time) => some(words.finish_time(time))
+    :retired => some("retired")
+  })
+}
+
 test "the gauges read the player's boat, and the air that it's in" {
   var shadowed = 0, gusty = 0
   for race in moments_of(each(0..courses.size)) {
@@ -61,12 +108,6 @@ test "the gauges read the player's boat, and the air that it's in" {
   expect shadowed > 0 and gusty > 0
 }
 
-// The wind gauge of a boat at 150° on starboard, which is as long as it gets.
-fn wind_reading(from: Int) -> Text {
-  own = Boat.new(geometry.at_meters(120, 55), turned(from, -150), 0, sheet: 7)
-  wind_gauge(own, Air { from, clean_speed: 14 * knot }).map(part => part.text).join("")
-}
-
 test wind_reading {
   277 => "Wind  → 14.0 kn  150° starboard R7°"
   255 => "Wind  → 14.0 kn  150° starboard L15°"
@@ -80,7 +121,7 @@ test "the longest wind gauge stops short of the fleet list" {
 
 test "doing as the sail gauge says brings the speed gauge to 100%" {
   (heading, air) = (each(0, 45, 90, 150, 200, 225, 315), Air { from: 270, clean_speed: 14 * knot })
-  clear_of_the_shore = geometry.at_meters(120, 55).moved(heading, -50 * geometry.meter)
+  clear_of_the_shore = at_meters(120, 55).moved(heading, -50 * geometry.meter)
   var own = Boat.new(clear_of_the_shore, heading, 0, sheet: each(0..=max_sheet))
   for _ in 0..300 {
     shown = sail_gauge(own, air).map(part => part.text).join("")
@@ -91,17 +132,6 @@ test "doing as the sail gauge says brings the speed gauge to 100%" {
   }
 
   expect percent_of_best(own, air) == 100 and own.speed == own.best_possible_speed(air)
-}
-
-// What the fleet list says of a boat, after its name.
-fn listing(panel: [Text], id: BoatId) -> Text {
-  for line in panel {
-    if line.cut_text(" {sailors[id].name.pad_end(3)} ") is (_, some(rest)) {
-      return copy rest.first_bytes(16).trim()
-    }
-  }
-
-  panic("every boat is listed")
 }
 
 test "the fleet list gives each boat's own speed, and a reason that's true of it" {
@@ -125,4 +155,123 @@ test "the fleet list gives each boat's own speed, and a reason that's true of it
   }
 
   expect given.has("bad air") and given.has("gust")
+}
+
+type Speed = Int where 0 <= it <= 10 * knot
+
+test "every speed on the panel is how fast that boat moves across the chart" (
+  heading: Bearing,
+  speed: Speed,
+  seed: Int,
+) {
+  set_time_limit(120s)
+
+  // Each boat begins 2 meters from a shore or a corner, or in open water.
+  (x, y) = (each(2, 120, 238), each(2, 55, 108))
+  var race = race_between(
+    [
+      Boat.new(at_meters(x, y), heading, speed, sheet: 2),
+      Boat.new(at_meters(240 - x, 110 - y), turned(heading, 180), speed, sheet: 2),
+    ],
+    seed,
+  )
+
+  for _ in 0..8 {
+    run_for(edit race, 450ms)
+    before = copy race
+    race.advance()
+    for id in 0..2 {
+      (from, to) = (before.entries[id].boat.place, race.entries[id].boat.place)
+      moved = F64(from.distance_to(to) * 20) / F64(knot)
+      listed = race.panel_after(" {sailors[id].name} ")[0]
+
+      // A move is cut to whole millimeters, and a reading is rounded to tenths of a knot. In the
+      // tick that meets a shore, the reading is already what the shore leaves of the speed.
+      expect number_in(listed) < moved + 0.15
+      if shores_at(from) == shores_at(to) { expect number_in(listed) > moved - 0.15 }
+      if id != player { continue }
+
+      [bar, percent, knots, ..] = race.panel_after("Speed ") else panic("the gauge is cut short")
+      best = race.entries[id].boat.best_possible_speed(race.air_for(id))
+      expect knots == "{listed}/{words.knots(best)}"
+      if best > 0 {
+        share = number_in(percent.trim_suffix("%")) / 100.0
+        expect (share * F64(best) / F64(knot) - number_in(listed)).abs() < 0.15
+        expect (F64(bar.count("█")) - 12.0 * min(share, 1.0)).abs() < 1.0
+      }
+    }
+  }
+}
+
+test "the gauge shows how fast a boat slides along the shore, and nothing once it's stuck" {
+  var game = Game.at_countdown(seed: 7)
+  game.play([(0s - 9s, up.repeat(3))], until: 5s)
+  expect game.speed_gauge() == "Speed ████████████ 100% 7.4/7.4"
+  expect game.advice() == "The wind has swung against you. The other tack gains more."
+
+  game.play([], until: 25s)
+  expect game.boat().place.y == 0 and game.boat().heading == 220
+  expect game.speed_gauge() == "Speed ███████····· 64% 4.5/7.1"
+  expect game.screen().contains("You  4.5 ashore")
+
+  game.play([], until: 90s)
+  expect game.speed_gauge().starts_with("Speed ············ 0% 0.0/")
+  expect game.screen().contains("You  0.0 ashore")
+}
+
+test "the instruments show the countdown, the trim and every boat" {
+  var game = Game.at_countdown()
+  for shown in [
+    "Gun in 15",
+    "Stay behind the line",
+    "in ○──●───── out  ↑ trim in",
+    "You  3.0 waiting",
+    "Eli  3.0",
+  ] {
+    expect game.screen().contains(shown)
+  }
+
+  game.type_keys(up + up + up)
+  expect game.screen().contains("in ●──────── out  good")
+}
+
+test "the sail stops at each end of its gauge, and Caps Lock makes no difference" {
+  (held, at_end, other, after) = each(
+    ("W", "●──────── out  good", "S", "○●─────── out  ↑ trim in"),
+    ("S", "○───────● out  ↑ trim in", "W", "○──────●─ out  ↑ trim in"),
+  )
+  var game = Game.at_countdown(seed: 7)
+  game.type_keys(held.repeat(20))
+  expect game.screen().contains("Sail  in {at_end}")
+  game.type_keys(other)
+  expect game.screen().contains("Sail  in {after}")
+}
+
+test "the smallest terminal shows all of the advice, and why a boat is slow" {
+  // The player trims in too soon, and is over the line at the gun.
+  var game = Game.at_countdown(size: smallest)
+  game.type_keys(up + up + up)
+  for _ in 0..320 { game.app.advance() }
+  expect game.screen().contains(game.app.advice().text())
+  expect game.screen().contains("no start") and game.screen().contains("bad air")
+}
+
+type Columns = Int where 60 <= it <= 90
+
+test "at any width, the screen has the advice and each boat's reason or time in full" (
+  seed: Int,
+  columns: Columns,
+) {
+  set_time_limit(120s)
+  var game = Game.at_countdown(seed, (columns, 16))
+  while game.app.race.clock < 150s {
+    for _ in 0..220 { game.app.advance() }
+    (screen, now) = (game.screen(), game.app.race)
+    expect screen.contains(game.app.advice().text())
+
+    notes = fleet_notes(now)
+    for note in notes {
+      expect screen.count(" {note}") >= notes.count(other => other == note)
+    }
+  }
 }

@@ -1,15 +1,14 @@
-import extra/tui { Frame }
-import ./boat { Side, tack_of }
+// The rules of a race. Only this module's tests can put a boat where they like, so they make the
+// races that other tests begin from.
+import ./boat { Side }
 import ./course { courses }
 import ./crew
-import ./geometry { Bearing, lake_height, lake_width, turn_between }
-import ./instruments
-import ./rival { advance_with_rivals }
-import ./stand_in { CourseIndex, race_alone, steer }
-import ./words
+import ./geometry { turn_between }
+import ./stand_in { race_alone }
 
-fn Race.run_for(edit self, time: Duration) {
-  for _ in 0..time.ms() / tick.ms() { @advance() }
+// Lets time pass, with nobody at any helm.
+pub fn run_for(edit race: Race, time: Duration) {
+  for _ in 0..time / tick { race.advance() }
 }
 
 // A race at the gun, in which only these boats are still on the water.
@@ -66,6 +65,29 @@ pub fn race_on_last_leg(course: Course) -> Race {
   race
 }
 
+// A race in which the only boat is about to round a mark, this many meters outside the buoy.
+pub fn race_at_mark(course: Course, seed: Int, id: BoatId, mark_index: Size, berth: Int) -> Race {
+  var race = race_alone(course, seed, id)
+  race.clock = 0s
+  edit entry = race.entries[id]
+  for gate in [course.start] + course.marks[..mark_index].map(mark => mark.gate()) {
+    (from, to) =
+      (gate.middle().moved(gate.forward(), -meter), gate.middle().moved(gate.forward(), meter))
+    entry.progress = entry.progress.after_move(course, from, to, true)
+  }
+
+  mark = course.marks[mark_index]
+  heading = mark.gate().forward()
+  place = mark.place.moved(mark.outward, berth * meter).moved(heading, -10)
+  entry.boat = Boat.new(place, heading, 4 * knot, sheet: 3)
+  race
+}
+
+// Puts a boat on the last leg of Up and Back.
+fn Race.skip_to_last_leg(edit self, id: BoatId) {
+  credit_track(edit self, id, [(190, 50), (180, 50), (20, 60), (20, 50), (225, 50), (225, 60)])
+}
+
 test "the fleet starts behind the line, in clean air" (seed: Int) {
   race = Race.new(courses[0], seed)
   for id, entry in race.entries {
@@ -77,7 +99,7 @@ test "a boat starts only if it crosses after the gun" {
   (clock, starts) = each((0s - 10s, false), (0s, true))
   var race = race_between([close_hauled_at(at_meters(188, 60))])
   race.clock = clock
-  race.run_for(12s)
+  run_for(edit race, 12s)
   expect race.entries[0].progress.has_started == starts
 }
 
@@ -85,8 +107,8 @@ test "a boat in another's shadow falls behind" {
   var alone = race_between([close_hauled_at(at_meters(150, 80))])
   var covered =
     race_between([close_hauled_at(at_meters(150, 80)), close_hauled_at(at_meters(140, 80))])
-  alone.run_for(5s)
-  covered.run_for(5s)
+  run_for(edit alone, 5s)
+  run_for(edit covered, 5s)
   expect covered.entries[0].boat.place.x > alone.entries[0].boat.place.x + meter
 }
 
@@ -107,8 +129,8 @@ test "two boats that swap places and keys swap their tracks" (
   for (is_first, key) in keys {
     race.command(if is_first { 0 } else { 1 }, key)
     swapped.command(if is_first { 1 } else { 0 }, key)
-    race.run_for(300ms)
-    swapped.run_for(300ms)
+    run_for(edit race, 300ms)
+    run_for(edit swapped, 300ms)
     expect race.entries[0] == renumbered(swapped.entries[1])
     expect race.entries[1] == renumbered(swapped.entries[0])
   }
@@ -145,8 +167,8 @@ test "a boat's number makes no difference to its race" (seed: Int, keys: Keys) {
       other.command(numbers[id], key)
     }
 
-    race.run_for(300ms)
-    other.run_for(300ms)
+    run_for(edit race, 300ms)
+    run_for(edit other, 300ms)
     for id, number in numbers {
       expect unnumbered(race.entries[id]) == unnumbered(other.entries[number])
     }
@@ -187,11 +209,6 @@ test "the weather keeps time with the race, whatever the boats do" (seed: Int, k
   }
 }
 
-// Puts a boat on the last leg of Up and Back.
-fn Race.skip_to_last_leg(edit self, id: BoatId) {
-  credit_track(edit self, id, [(190, 50), (180, 50), (20, 60), (20, 50), (225, 50), (225, 60)])
-}
-
 test "of two boats that finish in one tick, the one that crossed first wins" {
   line = courses[0].finish.left.x
   var race = race_between([
@@ -218,7 +235,7 @@ test "a boat that crosses in the last tick before the gun hasn't started" {
   (clock, starts) = each((0s - tick, false), (0s, true))
   var race = race_between([close_hauled_at(Point { x: 186 * meter + 20, y: 40 * meter })])
   race.clock = clock
-  race.run_for(1s)
+  run_for(edit race, 1s)
   expect race.entries[0].progress.has_started == starts
 }
 
@@ -241,15 +258,15 @@ test "when port meets starboard, only port is penalized, and only once" {
   var boats = List.filled(2, close_hauled_at(at_meters(100, 54)))
   boats[port_id] = Boat.new(at_meters(100, 46), 315, speed: 7 * knot, sheet: 0)
   var race = race_between(boats)
-  race.run_for(1500ms)
+  run_for(edit race, 1500ms)
   foul = race.entries[port_id].last_foul else panic("they should have touched")
   expect foul.against == starboard_id and foul.rule == :port_tack
 
-  race.run_for(2s)
+  run_for(edit race, 2s)
   expect race.entries[port_id].boat.speed < 2 * knot
   expect race.entries[starboard_id].boat.speed > 5 * knot
 
-  race.run_for(8s)
+  run_for(edit race, 8s)
   expect race.entries[port_id].boat.speed > 5 * knot
   expect race.entries[port_id].last_foul == foul and race.entries[starboard_id].last_foul is none
 }
@@ -313,131 +330,4 @@ test "boats touch within 3 meters, before the gun too" {
   race.clock = each(0s - 10s, 10s)
   race.advance()
   expect race.entries.count(entry => entry.last_foul is not none) == if touch { 1 } else { 0 }
-}
-
-type Berth = Int where 4 <= it <= 15  // meters
-
-// A race in which the only boat is about to round a mark, this far outside the buoy.
-fn race_at_mark(course: Course, seed: Int, id: BoatId, mark_index: Size, berth: Berth) -> Race {
-  var race = race_alone(course, seed, id)
-  race.clock = 0s
-  edit entry = race.entries[id]
-  for gate in [course.start] + course.marks[..mark_index].map(mark => mark.gate()) {
-    (from, to) =
-      (gate.middle().moved(gate.forward(), -meter), gate.middle().moved(gate.forward(), meter))
-    entry.progress = entry.progress.after_move(course, from, to, true)
-  }
-
-  mark = course.marks[mark_index]
-  heading = mark.gate().forward()
-  place = mark.place.moved(mark.outward, berth * meter).moved(heading, -10)
-  entry.boat = Boat.new(place, heading, 4 * knot, sheet: 3)
-  race
-}
-
-test "however wide a rival rounds a mark, it doesn't have to round it again" (
-  seed: Int,
-  index: CourseIndex,
-  berth: Berth,
-) {
-  set_time_limit(120s)
-  for mark_index in 0..courses[index].marks.size {
-    for rival in crew.rivals {
-      var race = race_at_mark(courses[index], seed, rival.id, mark_index, berth), helms = [rival]
-      while race.clock < 10s {
-        advance_with_rivals(edit race, edit helms)
-        expect race.entries[rival.id].progress.marks_rounded > mark_index
-      }
-    }
-  }
-}
-
-type Gap = Int where 5 <= it <= 10      // meters
-type Stagger = Int where -3 <= it <= 3  // meters
-
-test "a rival with a boat on its hip isn't carried far past the mark" (
-  seed: Int,
-  gap: Gap,
-  stagger: Stagger,
-) {
-  set_time_limit(120s)
-  mark = courses[0].marks[0]
-  rival = crew.rivals[each(0..crew.rivals.size)]
-  var boats = List.filled(fleet_size, close_hauled_at(at_meters(55, 40)))
-  boats[crew.player] = close_hauled_at(at_meters(55 + stagger, 40 + gap))
-  var race = race_between(boats, seed), helms = [rival]
-  for other in crew.rivals {
-    if other.id != rival.id { race.retire(other.id) }
-  }
-
-  credit_track(edit race, rival.id, [(190, 50), (180, 50)])
-  while race.entries[rival.id].progress.marks_rounded == 0 {
-    expect race.clock < 1m and race.entries[rival.id].boat.place.x > mark.place.x - 15 * meter
-
-    // The player stays close-hauled on starboard, all the way to the shore.
-    close_hauled = heading_on(:starboard, best_upwind_angle, race.air_for(crew.player).from)
-    steer(edit race, close_hauled)
-    advance_with_rivals(edit race, edit helms)
-  }
-}
-
-// The panel's words that follow `label`.
-fn Race.panel_after(self, label: Str) -> List<Text> {
-  var frame = Frame.new((100, instruments.panel_rows))
-  instruments.draw_panel(edit frame, self)
-  text = frame.text()
-  rest = text.cut_text(label).1 else panic("the panel has no {label}")
-  rest.words().map(word => copy word)
-}
-
-fn number_in(word: Str) -> F64 { word.to_float() else panic("{word} isn't a number") }
-
-fn shores_at(place: Point) -> [Bool; 4] {
-  [place.x == 0, place.x == lake_width, place.y == 0, place.y == lake_height]
-}
-
-type Speed = Int where 0 <= it <= 10 * knot
-
-test "every speed on the panel is how fast that boat moves across the chart" (
-  heading: Bearing,
-  speed: Speed,
-  seed: Int,
-) {
-  set_time_limit(120s)
-
-  // Each boat begins 2 meters from a shore or a corner, or in open water.
-  (x, y) = (each(2, 120, 238), each(2, 55, 108))
-  var race = race_between(
-    [
-      Boat.new(at_meters(x, y), heading, speed, sheet: 2),
-      Boat.new(at_meters(240 - x, 110 - y), geometry.turned(heading, 180), speed, sheet: 2),
-    ],
-    seed,
-  )
-
-  for _ in 0..8 {
-    race.run_for(450ms)
-    before = copy race
-    race.advance()
-    for id in 0..2 {
-      (from, to) = (before.entries[id].boat.place, race.entries[id].boat.place)
-      moved = F64(from.distance_to(to) * 20) / F64(knot)
-      listed = race.panel_after(" {crew.sailors[id].name} ")[0]
-
-      // A move is cut to whole millimeters, and a reading is rounded to tenths of a knot. In the
-      // tick that meets a shore, the reading is already what the shore leaves of the speed.
-      expect number_in(listed) < moved + 0.15
-      if shores_at(from) == shores_at(to) { expect number_in(listed) > moved - 0.15 }
-      if id != crew.player { continue }
-
-      [bar, percent, knots, ..] = race.panel_after("Speed ") else panic("the gauge is cut short")
-      best = race.entries[id].boat.best_possible_speed(race.air_for(id))
-      expect knots == "{listed}/{words.knots(best)}"
-      if best > 0 {
-        share = number_in(percent.trim_suffix("%")) / 100.0
-        expect (share * F64(best) / F64(knot) - number_in(listed)).abs() < 0.15
-        expect (F64(bar.count("█")) - 12.0 * min(share, 1.0)).abs() < 1.0
-      }
-    }
-  }
 }

@@ -3,6 +3,7 @@ import ./crew
 import ./curve { knot }
 import ./geometry { Point, at_meters }
 import ./progress { Goal }
+import ./race { close_hauled_at, credit_track, race_at_mark, race_between }
 import ./stand_in { CourseIndex, challenger, race_alone, steer, usual_habits }
 
 const by_the_book = crew.rivals[0]
@@ -279,6 +280,54 @@ test "races in which a rival once circled a buoy" {
 test "a rival that can't gybe for a mark doesn't sail far past it, and loop back around" {
   var race = Race.new(courses[0], 3301)
   expect sail_to_the_end(edit race, crew.rivals + [challenger]) < widest_rounding
+}
+
+type Berth = Int where 4 <= it <= 15  // meters
+
+test "however wide a rival rounds a mark, it doesn't have to round it again" (
+  seed: Int,
+  index: CourseIndex,
+  berth: Berth,
+) {
+  set_time_limit(120s)
+  for mark_index in 0..courses[index].marks.size {
+    for rival in crew.rivals {
+      var race = race_at_mark(courses[index], seed, rival.id, mark_index, berth), helms = [rival]
+      while race.clock < 10s {
+        advance_with_rivals(edit race, edit helms)
+        expect race.entries[rival.id].progress.marks_rounded > mark_index
+      }
+    }
+  }
+}
+
+type Gap = Int where 5 <= it <= 10      // meters
+type Stagger = Int where -3 <= it <= 3  // meters
+
+test "a rival with a boat on its hip isn't carried far past the mark" (
+  seed: Int,
+  gap: Gap,
+  stagger: Stagger,
+) {
+  set_time_limit(120s)
+  mark = courses[0].marks[0]
+  rival = crew.rivals[each(0..crew.rivals.size)]
+  var boats = List.filled(fleet_size, close_hauled_at(at_meters(55, 40)))
+  boats[crew.player] = close_hauled_at(at_meters(55 + stagger, 40 + gap))
+  var race = race_between(boats, seed), helms = [rival]
+  for other in crew.rivals {
+    if other.id != rival.id { race.retire(other.id) }
+  }
+
+  credit_track(edit race, rival.id, [(190, 50), (180, 50)])
+  while race.entries[rival.id].progress.marks_rounded == 0 {
+    expect race.clock < 1m and race.entries[rival.id].boat.place.x > mark.place.x - 15 * meter
+
+    // The player stays close-hauled on starboard, all the way to the shore.
+    close_hauled = heading_on(:starboard, best_upwind_angle, race.air_for(crew.player).from)
+    steer(edit race, close_hauled)
+    advance_with_rivals(edit race, edit helms)
+  }
 }
 
 test "a rival that rounds wide doesn't cut back inside the buoy, and have to go around again" {

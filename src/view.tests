@@ -1,10 +1,8 @@
 import /test/game { Game, Picture, Script, down, enter, left, right, smallest, up }
 import /test/races { beat_to_mark_1, rounding_in_a_crowd, run_to_mark_2, wide_rounding }
-import ./condition { condition_of }
 import ./crew { player }
 import ./geometry { turned }
 import ./race
-import ./words
 
 test "the race moves in real time" {
   var game = Game.at_countdown()
@@ -34,18 +32,6 @@ test "single keys trim the sail" {
   before = game.boat().sheet
   game.type_keys(key)
   expect game.boat().sheet == before + notches
-}
-
-test "the sail stops at each end of its gauge, and Caps Lock makes no difference" {
-  (held, at_end, other, after) = each(
-    ("W", "●──────── out  good", "S", "○●─────── out  ↑ trim in"),
-    ("S", "○───────● out  ↑ trim in", "W", "○──────●─ out  ↑ trim in"),
-  )
-  var game = Game.at_countdown(seed: 7)
-  game.type_keys(held.repeat(20))
-  expect game.screen().contains("Sail  in {at_end}")
-  game.type_keys(other)
-  expect game.screen().contains("Sail  in {after}")
 }
 
 test "nothing moves during a pause, and the race goes on after it" {
@@ -234,22 +220,6 @@ test "the standings add up over a series that the player sits out" {
   ])
 }
 
-test "the instruments show the countdown, the trim and every boat" {
-  var game = Game.at_countdown()
-  for shown in [
-    "Gun in 15",
-    "Stay behind the line",
-    "in ○──●───── out  ↑ trim in",
-    "You  3.0 waiting",
-    "Eli  3.0",
-  ] {
-    expect game.screen().contains(shown)
-  }
-
-  game.type_keys(up + up + up)
-  expect game.screen().contains("in ●──────── out  good")
-}
-
 test "a player who is told to speed up, and does, starts just after the gun" {
   var game = Game.at_countdown(seed: 7)
   expect game.advice() == "At this speed you'll be 11 s late. Press ↑ to speed up."
@@ -331,44 +301,6 @@ test "any keys at any size leave a screen that can be drawn" (inputs: Inputs) {
 
   game.session.resize((80, 24))
   expect game.bottom_row().ends_with(if game.app.phase is :sailing { "p pause" } else { "q quit" })
-}
-
-test "the smallest terminal shows all of the advice, and why a boat is slow" {
-  // The player trims in too soon, and is over the line at the gun.
-  var game = Game.at_countdown(size: smallest)
-  game.type_keys(up + up + up)
-  for _ in 0..320 { game.app.advance() }
-  expect game.screen().contains(game.app.advice().text())
-  expect game.screen().contains("no start") and game.screen().contains("bad air")
-}
-
-// What the fleet list has to say of the boats, besides their speeds.
-fn fleet_notes(now: race.Race) -> List<Text> {
-  race.boat_ids().filter_map(id => match now.entries[id].status {
-    :racing => condition_of(now, id).map(why => "{why.label}")
-    :finished(time) => some(words.finish_time(time))
-    :retired => some("retired")
-  })
-}
-
-type Columns = Int where min_columns <= it <= 90
-
-test "at any width, the screen has the advice and each boat's reason or time in full" (
-  seed: Int,
-  columns: Columns,
-) {
-  set_time_limit(120s)
-  var game = Game.at_countdown(seed, (columns, 16))
-  while game.app.race.clock < 150s {
-    for _ in 0..220 { game.app.advance() }
-    (screen, now) = (game.screen(), game.app.race)
-    expect screen.contains(game.app.advice().text())
-
-    notes = fleet_notes(now)
-    for note in notes {
-      expect screen.count(" {note}") >= notes.count(other => other == note)
-    }
-  }
 }
 
 test "the race keeps real time on a terminal that takes 100 ms to draw a frame" {
@@ -856,27 +788,6 @@ test "q quits wherever the boats are still, and the bottom row names it just the
   game.type_keys("q")
   expect game.session.has_quit() == is_named
   expect is_named == (game.app.phase is :briefing | :paused | :results)
-}
-
-fn Game.speed_gauge(edit self) -> Text {
-  row = @rows().first_where(row => row.starts_with("Speed ")) else panic("there's no gauge")
-  copy row.cut_text(" kn").0
-}
-
-test "the gauge shows how fast a boat slides along the shore, and nothing once it's stuck" {
-  var game = Game.at_countdown(seed: 7)
-  game.play([(0s - 9s, up.repeat(3))], until: 5s)
-  expect game.speed_gauge() == "Speed ████████████ 100% 7.4/7.4"
-  expect game.advice() == "The wind has swung against you. The other tack gains more."
-
-  game.play([], until: 25s)
-  expect game.boat().place.y == 0 and game.boat().heading == 220
-  expect game.speed_gauge() == "Speed ███████····· 64% 4.5/7.1"
-  expect game.screen().contains("You  4.5 ashore")
-
-  game.play([], until: 90s)
-  expect game.speed_gauge().starts_with("Speed ············ 0% 0.0/")
-  expect game.screen().contains("You  0.0 ashore")
 }
 
 test "places go by the exact time, even when two times print alike" {
