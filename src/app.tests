@@ -8,6 +8,14 @@ import ./stand_in {
 import ./wind
 import ./words
 
+pub fn app_at_countdown(laid: Course, seed: Int) -> App {
+  App { ..App.new(seed), race: Race.new(laid, seed), phase: :sailing }
+}
+
+pub fn rivals_of(app: App) -> List<Rival> { app.rivals }
+
+pub fn tip_taken_at(app: App) -> Duration? { app.tip_taken_at }
+
 // Has `helm` press the player's keys, until it's taken back or the try ends.
 pub fn hand_over(edit app: App, helm: Rival) { app.rivals.push(helm) }
 
@@ -370,215 +378,4 @@ test "a player who has finished can go again, and only the new try is scored and
   sail_race(edit game, give_up_at: 70s)
   sail_race(edit direct, give_up_at: 70s)
   expect game.app.series == direct.app.series and game.app.logbook == direct.app.logbook
-}
-
-fn App.at_countdown(laid: Course, seed: Int) -> App {
-  App { ..App.new(seed), race: Race.new(laid, seed), phase: :sailing }
-}
-
-// The course that a player has in mind who passes each mark this much wider, as the shore allows.
-fn widened(laid: Course, width: Int) -> Course {
-  marks = laid.marks.map(mark => {
-    room = mark.place.distance_to_shore() - 7 * meter
-    Mark { ..mark, place: mark.place.moved(mark.outward, min(width, room)) }
-  })
-
-  Course { ..laid, marks }
-}
-
-fn App.has_tip_to_tack(edit self) -> Bool { @advice().text().contains("other tack") }
-
-// Tacks, and holds the new course for 5 seconds. The sail is left alone for the first `trim_delay`.
-fn App.obey_tip(edit self, trim_delay: Duration) {
-  @command(:tack)
-  expect not @has_tip_to_tack()
-
-  tacked_at = @race.clock
-  while @race.clock < tacked_at + 5s and @race.entries[player].status is :racing {
-    if @race.clock >= tacked_at + trim_delay { press(edit self, key_to_trim(@race)) }
-    rounded = @race.entries[player].progress.marks_rounded
-    @advance()
-    expect @race.entries[player].progress.marks_rounded >= rounded
-    expect not @has_tip_to_tack()
-  }
-}
-
-// Races among the rivals and obeys every tip to tack. Returns how many there were.
-fn obey_tips(laid: Course, seed: Int, width: Int, trim_delay: Duration) -> Int {
-  route = widened(laid, width)
-  var app = App.at_countdown(laid, seed), tips = 0
-  while app.race.entries[player].status is :racing and app.race.clock < 5m {
-    if app.race.clock.ms() % 250 == 0 and app.has_tip_to_tack() {
-      app.obey_tip(trim_delay)
-      tips += 1
-    } else {
-      press(edit app, key_to_follow(app.race, route))
-      if app.race.clock >= 0s - 5s { press(edit app, key_to_trim(app.race)) }
-      app.advance()
-    }
-  }
-
-  tips
-}
-
-type Width = Int where 0 <= it <= 40     // meters
-type TrimDelay = Int where 0 <= it <= 5  // seconds
-
-test "obeying a tip to tack never costs a rounding, or brings another within 5 seconds" (
-  seed: Int,
-  index: CourseIndex,
-  width: Width,
-  trim_delay: TrimDelay,
-) {
-  set_time_limit(120s)
-  _ = obey_tips(courses[index], seed, width * meter, 1s * trim_delay)
-}
-
-test "every course has tips to tack that are safe to obey, however wide the marks are rounded" {
-  set_time_limit(120s)
-  expect obey_tips(courses[each(0..courses.size)], 1, each(0, 5, 40) * meter, trim_delay: 0s) > 0
-}
-
-// Any mention of a tack or of its key is an offer, unless it explains a rule or says not to.
-fn offers_tack(advice: Str) -> Bool {
-  (advice.lower_ascii().contains("tack") or advice.contains("space"))
-    and not ["Keep clear of ", "Penalty for ", "Don't tack"].any(other => advice.contains(other))
-}
-
-// Whether the player would lose a rounding by tacking, and holding the new course for 5 seconds.
-fn App.tack_loses_rounding(take self, trims: Bool) -> Bool {
-  was_tip = @has_tip_to_tack()
-  @command(:tack)
-  expect (@tip_taken_at is not none) == was_tip  // Only a tip begins the 5 seconds of quiet.
-
-  for _ in 0..100 {
-    if trims { press(edit self, key_to_trim(@race)) }
-    rounded = @race.entries[player].progress.marks_rounded
-    @advance()
-    if @race.entries[player].progress.marks_rounded < rounded { return true }
-  }
-
-  false
-}
-
-const troubles = [
-  "You're in another boat's wind shadow.",
-  "You're scraping along the shore.",
-  "You're pointing into the wind.",
-]
-
-// Tries the tack if the coach offers one, or names a trouble that one could cure.
-fn App.checked_advice(edit self) -> Text {
-  text = @advice().text()
-  if offers_tack(text) or troubles.any(trouble => text.starts_with(trouble)) {
-    expect offers_tack(text) == not [false, true].any(trims => @tack_loses_rounding(trims))
-  }
-
-  text
-}
-
-// Races until `marks` have counted or there are no more, and then tries each way on from there.
-// Returns what the coach said along the way.
-fn advice_around_mark(laid: Course, seed: Int, marks: Int, width: Int) -> Set<Text> {
-  route = widened(laid, width)
-  var app = App.at_countdown(laid, seed), told = Set<Text>()
-  while app.race.entries[player].progress.marks_rounded < min(marks, laid.marks.size)
-      and app.race.clock < 5m {
-    if app.race.clock.ms() % 10_000 == 0 { told.add(app.checked_advice()) }
-    press(edit app, key_to_follow(app.race, route))
-    if app.race.clock >= 0s - 5s { press(edit app, key_to_trim(app.race)) }
-    app.advance()
-  }
-
-  for turn in [-90, -60, -30, 0, 30, 60, 90] {
-    var onward = copy app
-    heading = geometry.turned(app.race.entries[player].boat.heading, turn)
-    for ticks in 1..=80 {
-      press(edit onward, key_to_steer(onward.race, heading))
-      press(edit onward, key_to_trim(onward.race))
-      onward.advance()
-      if ticks % 20 == 0 { told.add(onward.checked_advice()) }
-    }
-  }
-
-  told
-}
-
-type MarkCount = Int where 1 <= it <= 4
-
-test "no tack that's offered in any words costs a rounding, and trouble has one if it's safe" (
-  seed: Int,
-  index: CourseIndex,
-  marks: MarkCount,
-  width: Width,
-) {
-  set_time_limit(120s)
-  _ = advice_around_mark(courses[index], seed, marks, width * meter)
-}
-
-test "around a crowded mark, each trouble comes both with a safe tack and without one" {
-  set_time_limit(120s)
-  var told = Set<Text>()
-  for seed in 0..4 {
-    told.add_all(advice_around_mark(courses[1], seed, 3, 8 * meter))
-  }
-
-  for trouble in troubles { expect told.count(text => text.starts_with(trouble)) == 2 }
-}
-
-test "a tack is left out even if only one of trimming and leaving the sail alone loses the mark" {
-  (index, seed, marks, sheet, heading, ticks, loses_if_trimmed, advice) = each(
-    (0, 3, 1, 8, 255, 25, true, "You're pointing into the wind. Steer away."),
-    (2, 2, 3, 1, 240, 21, false, "You're in another boat's wind shadow."),
-  )
-  var app = App.at_countdown(courses[index], seed)
-  hand_over(edit app, stubborn_helm)
-  while app.race.entries[player].progress.marks_rounded < marks { app.advance() }
-  take_back_helm(edit app)
-
-  for _ in 0..8 { app.command(:trim_in) }
-  for _ in 0..sheet { app.command(:ease) }
-  for _ in 0..ticks {
-    press(edit app, key_to_steer(app.race, heading))
-    app.advance()
-  }
-
-  expect app.tack_loses_rounding(trims: true) == loses_if_trimmed
-  expect app.tack_loses_rounding(trims: false) != loses_if_trimmed
-  expect app.advice().text() == advice
-}
-
-type Burst = List<Command> where it.size <= 8
-type Bursts = List<Burst> where it.size <= 4
-type Seconds = Int where 0 <= it <= 120
-
-test "every key of a burst counts, and leaves the advice that the coach would give afresh" (
-  seed: Int,
-  seconds: Seconds,
-  bursts: Bursts,
-) {
-  set_time_limit(120s)
-  var app = App.at_countdown(courses[2], seed)
-  while app.race.clock < 1s * seconds {
-    press(edit app, key_to_follow(app.race, courses[2]))
-    press(edit app, key_to_trim(app.race))
-    app.advance()
-  }
-
-  for burst in bursts {
-    var model = copy app.race
-    for key in burst + burst {
-      app.command(key)
-      model.command(player, key)
-      expect app.race.entries == model.entries
-      expect app.advice() == coach.advice(model, app.rivals, app.tip_taken_at)
-    }
-
-    app.advance()
-  }
-
-  _ = app.advice()
-  app.toggle_pause()
-  app.retire()
-  expect app.advice().text() == "The others are finishing, speeded up."
 }

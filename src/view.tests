@@ -1,5 +1,4 @@
 import /test/game { Game, Picture, Script, down, enter, left, right, smallest, up }
-import /test/races { beat_to_mark_1, rounding_in_a_crowd, run_to_mark_2, wide_rounding }
 import ./crew { player }
 import ./geometry { turned }
 import ./race
@@ -218,17 +217,6 @@ test "the standings add up over a series that the player sits out" {
     "5 Eli 3:17.4 5 5 5 15 ",
     "6 You retired 7 7 7 21 ",
   ])
-}
-
-test "a player who is told to speed up, and does, starts just after the gun" {
-  var game = Game.at_countdown(seed: 7)
-  expect game.advice() == "At this speed you'll be 11 s late. Press ↑ to speed up."
-
-  game.play([(0s - 9s, "www")], until: 0s - 5s)
-  expect game.advice() == "At this speed you'll reach the line just after the gun."
-
-  game.play([], until: 1s)
-  expect game.screen().starts_with(" 0:01   Leave mark 1 to port (left) ")
 }
 
 test "the race waits while the terminal is too small" {
@@ -683,46 +671,6 @@ test "the same keys at the same moments give the same race, whatever was tried i
   }
 }
 
-fn Game.hold_course_with_no_tip(edit self, until: Duration) {
-  while @app.race.clock < until and @app.phase is :sailing {
-    expect not @advice().contains("other tack")
-    @app.advance()
-  }
-}
-
-test "just after a mark, the coach holds its tip until a tack would keep the rounding" {
-  var game = Game.at_countdown(seed: 1012)
-  game.play(wide_rounding, until: 182_400ms)
-  expect game.title() == "Cross the finish line"
-  game.hold_course_with_no_tip(until: 183s)
-
-  game.play([], until: 193s)
-  expect game.advice() == "You can get there on the other tack. Press space."
-  game.type_keys(" ")
-  game.hold_course_with_no_tip(until: 202s)
-  expect game.app.race.entries[player].status is :finished(time) and 200s <= time < 202s
-}
-
-test "a player whose course takes them around the mark isn't told to tack, and then to tack back" {
-  var game = Game.at_countdown(seed: 303)
-  game.play(beat_to_mark_1, until: 52s)
-  game.hold_course_with_no_tip(until: 57s)
-  expect game.title() == "Leave mark 1 to port (left)"
-  game.hold_course_with_no_tip(until: 59s)
-  expect game.title() == "Leave mark 2 to port (left)"
-  game.hold_course_with_no_tip(until: 65s)
-}
-
-test "a player who tacks with no tip, or back against one, is told at once to get there" {
-  var unasked = Game.at_countdown(seed: 303)
-  unasked.play(beat_to_mark_1 + [(53_600ms, " ")], until: 54_500ms)
-  expect unasked.advice() == "You can get there on the other tack. Press space."
-
-  var contrary = Game.at_countdown(seed: 1012)
-  contrary.play(wide_rounding + [(193s, " "), (194s, " ")], until: 195s)
-  expect contrary.advice() == "You can get there on the other tack. Press space."
-}
-
 test "q does nothing in the countdown, in a race or while the rivals finish, but quits in a pause" {
   var game = Game.at_briefing(), untouched = Game.at_briefing()
   q = each("q", "Q")
@@ -800,71 +748,4 @@ test "places go by the exact time, even when two times print alike" {
     "4 Dee 2:23.7 4 ",
     "5 Ada 2:27.8 5 ",
   ])
-}
-
-fn Game.advice_is_red(edit self) -> Bool {
-  rows = @picture()
-  rows[rows.size - panel_rows - 2].any(run => run.style.background == :red)
-}
-
-// Tacks, and sees mark 2 taken away within a tenth of a second of `moment`.
-fn Game.lose_mark_2_by_tacking(edit self, moment: Duration) {
-  @type_keys(" ")
-  @play([], until: moment - 100ms)
-  expect @title() == "Cross the finish line"
-  @play([], until: moment + 100ms)
-  expect @title() == "Leave mark 2 to port (left)"
-}
-
-test "in bad air just after a mark, the coach leaves out the tack that would lose it" {
-  var game = Game.at_countdown(seed: 303)
-  game.play(rounding_in_a_crowd, until: 124s)
-  expect game.advice() == "You're in another boat's wind shadow." and not game.advice_is_red()
-  game.lose_mark_2_by_tacking(125_800ms)
-}
-
-test "in bad air in open water, or short of a mark, the coach offers a tack" {
-  var game = Game.at_countdown(seed: 303)
-  for moment in [85s, 117s] {
-    game.play(run_to_mark_2, until: moment)
-    expect game.advice() == "You're in another boat's wind shadow. Tack or steer clear."
-    expect not game.advice_is_red()
-  }
-}
-
-test "at the shore, the coach offers a tack except while it would lose the mark" {
-  script = run_to_mark_2 + [(127s, "aaaaaa")]
-  var game = Game.at_countdown(seed: 303)
-  for (moment, advice) in [
-    (126s, "You're scraping along the shore. Tack or steer away."),
-    (129s, "You're scraping along the shore. Steer away."),
-    (133s, "You're scraping along the shore. Tack or steer away."),
-  ] {
-    game.play(script, until: moment)
-    expect game.advice() == advice and game.advice_is_red()
-  }
-
-  var tacker = Game.at_countdown(seed: 303)
-  tacker.play(script, until: 129s)
-  tacker.lose_mark_2_by_tacking(132_200ms)
-}
-
-test "in irons just past a mark, the coach doesn't offer the space that would lose it" {
-  script = rounding_in_a_crowd + [(123s, "aaaaaa"), (124s, "aaaaaa")]
-  var game = Game.at_countdown(seed: 303)
-  for moment in [126s, 129s] {
-    game.play(script, until: moment)
-    expect game.advice() == "You're pointing into the wind. Steer away." and game.advice_is_red()
-  }
-
-  var tacker = Game.at_countdown(seed: 303)
-  tacker.play(script, until: 126s)
-  tacker.lose_mark_2_by_tacking(127_700ms)
-}
-
-test "in irons in open water, the coach offers space" {
-  var game = Game.at_countdown(seed: 303)
-  game.play([(0s - 5s, "www"), (13s, " "), (20s, "aaaaaa")], until: 20_500ms)
-  expect game.advice() == "You're pointing into the wind. Steer away, or press space."
-  expect game.advice_is_red()
 }
