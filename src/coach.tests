@@ -102,7 +102,7 @@ test "a player who is sailing past the end of the line isn't promised a start, o
   expect race.gun_has_fired() and not race.entries[player].progress.has_started
   expect not told.any(text => text.contains("reach the line"))
   expect told.last() is some(text) and text.contains("miss the line")
-  expect condition_of(race, player)?.label != "too early"
+  expect condition_of(race, player)?.label == "no start"
 }
 
 pub type Ticks = Int where 0 <= it <= 40
