@@ -100,6 +100,12 @@ pub fn Game.card(edit self) -> Text {
   rows.flat_map(row => row.words().list()).join(" ")
 }
 
+// The words that follow a label in the debrief's table.
+pub fn Game.cells(edit self, label: Str) -> Text {
+  row = @rows().first_where(row => row.starts_with("{label} ")) else panic("there's no {label}")
+  row.trim_prefix("{label} ")
+}
+
 // The line under the water.
 pub fn Game.advice(edit self) -> Text {
   lines = @screen().lines().map(line => copy line)
