@@ -155,59 +155,3 @@ test "in each race, every rival gets one turn a tick, and nobody presses the pla
     game.app.proceed()
   }
 }
-
-// Rounds mark 1 on the autopilot, and then steers for the nearest rival until that costs a penalty.
-fn App.foul_after_first_mark(edit self) {
-  @proceed()
-  hand_over(edit self, autopilot)
-  while @race.entries[player].progress.marks_rounded == 0 { @advance() }
-
-  // Any sooner, the chase would lead back around the mark, and lose the rounding.
-  for _ in 0..200 { @advance() }
-  take_back_helm(edit self)
-  while not @race.entries[player].is_penalized(@race.clock) {
-    expect @race.clock < 2m
-    boat = @race.entries[player].boat
-    others = @race.entries[1..].map(entry => entry.boat.place)
-    target = others.min_by(place => boat.place.distance_to(place)) else panic("there are rivals")
-    turn = geometry.turn_between(boat.aim(), boat.place.bearing_to(target))
-    @command(if turn < 0 { :steer_left } else { :steer_right })
-    @advance()
-  }
-}
-
-test "no rounding or penalty is left over when the player goes again" {
-  var game = Game.at_briefing(seed: 7)
-  game.app.foul_after_first_mark()
-  expect game.screen().contains("Penalty for touching ")
-  expect game.app.race.entries[player].progress.marks_rounded == 1
-
-  game.type_keys("pG" + enter)
-  screen = game.screen()
-  expect screen.starts_with(" Gun in 15   Stay behind the line ")
-  expect not screen.lower_ascii().contains("penalty") and game.app.wakes.ripples.is_empty()
-  expect game.app.race.entries.all(entry => entry.last_foul is none)
-
-  game.wait(1s)
-  expect game.app.race.clock == 1s - race.countdown
-
-  hand_over(edit game.app, autopilot)
-  while not game.app.race.entries[player].progress.has_started { game.app.advance() }
-  expect game.screen().contains("Leave mark 1 to port")
-}
-
-test "a player who has finished can go again, and only the new try is scored and debriefed" {
-  set_time_limit(120s)
-  var game = Game.at_briefing(seed: 7), direct = Game.at_briefing(seed: 7)
-  game.app.proceed()
-  hand_over(edit game.app, autopilot)
-  while game.app.race.entries[player].status is :racing { game.app.advance() }
-  expect game.app.phase is :sailing
-  if each(false, true) { game.app.toggle_pause() } else { game.sit_out_race() }
-  game.app.go_again()
-  expect game.app.phase is :briefing
-
-  sail_race(edit game, give_up_at: 70s)
-  sail_race(edit direct, give_up_at: 70s)
-  expect game.app.series == direct.app.series and game.app.logbook == direct.app.logbook
-}

@@ -100,6 +100,11 @@ pub fn Game.card(edit self) -> Text {
   rows.flat_map(row => row.words().list()).join(" ")
 }
 
+pub fn Game.card_has(edit self, phrases: [Str]) -> Bool {
+  card = @card()
+  phrases.all(phrase => card.contains(phrase))
+}
+
 // The words that follow a label in the debrief's table.
 pub fn Game.cells(edit self, label: Str) -> Text {
   row = @rows().first_where(row => row.starts_with("{label} ")) else panic("there's no {label}")
