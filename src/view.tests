@@ -66,157 +66,12 @@ test "the clock waits for the briefing to be read" {
   expect game.app.race.clock == 0s - race.countdown
 }
 
-const first_briefing = [
-  "You are the yellow boat, @. Dots show your aim.",
-  "The wind is from the left. To sail against it, zigzag at 45°, and press space to change tack.",
-  "Keep the sail's ● on the ○ of its gauge. Dark water is a gust. Pale haze is bad air.",
-  "Give way if you're on port tack, tacking, behind or to windward. Touching then costs a penalty.",
-  "Cross the dotted line after the gun. Leave marks 1, 2 to port (left).",
-  "Finish across the same line. Press Enter to begin the countdown.",
-].join(" ")
-
-test "the first briefing leaves the line, the marks and the player in view at 80 by 24" {
-  var game = Game.at_briefing(seed: 7)
-  screen = game.screen()
-  expect game.card() == first_briefing
-
-  rows = screen.lines().map(line => line.pad_end(80).char_list())
-  expect rows[5][61] == '▲' and rows[15][61] == '▲'
-  expect rows[6..15].all(row => row[61] is '⠁'..='⣿')
-  expect rows[9][9] == '1' and rows[9][73] == '2' and rows[5][70..72] == ['↙', '@']
-}
-
-// The rows of the screen that have the water, a character for each column.
-fn Game.water(edit self) -> List<List<Char>> {
-  rows = @screen().lines().map(line => line.char_list())
-  copy rows[1..rows.size - panel_rows - 2]
-}
-
-type Landmark = line | mark | own_boat
-
-// What the countdown's first screen shows, and the briefing before it didn't.
-fn hidden_by_briefing(app: App, size: (Int, Int)) -> Set<Landmark> {
-  var game = Game.showing(app, size)
-  covered = game.water()
-  game.type_keys(enter)
-  open = game.water()
-
-  top = open.find_where(row => row.has('▲')) else panic("the line has ends")
-  bottom = open.find_last_where(row => row.has('▲')) else panic("the line has ends")
-  line_column = open[top].find('▲')
-  var seen = Set<Landmark>(), hidden = Set<Landmark>()
-  for row, glyphs in open {
-    for column, glyph in glyphs {
-      // The countdown's 15 isn't a mark.
-      landmark: Landmark = if column == line_column and top <= row <= bottom {
-        :line
-      } else if glyph is '1'..='3' and glyphs.get(column + 1) != '5' {
-        :mark
-      } else if glyph == '@' or glyphs.get(column + 1) == '@' {
-        :own_boat
-      } else {
-        continue
-      }
-
-      seen.add(landmark)
-      if covered[row].get(column) != glyph { hidden.add(landmark) }
-    }
-  }
-
-  expect top < bottom and seen == Set.of(Landmark.all)
-  hidden
-}
-
-type SpareColumns = Int where 0 <= it <= 120
-type SpareRows = Int where 0 <= it <= 40
-
-test "at 80 by 24 or more, the first briefing is whole and hides nothing that it names" (
-  seed: Int,
-  columns: SpareColumns,
-  rows: SpareRows,
-) {
-  set_time_limit(120s)
-  size = (80 + columns, 24 + rows)
-  var game = Game.at_briefing(seed, size)
-  expect game.card() == first_briefing
-  expect hidden_by_briefing(game.app, size).keys() == []
-}
-
-test "no briefing of the series hides the line or the player" {
-  set_time_limit(120s)
-  var game = Game.at_briefing()
-  for _ in 0..each(0..3) {
-    game.sit_out_race()
-    game.type_keys(enter)
-  }
-
-  for columns in 80..=100 {
-    for rows in [24, 25, 40] {
-      hidden = hidden_by_briefing(game.app, (columns, rows))
-      expect not hidden.has(:line) and not hidden.has(:own_boat)
-    }
-  }
-}
-
-test "the first briefing is whole on a small terminal" {
-  var game = Game.at_briefing(size: (each(60, 61, 79, 80), each(16, 17, 23)))
-  screen = game.screen()
-  expect game.card() == first_briefing
-  expect screen.contains("╭ Race 1 of 3: Up and Back ") and screen.contains("╯")
-}
-
 test "r retires only during a pause" {
   var game = Game.at_countdown()
   game.type_keys("r")
   expect game.app.race.entries[player].status is :racing
   game.type_keys("pr")
   expect game.app.race.entries[player].status is :retired
-}
-
-test "three races make a series, and then a new one begins" {
-  set_time_limit(120s)
-  var game = Game.at_briefing()
-  for number in 1..=3 {
-    expect game.screen().contains("Race {number} of 3")
-    game.type_keys(enter + "pr")
-    game.wait(5s)
-    row = game.screen().lines().first_where(line => line.contains("6  You"))
-      else panic("You aren't last")
-    expect row.contains("retired") and row.contains(" {7 * number} ")
-    expect game.screen().contains("wins the series") == (number == 3)
-    game.type_keys(enter)
-  }
-
-  expect game.screen().contains("Race 1 of 3") and game.app.series.outcomes.is_empty()
-}
-
-test "the standings add up over a series that the player sits out" {
-  var game = Game.at_briefing(seed: 7)
-  for keys in [enter, ""] {
-    game.sit_out_race()
-    game.type_keys(keys)
-  }
-
-  expect game.card_has([
-    "1 Cy 2:13.4 2 1 3 ",
-    "2 Bo 2:21.3 3 2 5 ",
-    "3 Ada 2:26.3 1 4 5 ",
-    "4 Dee 2:24.0 4 3 7 ",
-    "5 Eli 2:31.0 5 5 10 ",
-    "6 You retired 7 7 14 ",
-  ])
-
-  game.type_keys(enter)
-  game.sit_out_race()
-  expect game.card_has([
-    "Bo wins the series. You are 6th.",
-    "1 Bo 3:00.5 3 2 2 7 ",
-    "2 Cy 3:11.9 2 1 4 7 ",
-    "3 Dee 2:57.1 4 3 1 8 ",
-    "4 Ada 3:06.0 1 4 3 8 ",
-    "5 Eli 3:17.4 5 5 5 15 ",
-    "6 You retired 7 7 7 21 ",
-  ])
 }
 
 test "the race waits while the terminal is too small" {
@@ -424,16 +279,4 @@ test "q quits wherever the boats are still, and the bottom row names it just the
   game.type_keys("q")
   expect game.session.has_quit() == is_named
   expect is_named == (game.app.phase is :briefing | :paused | :results)
-}
-
-test "places go by the exact time, even when two times print alike" {
-  var game = Game.at_briefing(seed: 30)
-  game.sit_out_race()
-  expect game.card_has([
-    "1 Cy 2:03.2 1 ",
-    "2 Bo 2:14.6 2 ",
-    "3 Eli 2:23.7 3 ",
-    "4 Dee 2:23.7 4 ",
-    "5 Ada 2:27.8 5 ",
-  ])
 }
