@@ -1,102 +1,7 @@
-import /test/game { Game, Picture, Script, down, enter, left, right, smallest, up }
+// What each key does, and what the screen says of the keys.
+import /test/game { Game, down, enter, left, right, smallest, up }
 import ./crew { player }
 import ./geometry { turned }
-import ./race
-
-test "the race moves in real time" {
-  var game = Game.at_countdown()
-  game.wait(1s)
-  expect game.app.race.clock == 1s - race.countdown
-}
-
-test "single keys steer" {
-  (key, turn) = each((left, -5), ("a", -5), (right, 5), ("D", 5))
-  var game = Game.at_countdown()
-  before = game.boat().heading
-  game.type_keys(key)
-  expect game.boat().aim() == turned(before, turn)
-}
-
-test "a single key tacks, to the same angle on the other side of the boat's own wind" {
-  var game = Game.at_countdown()
-  wind_from = game.app.race.air_for(player).from
-  angle = boat.wind_angle(game.boat().heading, wind_from)
-  game.type_keys(each(" ", "t"))
-  expect game.boat().aim() == turned(wind_from, angle)
-}
-
-test "single keys trim the sail" {
-  (key, notches) = each((up, -1), ("w", -1), (down, 1), ("s", 1))
-  var game = Game.at_countdown()
-  before = game.boat().sheet
-  game.type_keys(key)
-  expect game.boat().sheet == before + notches
-}
-
-test "nothing moves during a pause, and the race goes on after it" {
-  var game = Game.at_countdown()
-  game.type_keys("p")
-  (before, entries) = (game.screen(), game.app.race.entries)
-  game.type_keys(left + up)
-  game.wait(1s)
-  expect game.screen() == before and game.app.race.entries == entries
-
-  game.type_keys("p")
-  game.wait(100ms)
-  expect game.app.race.clock == 100ms - race.countdown
-}
-
-test "Enter also ends a pause" {
-  var game = Game.at_countdown(seed: 7)
-  game.type_keys("P")
-  game.wait(2s)
-  expect game.advice().starts_with(" Paused. ") and game.screen().starts_with(" Gun in 15 ")
-
-  game.type_keys(enter)
-  game.wait(1s)
-  expect game.screen().starts_with(" Gun in 14 ") and not game.screen().contains("Paused.")
-  expect game.bottom_row() == "←→ steer  ↑ trim in  ↓ ease  space tack  p pause"
-}
-
-test "the clock waits for the briefing to be read" {
-  var game = Game.at_briefing()
-  game.wait(200ms)
-  expect game.screen().contains("Race 1 of 3: Up and Back")
-    and game.screen().contains("1, 2 to port")
-  expect game.app.race.clock == 0s - race.countdown
-}
-
-test "r retires only during a pause" {
-  var game = Game.at_countdown()
-  game.type_keys("r")
-  expect game.app.race.entries[player].status is :racing
-  game.type_keys("pr")
-  expect game.app.race.entries[player].status is :retired
-}
-
-test "the race waits while the terminal is too small" {
-  var game = Game.at_countdown()
-  game.session.resize(each((59, 24), (80, 15), (1, 1)))
-  _ = game.screen()
-  game.wait(500ms)
-  expect game.app.race.clock == 0s - race.countdown
-
-  game.session.resize((60, 16))
-  expect game.screen().contains("p pause") and game.screen().contains("6@ ")
-  game.wait(100ms)
-  expect game.app.race.clock == 100ms - race.countdown
-}
-
-test "a terminal that's too small says what it needs, and the keys still work there" {
-  var game = Game.at_briefing(seed: 7, size: each((59, 16), (60, 15)))
-  expect game.screen().words().list().join(" ")
-    == "The race waits for a terminal of 60 by 16 or more. Press q to quit."
-
-  game.type_keys(enter + "www")
-  game.wait(3s)
-  game.session.resize(smallest)
-  expect game.screen().starts_with(" Gun in 15 ") and game.screen().contains(" out  good")
-}
 
 type Input =
   | left
@@ -129,6 +34,49 @@ fn Game.give(edit self, input: Input) {
   }
 }
 
+test "single keys steer" {
+  (key, turn) = each((left, -5), ("a", -5), (right, 5), ("D", 5))
+  var game = Game.at_countdown()
+  before = game.boat().heading
+  game.type_keys(key)
+  expect game.boat().aim() == turned(before, turn)
+}
+
+test "a single key tacks, to the same angle on the other side of the boat's own wind" {
+  var game = Game.at_countdown()
+  wind_from = game.app.race.air_for(player).from
+  angle = boat.wind_angle(game.boat().heading, wind_from)
+  game.type_keys(each(" ", "t"))
+  expect game.boat().aim() == turned(wind_from, angle)
+}
+
+test "single keys trim the sail" {
+  (key, notches) = each((up, -1), ("w", -1), (down, 1), ("s", 1))
+  var game = Game.at_countdown()
+  before = game.boat().sheet
+  game.type_keys(key)
+  expect game.boat().sheet == before + notches
+}
+
+test "r retires only during a pause" {
+  var game = Game.at_countdown()
+  game.type_keys("r")
+  expect game.app.race.entries[player].status is :racing
+  game.type_keys("pr")
+  expect game.app.race.entries[player].status is :retired
+}
+
+test "a terminal that's too small says what it needs, and the keys still work there" {
+  var game = Game.at_briefing(seed: 7, size: each((59, 16), (60, 15)))
+  expect game.screen().words().list().join(" ")
+    == "The race waits for a terminal of 60 by 16 or more. Press q to quit."
+
+  game.type_keys(enter + "www")
+  game.wait(3s)
+  game.session.resize(smallest)
+  expect game.screen().starts_with(" Gun in 15 ") and game.screen().contains(" out  good")
+}
+
 test "any keys at any size leave a screen that can be drawn" (inputs: Inputs) {
   set_time_limit(120s)
   var game = Game.at_countdown()
@@ -144,60 +92,6 @@ test "any keys at any size leave a screen that can be drawn" (inputs: Inputs) {
 
   game.session.resize((80, 24))
   expect game.bottom_row().ends_with(if game.app.phase is :sailing { "p pause" } else { "q quit" })
-}
-
-test "the race keeps real time on a terminal that takes 100 ms to draw a frame" {
-  var game = Game.at_countdown()
-  for _ in 0..20 {
-    game.session.advance(100ms)
-    _ = game.screen()
-  }
-
-  expect game.app.race.clock == 2s - race.countdown
-}
-
-type FrameMs = Int where 1 <= it <= 250
-type Spell = frame(FrameMs) | pause(u16) | shrink(u16)
-type Spells = List<Spell> where it.size <= 30
-
-test "the clock counts the time spent sailing, however unevenly the frames come" (spells: Spells) {
-  set_time_limit(120s)
-  var game = Game.at_countdown(), sailed = 0s, breaks = 0
-  for spell in spells {
-    match spell {
-      :frame(ms) => {
-        game.session.advance(1ms * ms)
-        sailed += 1ms * ms
-      }
-      :pause(ms) => {
-        game.type_keys("p")
-        game.session.advance(1ms * Int(ms))
-        game.type_keys("p")
-        breaks += 1
-      }
-      :shrink(ms) => {
-        game.session.resize((40, 10))
-        _ = game.screen()
-        game.session.advance(1ms * Int(ms))
-        game.session.resize((80, 24))
-        breaks += 1
-      }
-    }
-
-    // It's never ahead. It may lag by the time since the last beat, and by the part of a tick that
-    // was left over at that beat. A break loses only that much.
-    _ = game.screen()
-    behind_by = sailed - (game.app.race.clock + race.countdown)
-    expect 0s <= behind_by < tick * 2 * (breaks + 1)
-  }
-}
-
-test "the race doesn't leap ahead after the program has been suspended" {
-  var game = Game.at_countdown()
-  game.session.advance(1m)
-  _ = game.screen()
-  game.wait(1s)
-  expect game.app.race.clock == 1300ms - race.countdown
 }
 
 test "the pause line and the bottom row give all of their keys on the smallest terminal" {
