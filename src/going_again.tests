@@ -3,9 +3,8 @@ import /test/game { Game, Picture, down, enter, left, right, up }
 import ./app { App, hand_over, sail_race, take_back_helm }
 import ./boat { Command }
 import ./crew { player }
-import ./stand_in { autopilot }
-import ./geometry
 import ./race
+import ./stand_in { autopilot, key_to_steer, press }
 
 // Begins the race that's being briefed, and steers and tacks until the clock says `until`.
 fn Game.sail_about(edit self, until: Duration) {
@@ -60,8 +59,7 @@ fn App.foul_after_first_mark(edit self) {
     boat = @race.entries[player].boat
     others = @race.entries[1..].map(entry => entry.boat.place)
     target = others.min_by(place => boat.place.distance_to(place)) else panic("there are rivals")
-    turn = geometry.turn_between(boat.aim(), boat.place.bearing_to(target))
-    @command(if turn < 0 { :steer_left } else { :steer_right })
+    press(edit self, key_to_steer(@race, boat.place.bearing_to(target)))
     @advance()
   }
 }

@@ -92,12 +92,7 @@ test "a player is led around each course, and told who won the series" {
 }
 
 test "a player who wins every race wins the series" {
-  var series = Series.new()
-  for _ in courses {
-    series.record(boat_ids().map(id => Status.finished(2m + 1s * id)))
-  }
-
-  var game = Game.showing(app_at_results(series))
+  var game = results_after(courses.map(_ => [1, 2, 3, 4, 5, 6]))
   expect game.screen().contains("You win the series!")
 }
 
