@@ -16,8 +16,8 @@
 
 ## Other rules that a player would notice
 **The course**
-- The countdown is 15 seconds, and the boats draw lots for their places behind the line.
-- A boat that's over the line at the gun, or misses its ends, has to go back behind it and cross again. The header says so whenever I'm racing, haven't started and am on the course side, even before the gun.
+- The boats draw lots for their places behind the line.
+- The header says "Go back behind the line" whenever I'm racing, haven't started and am on the course side, even before the gun.
 - `BACK` is white on red, and gives way to `GO` if I retire. Boats are drawn over either word.
 - Turns around a mark are counted for each rounding, so the two visits to buoy 1 on Second Chance count separately. A rounding may be as wide as I like. An extra lap costs nothing, needn't be undone and never counts as another mark. It protects only the rounding that it follows, and is still there if I round the next mark and then lose that one.
 - Touching a buoy costs nothing. Boats pass through each other, slide along the shore, and leave the water when they finish.
@@ -50,5 +50,5 @@
 - Tracks begin at the gun, so I have none if I retire before it. Where the two run together, their colors take turns. The line and the marks are drawn over both.
 
 **The terminal**
-- Every briefing, the pause line, the bottom row and the debrief's table are whole at 60 by 16.
-- The race waits while the terminal is smaller than that, though the keys still work, and while the program is suspended.
+- The later briefings are whole at 60 by 16, as the first is.
+- The race waits while the program is suspended. It also waits while the terminal is smaller than 60 by 16, though the keys still work there.
