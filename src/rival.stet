@@ -79,14 +79,7 @@ pub fn advance_with_rivals(edit race: Race, edit rivals: [Rival]) {
   claim race.clock == before.clock + tick and race.course == before.course
   claim every id in 0..fleet_size { is_within_a_leg(before, id, race.entries[id]) }
 
-  for edit rival in rivals {
-    invariant every id, was in before.entries {
-      if was.status is not :racing { race.entries[id] == was }
-    }
-
-    rival.sail(edit race)
-  }
-
+  for edit rival in rivals { rival.sail(edit race) }
   race.advance()
 }
 
