@@ -66,6 +66,46 @@ fn shores_at(place: Point) -> [Bool; 4] {
   [place.x == 0, place.x == lake_width, place.y == 0, place.y == lake_height]
 }
 
+// Sails two boats for 4 seconds, one from this place in meters and one from the opposite place.
+fn expect_true_speeds(x: Int, y: Int, heading: Bearing, speed: Size, seed: Int) {
+  var race = race_between(
+    [
+      Boat.new(at_meters(x, y), heading, speed, sheet: 2),
+      Boat.new(at_meters(240 - x, 110 - y), turned(heading, 180), speed, sheet: 2),
+    ],
+    seed,
+  )
+
+  for _ in 0..8 {
+    run_for(edit race, 450ms)
+    before = copy race
+    race.advance()
+    for id in 0..2 {
+      (from, to) = (before.entries[id].boat.place, race.entries[id].boat.place)
+      moved = F64(from.distance_to(to) * 20) / F64(knot)
+      listed = race.panel_after(" {sailors[id].name} ")[0]
+
+      // A move is cut to whole millimeters, and a reading is rounded to tenths of a knot. In the
+      // tick that meets a shore, the reading is already what the shore leaves of the speed.
+      expect number_in(listed) < moved + 0.15
+      if shores_at(from) == shores_at(to) { expect number_in(listed) > moved - 0.15 }
+      if id != player { continue }
+
+      // The bar has 12 columns, and a reading of 1000% or more leaves no space after it.
+      gauge = panel_of(race)[0].trim_prefix("Speed ").char_list().map(glyph => "{glyph}")
+      (bar, figures) = (gauge[..12].join(""), gauge[12..].join(""))
+      [percent, knots, ..] = figures.words().list() else panic("the gauge is cut short")
+      best = race.entries[id].boat.best_possible_speed(race.air_for(id))
+      expect knots == "{listed}/{words.knots(best)}"
+      if best > 0 {
+        share = number_in(percent.trim_suffix("%")) / 100.0
+        expect (share * F64(best) / F64(knot) - number_in(listed)).abs() < 0.15
+        expect (F64(bar.count("█")) - 12.0 * min(share, 1.0)).abs() < 1.0
+      }
+    }
+  }
+}
+
 fn Game.speed_gauge(edit self) -> Text {
   row = @rows().first_where(row => row.starts_with("Speed ")) else panic("there's no gauge")
   copy row.cut_text(" kn").0
@@ -167,40 +207,11 @@ test "every speed on the panel is how fast that boat moves across the chart" (
   set_time_limit(120s)
 
   // Each boat begins 2 meters from a shore or a corner, or in open water.
-  (x, y) = (each(2, 120, 238), each(2, 55, 108))
-  var race = race_between(
-    [
-      Boat.new(at_meters(x, y), heading, speed, sheet: 2),
-      Boat.new(at_meters(240 - x, 110 - y), turned(heading, 180), speed, sheet: 2),
-    ],
-    seed,
-  )
+  expect_true_speeds(each(2, 120, 238), each(2, 55, 108), heading, speed, seed)
+}
 
-  for _ in 0..8 {
-    run_for(edit race, 450ms)
-    before = copy race
-    race.advance()
-    for id in 0..2 {
-      (from, to) = (before.entries[id].boat.place, race.entries[id].boat.place)
-      moved = F64(from.distance_to(to) * 20) / F64(knot)
-      listed = race.panel_after(" {sailors[id].name} ")[0]
-
-      // A move is cut to whole millimeters, and a reading is rounded to tenths of a knot. In the
-      // tick that meets a shore, the reading is already what the shore leaves of the speed.
-      expect number_in(listed) < moved + 0.15
-      if shores_at(from) == shores_at(to) { expect number_in(listed) > moved - 0.15 }
-      if id != player { continue }
-
-      [bar, percent, knots, ..] = race.panel_after("Speed ") else panic("the gauge is cut short")
-      best = race.entries[id].boat.best_possible_speed(race.air_for(id))
-      expect knots == "{listed}/{words.knots(best)}"
-      if best > 0 {
-        share = number_in(percent.trim_suffix("%")) / 100.0
-        expect (share * F64(best) / F64(knot) - number_in(listed)).abs() < 0.15
-        expect (F64(bar.count("█")) - 12.0 * min(share, 1.0)).abs() < 1.0
-      }
-    }
-  }
+test "the gauge is right for a boat that coasts at ten times its best speed" {
+  expect_true_speeds(2, 55, heading: 308, speed: 4988, seed: 140)
 }
 
 test "the gauge shows how fast a boat slides along the shore, and nothing once it's stuck" {
